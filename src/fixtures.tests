@@ -1,0 +1,32 @@
+// Helpers that several modules' tests share.
+import ./encoding { Token }
+import ./font { Font }
+
+pub fn small_font() -> Font {
+  var font = Font.new()
+  font.space_width = 2
+  font.player_count = 2
+  font.name_width = 9
+  expect font.add('i', 'i', 1) and font.add('a', 'a', 3) and font.add('m', 'm', 5)
+  expect font.add('{', '{', 2) and font.add('}', '}', 2) and font.add(0x80, 'ñ', 3)
+  font
+}
+
+// The tokens of `small_font`, for generated messages.
+pub table Piece | token: Token {
+  narrow        | :letter('i')
+  medium        | :letter('a')
+  wide          | :letter('m')
+  open_brace    | :letter('{')
+  close_brace   | :letter('}')
+  tilde         | :letter(0x80)
+  space         | :space
+  line          | :line
+  box           | :box
+  no_pause      | :pause(0)
+  pause         | :pause(30)
+  hero          | :name(0)
+  friend        | :name(1)
+}
+
+pub fn tokens_of(pieces: [Piece]) -> List<Token> { pieces.map(piece => piece.token) }

@@ -1,0 +1,48 @@
+// What the game can draw, and how many pixels wide it is.
+import ./encoding { Letter, Token }
+
+pub type Width = Int where 0 <= it <= 0xFFFF
+
+// A name code's argument is one byte.
+pub type PlayerCount = Int where 0 <= it <= 256
+
+pub type Font {
+  pub space_width: Width = 0,
+  pub player_count: PlayerCount = 0,
+  pub name_width: Width = 0,  // the widest name that a player can enter
+  letter_widths: [Width; 256] = [0; 256],
+  chars: Map<Letter, Char> = Map(),
+  letters: Map<Char, Letter> = Map(),
+}
+
+pub fn Font.new() -> Font { Font {} }
+
+// Returns false if the font already has the byte or the character.
+pub fn Font.add(edit self, letter: Letter, char: Char, width: Width) -> Bool {
+  if @chars.has(letter) or @letters.has(char) { return false }
+  @chars[letter] = char
+  @letters[char] = letter
+  @letter_widths[letter] = width
+  true
+}
+
+pub fn Font.char(self, letter: Letter) -> Char? { @chars.get(letter) }
+
+pub fn Font.letter(self, char: Char) -> Letter? { @letters.get(char) }
+
+pub fn Font.can_draw(self, token: Token) -> Bool {
+  match token {
+    :letter(letter) => @chars.has(letter)
+    :name(player) => player < @player_count
+    :space | :line | :box | :pause(_) => true
+  }
+}
+
+pub fn Font.width(self, token: Token) -> Width {
+  match token {
+    :letter(letter) => @letter_widths[letter]
+    :space => @space_width
+    :name(_) => @name_width
+    :line | :box | :pause(_) => 0
+  }
+}

@@ -1,0 +1,27 @@
+import ./fixtures { Piece, small_font, tokens_of }
+
+test "codes are written in braces" {
+  tokens: List<Token> = [:letter(0x80), :space, :name(1), :pause(30), :line, :letter('{'), :box]
+  expect show(tokens, small_font()) == `ñ {name 1}{pause 30}{line}{{{box}`
+}
+
+test "what's shown reads back" (pieces: List<Piece>) {
+  tokens = tokens_of(pieces)
+  expect parse(show(tokens, small_font()), small_font()) == tokens
+}
+
+test "a combining tilde makes the same letter" {
+  expect parse("n\u{303}", small_font()) == [:letter(0x80)]
+}
+
+test "each mistake is named" {
+  (text, expected) = each(
+    (`a{line`, `a { has no } to close it`),
+    (`{wait}`, `{wait} isn't a control code`),
+    (`{pause}`, `{pause} isn't a control code`),
+    (`{pause 256}`, `{pause 256} isn't a control code`),
+    (`{name 2}`, `the game has no {name 2}`),
+    ("aç", "the font has no 'ç' (U+00E7)"),
+  )
+  expect (show(parse(text, small_font()), small_font()) catch mistake { "{mistake}" }) == expected
+}
