@@ -1,0 +1,162 @@
+// Reads a map file, whose format is in README.md, and refuses one that contradicts itself.
+import unicode
+import ./encoding { Letter }
+import ./font { Font }
+import ./game_map { Bank, GameMap, Region, Table, TextBox, pointer_size }
+
+// A mistake that isn't on one line has no line number.
+pub data BadMap { line: Int? = none, reason: Text }
+
+pub BadMap is Shown {
+  fn text(self) -> Text {
+    if @line is some(line) { "line {line}: {@reason}" } else { @reason }
+  }
+}
+
+// The map so far.
+type Draft {
+  game_size: Size,
+  box: TextBox? = none,
+  font: Font = Font.new(),
+  banks: List<Bank> = [],
+  declared: Set<Text> = Set(),  // what may appear only once, such as "box" or "bank town"
+}
+
+fn refuse(reason: Str) -> never { fail BadMap { reason } }
+
+fn parse_number(word: Str, low: Int, high: Int) -> Int {
+  claim if succeeds { low <= result <= high }
+
+  parsed = if word.strip_prefix("0x") is some(digits) {
+    digits.parse_digits(16)
+  } else {
+    word.parse_digits(10)
+  }
+
+  number = parsed else refuse("{word} isn't a number")
+  if not (low <= number <= high) { refuse("{word} isn't from {low} to {high}") }
+  Int(number)
+}
+
+fn Draft.declare_once(edit self, what: Str) {
+  if @declared.has(what) { refuse("{what} is declared twice") }
+  @declared.add(what)
+}
+
+fn Draft.region(self, start: Int, end: Int) -> Region {
+  require start >= 0
+
+  if end <= start { refuse("a region has to end after it starts") }
+  if end > @game_size {
+    refuse("this runs past the end of the game, at {game_map.hex(@game_size)}")
+  }
+
+  Region { start, end }
+}
+
+fn Draft.parse_region(self, word: Str) -> Region {
+  (start, some(end)) = word.cut_text("..") else refuse("expected START..END, but found {word}")
+  @region(parse_number(start, 0, Int.max_value()), parse_number(end, 0, Int.max_value()))
+}
+
+fn Draft.add_letters(edit self, first_byte: Str, width: Str, chars: Str) {
+  first = parse_number(first_byte, 0x21, 0xFF)
+  for index, char in unicode.nfc(chars).char_list() {
+    letter = Letter.of(first + index) else refuse("these letters run past byte 0xFF")
+    if not @font.add(letter, char, parse_number(width, 0, 0xFFFF)) {
+      refuse("'{char}' or its byte is in the font already")
+    }
+  }
+}
+
+fn Draft.add_bank(edit self, name: Str, range: Str, first_pointer: Str) {
+  @declare_once("bank {name}")
+  span = @parse_region(range)
+  base = parse_number(first_pointer, 0, 0xFFFF)
+  if base + span.size() > 0x10000 { refuse("16-bit pointers can't reach the end of this bank") }
+  @banks.push(Bank { name, span, base: u16(base) })
+}
+
+fn Draft.add_table(edit self, name: Str, offset: Str, count: Str) {
+  @declare_once("table {name}")
+  start = parse_number(offset, 0, @game_size)
+  region = @region(start, start + parse_number(count, 1, @game_size) * pointer_size)
+  edit bank = @banks.last() else refuse("a table has to come after its bank")
+  bank.tables.push(Table { name, region })
+}
+
+fn Draft.add_region(edit self, range: Str) {
+  region = @parse_region(range)
+  edit bank = @banks.last() else refuse("a region has to come after its bank")
+  if region.start < bank.span.start or region.end > bank.span.end {
+    refuse("{region} isn't inside bank {bank.name}")
+  }
+
+  bank.regions.push(region)
+}
+
+table usage(keyword: Str) -> Str {
+  "box"     => "box WIDTH LINES"
+  "space"   => "space WIDTH"
+  "names"   => "names COUNT WIDTH"
+  "letters" => "letters FIRST_BYTE WIDTH CHARACTERS"
+  "bank"    => "bank NAME START..END FIRST_POINTER"
+  "table"   => "table NAME START COUNT"
+  "text"    => "text START..END"
+  "spare"   => "spare START..END"
+  else      => "box, space, names, letters, bank, table, text or spare"
+}
+
+fn Draft.add_line(edit self, words: [Str]) {
+  match words {
+    [] => {}
+    [first, ..] if first.starts_with("#") => {}
+    ["box", width, lines] => {
+      @declare_once("box")
+      @box = TextBox {
+        width: parse_number(width, 1, 0xFFFF),
+        lines: parse_number(lines, 1, 0xFFFF),
+      }
+    }
+    ["space", width] => {
+      @declare_once("space")
+      @font.space_width = parse_number(width, 0, 0xFFFF)
+    }
+    ["names", count, width] => {
+      @declare_once("names")
+      @font.player_count = parse_number(count, 0, 256)
+      @font.name_width = parse_number(width, 0, 0xFFFF)
+    }
+    ["letters", first_byte, width, chars] => @add_letters(first_byte, width, chars)
+    ["bank", name, range, first_pointer] => @add_bank(name, range, first_pointer)
+    ["table", name, offset, count] => @add_table(name, offset, count)
+    ["text" | "spare", range] => @add_region(range)
+    [keyword, ..] => refuse("expected {usage(keyword)}")
+  }
+}
+
+fn refuse_overlaps(what: Str, regions: [Region]) {
+  sorted = regions.sorted_by(region => region.start)
+  for at in 1..sorted.size {
+    if sorted[at].start < sorted[at - 1].end {
+      refuse("the {what} {sorted[at - 1]} and {sorted[at]} overlap")
+    }
+  }
+}
+
+pub fn parse(text: Str, game_size: Size) -> GameMap {
+  var draft = Draft { game_size }
+  for index, line in text.lines() {
+    draft.add_line(line.words().list()) catch bad { fail BadMap { ..bad, line: index + 1 } }
+  }
+
+  box = draft.box else refuse("there's no box line")
+  if not draft.declared.has("space") { refuse("there's no space line") }
+  if draft.banks.is_empty() { refuse("there's no bank") }
+  refuse_overlaps("banks", draft.banks.map(bank => bank.span))
+  refuse_overlaps(
+    "regions",
+    draft.banks.flat_map(bank => bank.regions + bank.tables.map(each => each.region)),
+  )
+  GameMap { box, font: draft.font, banks: draft.banks }
+}

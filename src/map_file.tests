@@ -1,0 +1,68 @@
+const small_map = """
+  # A comment
+  box 20 2
+  space 2
+  names 2 9
+  letters 0x80 3 ñ#
+  bank town 0x10..0x40 0x8000
+    table inn 4 3
+    spare 0x20..0x28
+    spare 0x30..0x40
+    text 0x10..0x20
+
+  """
+
+test "a map gives the box, the font and the banks" {
+  map = parse(small_map, 0x100)
+  expect map.box == TextBox { width: 20, lines: 2 }
+  expect map.font.letter('#') == 0x81 and map.font.width(:letter(0x81)) == 3
+  expect map.font.width(:space) == 2 and map.font.width(:name(1)) == 9
+  expect map.banks.size == 1 and map.banks[0].base == 0x8000
+  expect map.banks[0].tables == [Table { name: "inn", region: Region { start: 4, end: 10 } }]
+}
+
+test "regions that touch make one room" {
+  expect parse(small_map, 0x100).banks[0].rooms()
+    == [Region { start: 0x10, end: 0x28 }, Region { start: 0x30, end: 0x40 }]
+}
+
+fn complaint(text: Str) -> Text? {
+  _ = parse(text, 0x100) catch bad { return "{bad}" }
+  none
+}
+
+test "a line that's wrong is refused" {
+  (line, expected) = each(
+    ("box 20 2", "line 11: box is declared twice"),
+    ("table inn 0x50 1", "line 11: table inn is declared twice"),
+    ("table shop 0x50", "line 11: expected table NAME START COUNT"),
+    ("table shop 0xFE 2", "line 11: this runs past the end of the game, at 0x0100"),
+    ("table shop 0x50 -1", "line 11: -1 isn't a number"),
+    ("table shop 0x50 0", "line 11: 0 isn't from 1 to 256"),
+    ("spare 0x3F..0x41", "line 11: 0x003F..0x0041 isn't inside bank town"),
+    ("spare 0x2A..0x29", "line 11: a region has to end after it starts"),
+    ("spare 0x2A", "line 11: expected START..END, but found 0x2A"),
+    ("letters 0x81 3 x", "line 11: 'x' or its byte is in the font already"),
+    ("letters 0x90 3 ñ", "line 11: 'ñ' or its byte is in the font already"),
+    ("letters 0xFF 3 xy", "line 11: these letters run past byte 0xFF"),
+    ("letters 3 3 x", "line 11: 3 isn't from 33 to 255"),
+    ("bank cave 0x80..0x91 0xFFF0", "line 11: 16-bit pointers can't reach the end of this bank"),
+    ("bank cave 0x3F..0x50 0", "the banks 0x0010..0x0040 and 0x003F..0x0050 overlap"),
+    ("table shop 0x27 1", "the regions 0x0020..0x0028 and 0x0027..0x0029 overlap"),
+  )
+  expect complaint(small_map + line) == expected
+}
+
+test "a map that lacks something is refused" {
+  expect complaint("") == "there's no box line"
+  expect complaint("box 1 1") == "there's no space line"
+  expect complaint("box 1 1\nspace 1") == "there's no bank"
+  expect complaint("text 0..1") == "line 1: a region has to come after its bank"
+}
+
+test "a huge number is refused wherever it stands" {
+  huge = each("0x7FFFFFFFFFFFFFFF", "0xFFFFFFFFFFFFFFFF", "99999999999999999999")
+  (a, b) = each((huge, "0x50"), ("0x50", huge), (huge, huge))
+  line = each("table t {a} {b}", "bank b {a}..{b} {a}", "text {a}..{b}", "letters {a} {b} x")
+  expect complaint(small_map + line) is some(text) and text.starts_with("line 11: ")
+}
