@@ -27,6 +27,9 @@ pub data Bank {
   regions: List<Region> = [],  // its text and spare regions
 }
 
+// Where a pointer leads in the file, which may be outside the bank.
+pub fn Bank.offset_of(self, pointer: u16) -> Int { @span.start + Int(pointer) - Int(@base) }
+
 pub type LineCount = Int where it >= 1
 
 pub data TextBox { width: Width, lines: LineCount }

@@ -1,15 +1,47 @@
 // The command line and the files. No other module reads or writes anything.
 import cli
 import io
+import ./extract { Message }
+import ./game_map { GameMap }
+import ./map_file
 import ./sample
+import ./script
 
 // Exports a game's dialogue, and fits translations back in.
 type Command =
   | sample(folder: cli.File)  // write a sample game, its map and a Basque script
+  // write the dialogue as a script to translate
+  | export(game: cli.File, map: cli.File, ExportOptions)
+
+data ExportOptions {
+  out: cli.File?,  // a new file for the script, in place of standard output
+}
 
 Command is cli.Cli
+ExportOptions is cli.Cli { out as "-o --out" }
 
-type Failure = cant_write(Text)
+type Failure = bad_input(Text) | cant_write(Text)
+
+data Game { bytes: List<u8>, map: GameMap, messages: List<Message> }
+
+fn read_text(file: cli.File) -> Text {
+  text = io.read_text(file.path()) catch e { fail Failure.bad_input("{e.unquoted()}") }
+  text.trim_prefix("\u{feff}")  // Some editors begin a file with a byte-order mark.
+}
+
+fn load_game(game_file: cli.File, map_source: cli.File) -> Game {
+  bytes = io.read(game_file.path()) catch e { fail Failure.bad_input("{e.unquoted()}") }
+  map_text = read_text(map_source)
+  map = map_file.parse(map_text, bytes.size) catch bad {
+    fail Failure.bad_input("{map_source.text()}: {bad}")
+  }
+
+  messages = extract.messages(bytes, map) catch bad {
+    fail Failure.bad_input("{game_file.text()}: {bad}")
+  }
+
+  Game { bytes, map, messages }
+}
 
 // Saves a file that must not replace anyone's work. Finding the same bytes there is fine.
 fn save_without_replacing(path: Path, contents: [u8]) {
@@ -32,9 +64,23 @@ fn write_sample(folder: Path) {
   Console.print("Wrote game.bin, game.map and basque.txt.")
 }
 
+fn export_script(game: Game, out: cli.File?) {
+  text = script.write(game.messages, game.map.font)
+  {
+    if out is some(file) {
+      save_without_replacing(file.path(), text)
+    } else {
+      io.write_stdout(text)
+    }
+  } catch e {
+    fail Failure.cant_write("{e.unquoted()}")
+  }
+}
+
 fn run(command: Command) {
   match command {
     :sample(folder) => write_sample(folder.path())
+    :export(game, map, options) => export_script(load_game(game, map), options.out)
   }
 }
 
@@ -47,6 +93,7 @@ fn main() -> u8 {
   command = cli.read<Command>("reinsert") catch e { return cli.report(e) }
   run(command) catch failure {
     return match failure {
+      :bad_input(message) => report(2, message)
       :cant_write(message) => report(3, message)
     }
   }

@@ -33,3 +33,38 @@ test "sample doesn't replace a file of mine" with scenarios {
     expect read_file("demo/{name}") == "mine"
   })
 }
+
+test "export prints a script, or saves it" with scenarios {
+  with_sample(() => {
+    printed = run_command("export game map")
+    expect printed.exit_code == 0 and printed.stdout.count("\n[") == 10
+    expect printed.stdout.ends_with("\n[keeper.2]\n< Thank you, \{name 0}.\n>\n")
+    expect run_command("export game map -o script") == CommandResult {}
+    expect read_file("script") == printed.stdout
+  })
+}
+
+test "export doesn't replace my translations" with scenarios {
+  with_sample(() => {
+    expect run_command("export game map -o basque")
+      == CommandResult { exit_code: 3, stderr: "reinsert: basque: it already exists\n" }
+    expect read_file("basque") == sample.basque_script
+  })
+}
+
+test "a game or a map that can't be used is named" with scenarios {
+  (command, complaint) = each(
+    ("export lost map", "lost: no such file or folder"),
+    ("export game lost", "lost: no such file or folder"),
+    ("export short map", "map: line 37: this runs past the end of the game, at 0x0200"),
+    (
+      "export blank map",
+      "blank: elder.0 (pointer 0x0000): it points outside its bank's text and spare regions",
+    ),
+  )
+  with_sample(() => {
+    write_file("short", sample.game()[..0x200])
+    write_file("blank", List.filled(0x800, u8(0)))
+    expect run_command(command) == CommandResult { exit_code: 2, stderr: "reinsert: {complaint}\n" }
+  })
+}

@@ -1,0 +1,43 @@
+import ./map_file
+import ./sample
+
+fn sample_map() -> GameMap { map_file.parse(sample.map_text, sample.game().size) }
+
+test "a pointer into the middle of a message has a message of its own" {
+  map = sample_map()
+  found = messages(sample.game(), map)
+  expect found[1].id == "elder.1" and found[2].id == "elder.2"
+  expect notation.show(found[1].tokens, map.font) == `Take {name 1} with you.{line}Good luck!`
+  expect notation.show(found[2].tokens, map.font) == "Good luck!"
+  expect found[2].start == found[1].start + 18
+}
+
+fn complaint(game: [u8]) -> Text? {
+  _ = messages(game, sample_map()) catch BadPointer(bad) { return "{bad}" }
+  none
+}
+
+test "a game that doesn't match its map is refused" {
+  (offset, byte, expected) = each(
+    (0x101, 0, "elder.0 (pointer 0x0020): it points outside its bank's text and spare regions"),
+    (0x100, 0, "elder.0 (pointer 0x8000): it points outside its bank's text and spare regions"),
+    (0x101, 0x83, "elder.0 (pointer 0x8320): it points outside its bank's text and spare regions"),
+    (0x100, 0xF0, "elder.0 (pointer 0x80F0): its message has no end before 0x0200"),
+    (0x120, 9, "elder.0 (pointer 0x8020): its message has the unknown control code 9"),
+    (0x120, 0x90, `elder.0 (pointer 0x8020): its message has {letter 0x90}, which the map lacks`),
+    (0x12A, 2, `elder.0 (pointer 0x8020): its message has {name 2}, which the map lacks`),
+  )
+  var game = sample.game()
+  game[offset] = u8(byte)
+  expect complaint(game) == expected
+}
+
+test "a damaged game is refused, or read exactly" (position: u16, byte: u8) {
+  var game = sample.game()
+  game[0x100 + Int(position) % 0x100] = byte
+  found = messages(game, sample_map()) catch BadPointer(_) { return }
+  expect found.size == 10
+  for message in found {
+    expect game[message.start..].starts_with(encoding.encode(message.tokens))
+  }
+}
