@@ -1,0 +1,59 @@
+// Turns one translation into a message for the game, or refuses it.
+import ./encoding { Token }
+import ./font { Font }
+import ./game_map { TextBox }
+import ./notation
+import ./wrap { TooWide, content, stays_in_box }
+
+pub type Refusal = unreadable(notation.Mistake) | lost_codes(List<Token>) | too_wide(TooWide)
+
+// Each of the original's pauses and names is there at least as often, in any order.
+pub spec fn keeps_codes(original: [Token], translated: [Token]) -> Bool {
+  every token in original {
+    if token is :pause(_) | :name(_) { translated.count_of(token) >= original.count_of(token) }
+  }
+}
+
+fn is_required(token: Token) -> Bool {
+  match token {
+    :pause(_) | :name(_) => true
+    :letter(_) | :space | :line | :box => false
+  }
+}
+
+fn times_in(tokens: [Token], code: Token) -> Int {
+  claim result == tokens.count_of(code)
+
+  tokens.count(token => token == code)
+}
+
+// Names each lost code once.
+fn lost_codes(original: [Token], translated: [Token]) -> List<Token> {
+  claim result.is_empty() == keeps_codes(original, translated)
+
+  var lost = List<Token>()
+  for at, code in original {
+    invariant lost.is_empty() == every token in original[..at] {
+      if is_required(token) { translated.count_of(token) >= original.count_of(token) }
+    }
+
+    if is_required(code) and times_in(translated, code) < times_in(original, code) {
+      lost.push_unique(code)
+    }
+  }
+
+  lost
+}
+
+pub fn translate(original: [Token], text: Str, font: Font, box: TextBox) -> List<Token> {
+  claim if succeeds {
+    keeps_codes(original, result) and stays_in_box(result, font, box)
+  }
+
+  claim if succeeds { content(result) == content(notation.parse(text, font)) }
+
+  tokens = notation.parse(text, font) catch mistake { fail Refusal.unreadable(mistake) }
+  lost = lost_codes(original, tokens)
+  if not lost.is_empty() { fail Refusal.lost_codes(lost) }
+  wrap.wrap(tokens, font, box) catch word { fail Refusal.too_wide(word) }
+}
