@@ -1,4 +1,5 @@
 // The text file that translators work in.
+import unicode
 import ./extract { Message }
 import ./font { Font }
 import ./notation
@@ -17,4 +18,54 @@ pub fn write(messages: [Message], font: Font) -> Text {
   }
 
   text
+}
+
+pub data BadScript { line: Int, reason: Text }
+
+pub BadScript is Shown {
+  fn text(self) -> Text { "line {@line}: {@reason}" }
+}
+
+// An editor may trim a line's spaces, or spell its accents another way.
+fn is_quote_of(quote: Str, message: Message, font: Font) -> Bool {
+  unicode.nfc(quote.trim()) == unicode.nfc(notation.show(message.tokens, font).trim())
+}
+
+// Returns each message's translation, or none if it has none yet.
+pub fn read_translations(text: Str, messages: [Message], font: Font) -> List<Text?> {
+  var places = Map<Text, Size>()
+  for place, message in messages { places[message.id] = place }
+
+  var translations: List<Text?> = List.filled(messages.size, none)
+  var seen = Set<Size>(), current: Size? = none
+  for index, untrimmed in text.lines() {
+    (line, content) = (index + 1, untrimmed.trim())
+    if content.is_empty() or content.starts_with("#") { continue }
+
+    if content.strip_prefix("[")?.strip_suffix("]") is some(id) {
+      place = places.get(id) else fail BadScript { line, reason: "the map has no message {id}" }
+      if seen.has(place) { fail BadScript { line, reason: "{id} is here twice" } }
+      seen.add(place)
+      current = place
+      continue
+    }
+
+    place = current else fail BadScript { line, reason: "expected a heading, such as [shop.0]" }
+    if content.strip_prefix("<") is some(quote) {
+      if not is_quote_of(quote, messages[place], font) {
+        fail BadScript { line, reason: "this isn't what {messages[place].id} says in this game" }
+      }
+    } else if content.strip_prefix(">")?.trim() is some(words) {
+      if words.is_empty() { continue }
+      if edit translations[place] is some(earlier) {
+        earlier.add(" {words}")
+      } else {
+        translations[place] = words
+      }
+    } else {
+      fail BadScript { line, reason: "expected a [heading], or a line that starts with <, > or #" }
+    }
+  }
+
+  translations
 }
