@@ -9,7 +9,7 @@ pub data Message {
   id: Text,     // its table and its place there, such as shop.2
   bank: Size,   // its bank's place in the map
   slot: Size,   // where its pointer is in the file
-  start: Size,  // where the original message is in the file
+  start: Size,  // where its first byte is in the file
   tokens: List<Token>,
 }
 

@@ -75,7 +75,7 @@ fn Attempt.finished(self) -> List<Size>? {
   rooms
 }
 
-fn indexes(count: Size) -> List<Size> { List.filled_by(count, index => index) }
+pub fn indexes(count: Size) -> List<Size> { List.filled_by(count, index => index) }
 
 type Search = found(List<Size>) | impossible | gave_up
 

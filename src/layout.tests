@@ -1,0 +1,37 @@
+import ./fixtures { small_font }
+import ./notation
+
+// Places the texts in a room of 6 bytes at 10, and one of 4 bytes at 20.
+fn starts(texts: [Str]) -> List<Size> {
+  messages = texts.map(text => Message {
+    id: text,
+    bank: 0,
+    slot: 0,
+    start: 10,
+    tokens: notation.parse(text, small_font()),
+  })
+
+  rooms = [Region { start: 10, end: 16 }, Region { start: 20, end: 24 }]
+  place(messages, rooms).map(message => message.start)
+}
+
+test "messages follow one another, and overflow into another room" {
+  expect starts(["aa", "mm", "iii"]) == [10, 13, 20]
+}
+
+test "copies and tails take no room of their own" {
+  expect starts(["mi", "aaami", "aaami", "", "ami"]) == [13, 10, 10, 15, 12]
+}
+
+test "a message that only begins another has its own bytes" {
+  expect starts(["aaami", "aaa"]) == [10, 20]
+}
+
+test "a shortage names what's left out" {
+  expect starts(["aaaaa", "mmm", "i"]) fails Shortage {
+    needed: 12,
+    available: 10,
+    left_out: [("i", 2)],
+    is_certain: true,
+  }
+}
