@@ -30,6 +30,12 @@ pub data Bank {
 // Where a pointer leads in the file, which may be outside the bank.
 pub fn Bank.offset_of(self, pointer: u16) -> Int { @span.start + Int(pointer) - Int(@base) }
 
+pub fn Bank.pointer_to(self, offset: Size) -> u16 {
+  require @span.has(offset)
+
+  u16(Int(@base) + offset - @span.start)
+}
+
 pub type LineCount = Int where it >= 1
 
 pub data TextBox { width: Width, lines: LineCount }

@@ -48,8 +48,7 @@ fn build_game() -> List<u8> {
     var slot = bank.tables[0].region.start, offset = bank.regions[0].start
     for message in dialogue[index] {
       for part in message.trim_prefix("^").split('^') {
-        pointer = u16(Int(bank.base) + offset - bank.span.start)
-        bytes[slot..slot + pointer_size].copy_from(pointer.le_bytes())
+        bytes[slot..slot + pointer_size].copy_from(bank.pointer_to(offset).le_bytes())
         slot += pointer_size
 
         stored = encoding.encode(notation.parse(part, map.font))

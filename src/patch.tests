@@ -1,0 +1,37 @@
+import ./map_file
+
+const blank_game: List<u8> = List.filled(12, u8(9))
+
+fn tiny_map() -> GameMap {
+  map_file.parse(
+    "box 9 1\nspace 1\nbank b 4..12 0xFFF8\ntable t 1 1\ntext 6..8\nspare 8..9\nspare 10..12",
+    12,
+  )
+}
+
+fn hi_at(start: Size) -> Message {
+  Message { id: "t.0", bank: 0, slot: 1, start, tokens: [:letter('h'), :letter('i')] }
+}
+
+test "a message and its pointer are written, and nothing else" {
+  patched = apply(blank_game, tiny_map(), [hi_at(6)])
+  expect patched == [9, 0xFA, 0xFF, 9, 9, 9, 'h', 'i', 0, 9, 9, 9]
+  expect is_in_game(hi_at(6), patched, tiny_map().banks[0])
+}
+
+test "the last pointer reaches a bank's last byte" {
+  patched = apply(blank_game, tiny_map(), [Message { ..hi_at(11), tokens: [] }])
+  expect patched == [9, 0xFF, 0xFF, 9, 9, 9, 9, 9, 9, 9, 9, 0]
+}
+
+test "a wrong pointer, letter or end code is noticed" {
+  var patched = apply(blank_game, tiny_map(), [hi_at(6)])
+  patched[each(1, 2, 6, 7, 8)] ^= 1
+  expect not is_in_game(hi_at(6), patched, tiny_map().banks[0])
+}
+
+test "a message that starts or ends outside its bank doesn't count" {
+  bank = tiny_map().banks[0]
+  expect not is_in_game(hi_at(3), [9, 0xF7, 0xFF, 'h', 'i', 0, 9, 9, 9, 9, 9, 9], bank)
+  expect not is_in_game(hi_at(10), [9, 0xFE, 0xFF, 9, 9, 9, 9, 9, 9, 9, 'h', 'i', 0], bank)
+}
