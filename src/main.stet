@@ -1,9 +1,12 @@
 // The command line and the files. No other module reads or writes anything.
 import cli
 import io
+import printf
 import ./extract { Message }
 import ./game_map { GameMap }
+import ./insert
 import ./map_file
+import ./report
 import ./sample
 import ./script
 
@@ -12,15 +15,26 @@ type Command =
   | sample(folder: cli.File)  // write a sample game, its map and a Basque script
   // write the dialogue as a script to translate
   | export(game: cli.File, map: cli.File, ExportOptions)
+  // fit a script's translations into a copy of the game, or list the shortfalls
+  | insert(game: cli.File, map: cli.File, script: cli.File, InsertOptions)
 
 data ExportOptions {
   out: cli.File?,  // a new file for the script, in place of standard output
 }
 
+data InsertOptions {
+  out: cli.File,  // where to write the patched game
+}
+
 Command is cli.Cli
 ExportOptions is cli.Cli { out as "-o --out" }
+InsertOptions is cli.Cli { out as "-o --out" }
 
-type Failure = bad_input(Text) | cant_write(Text)
+type Failure = falls_short(count: Size) | bad_input(Text) | cant_write(Text)
+
+// The only thing that can replace a file is a game that was patched with no shortfall.
+claim before io.save(_, contents) { last insert.insert returned patched and patched == contents }
+claim never uses files except [files.read, io.save, io.save_new, io.make_folders, io.sync_parent]
 
 data Game { bytes: List<u8>, map: GameMap, messages: List<Message> }
 
@@ -77,14 +91,49 @@ fn export_script(game: Game, out: cli.File?) {
   }
 }
 
+fn refuse_if_input(out: cli.File, inputs: [cli.File]) {
+  for input in inputs {
+    is_same = io.is_same_file(out.path(), input.path()) catch e {
+      fail Failure.bad_input("{e.unquoted()}")
+    }
+
+    if is_same {
+      fail Failure.bad_input("--out would overwrite {input.text()}")
+    }
+  }
+}
+
+fn insert_script(game: Game, source: cli.File, out: cli.File) {
+  text = read_text(source)
+  translations = script.read_translations(text, game.messages, game.map.font) catch bad {
+    fail Failure.bad_input("{source.text()}: {bad}")
+  }
+
+  patched = insert.insert(game.bytes, game.map, game.messages, translations) catch shortfalls {
+    for line in report.lines(shortfalls.list, game.map) {
+      Console.print(printf.replace_control_chars(line))
+    }
+
+    fail Failure.falls_short(shortfalls.list.size)
+  }
+
+  io.save(out.path(), patched) catch e { fail Failure.cant_write("{e.unquoted()}") }
+  done = translations.count(translation => translation is not none)
+  Console.print("Wrote {out.text()}, with {done} of {translations.size} messages translated.")
+}
+
 fn run(command: Command) {
   match command {
     :sample(folder) => write_sample(folder.path())
     :export(game, map, options) => export_script(load_game(game, map), options.out)
+    :insert(game, map, source, options) => {
+      refuse_if_input(options.out, [game, map, source])
+      insert_script(load_game(game, map), source, options.out)
+    }
   }
 }
 
-fn report(exit_code: u8, message: Str) -> u8 {
+fn complain(exit_code: u8, message: Str) -> u8 {
   io.print_error("reinsert: {message}")
   exit_code
 }
@@ -93,8 +142,10 @@ fn main() -> u8 {
   command = cli.read<Command>("reinsert") catch e { return cli.report(e) }
   run(command) catch failure {
     return match failure {
-      :bad_input(message) => report(2, message)
-      :cant_write(message) => report(3, message)
+      :falls_short(count) =>
+        complain(1, "{count.with_noun("shortfall", "shortfalls")}, so nothing was written")
+      :bad_input(message) => complain(2, message)
+      :cant_write(message) => complain(3, message)
     }
   }
 

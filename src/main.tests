@@ -1,5 +1,7 @@
 // These tests run the real main on a simulated machine.
-import server/scenarios { CommandResult, read_file, read_file_bytes, run_command, write_file }
+import server/scenarios {
+  CommandResult, check_all_or_nothing, read_file, read_file_bytes, run_command, write_file,
+}
 
 // Runs a test's commands on a machine that has the sample's files.
 fn with_sample(scene: fn()) {
@@ -67,4 +69,101 @@ test "a game or a map that can't be used is named" with scenarios {
     write_file("blank", List.filled(0x800, u8(0)))
     expect run_command(command) == CommandResult { exit_code: 2, stderr: "reinsert: {complaint}\n" }
   })
+}
+
+test "the sample's Basque goes in, and comes out wrapped" with scenarios {
+  with_sample(() => {
+    expect run_command("insert game map basque -o new")
+      == CommandResult { stdout: "Wrote new, with 10 of 10 messages translated.\n" }
+    expect run_command("export new map").stdout.lines().filter_map(line => line.strip_prefix("< "))
+      == [
+        `{name 0}, esna zaitez!{pause 30}{line}Itsasargia ilunpean geratu da.`,
+        `Eraman ezazu {name 1}{line}zurekin. Zorte on!`,
+        `Zorte on!`,
+        `Ongi etorri Begoñaren dendara!{pause 15}{line}Olio pixka bat behar duzu?`,
+        `Olio gehiago behar al duzu?`,
+        `Ez daukazu hori erosteko adina{line}diru.`,
+        `Ez daukazu hori erosteko adina{line}diru.`,
+        `Nor dabil hor?{pause 60}{box}A, {name 0} eta {name 1}{line}zarete.`,
+        `Ekaitzak sugarra itzali du.{line}Piztu ezazue berriro,{line}arrantzaleen ontziak portura{box}itzuli baino lehen!`,
+        `Mila esker, {name 0}.`,
+      ]
+  })
+}
+
+test "every shortfall is listed, and the last patched game is kept" with scenarios {
+  faulty = """
+    [elder.0]
+    > Esna zaitez!
+    [elder.2]
+    > ¡Zorte on!
+    [shop.1]
+    > Itsasargizainarenarengandikoarekin
+    [keeper.1]
+    > {"su ".repeat(60)}
+    [keeper.2]
+    > \{name 0} {"ba ".repeat(20)}
+    """
+  listed = """
+    elder.0: the translation loses \{name 0}, \{pause 30}
+    elder.2: the font has no '¡' (U+00A1)
+    shop.1: "Itsasargizainarenarengandikoarekin" is 148 pixels wide, but the box is 132
+    bank lighthouse: needs 273 bytes and has 224, so it's 49 short
+      keeper.1: no room for its 180 bytes
+
+    """
+  with_sample(() => {
+    write_file("faulty", faulty)
+    write_file("new", "the last one")
+    expect run_command("insert game map faulty -o new") == CommandResult {
+      exit_code: 1,
+      stdout: listed,
+      stderr: "reinsert: 4 shortfalls, so nothing was written\n",
+    }
+
+    expect read_file("new") == "the last one"
+  })
+}
+
+test "a message can't be split, or moved to another bank's room" with scenarios {
+  listed = """
+    bank lighthouse: needs 195 bytes and has 224, but a message can't be split between regions
+      keeper.1: no room for its 150 bytes
+
+    """
+  with_sample(() => {
+    write_file("long", "\u{feff}[keeper.1]\n> {"su ".repeat(50)}")
+    expect run_command("insert game map long -o new") == CommandResult {
+      exit_code: 1,
+      stdout: listed,
+      stderr: "reinsert: 1 shortfall, so nothing was written\n",
+    }
+
+    expect read_file_bytes("new") is none
+  })
+}
+
+test "insert doesn't overwrite what it reads" with scenarios {
+  name = each("game", "map", "basque")
+  with_sample(() => {
+    before = read_file_bytes(name)
+    expect run_command("insert game map basque -o ./{name}")
+      == CommandResult { exit_code: 2, stderr: "reinsert: --out would overwrite {name}\n" }
+    expect read_file_bytes(name) == before
+  })
+}
+
+test "a script isn't inserted into a game that says something else" with scenarios {
+  with_sample(() => {
+    expect run_command("insert game map basque -o new").exit_code == 0
+    expect run_command("insert new map basque -o newer") == CommandResult {
+      exit_code: 2,
+      stderr: "reinsert: basque: line 4: this isn't what elder.0 says in this game\n",
+    }
+  })
+}
+
+test "whatever fails, a file is written whole or not at all" with scenarios {
+  command = each("insert game map basque -o new", "export game map -o script")
+  with_sample(() => check_all_or_nothing(command))
 }

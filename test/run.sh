@@ -23,3 +23,20 @@ expect_text out usage
 
 expect_exit 0 "$PROGRAM" sample demo
 expect_text demo/game.bin 'The lighthouse is dark.'
+
+expect_exit 0 "$PROGRAM" export demo/game.bin demo/game.map -o script.txt
+expect_exit 0 "$PROGRAM" insert demo/game.bin demo/game.map script.txt -o same.bin
+cmp demo/game.bin same.bin
+
+expect_exit 0 "$PROGRAM" insert demo/game.bin demo/game.map demo/basque.txt -o basque.bin
+expect_exit 0 "$PROGRAM" export basque.bin demo/game.map
+expect_text out 'Begoñaren dendara!{pause 15}{line}Olio'
+
+printf '[keeper.2]\n> Mila esker.\n' > faulty.txt
+expect_exit 1 "$PROGRAM" insert demo/game.bin demo/game.map faulty.txt -o faulty.bin
+expect_text out 'keeper.2: the translation loses {name 0}'
+test ! -e faulty.bin
+
+ln -s demo/game.bin link.bin
+expect_exit 2 "$PROGRAM" insert demo/game.bin demo/game.map demo/basque.txt -o link.bin
+cmp demo/game.bin same.bin

@@ -1,0 +1,44 @@
+// The list of shortfalls, as a translator reads it.
+import ./game_map { GameMap }
+import ./insert { Shortfall }
+import ./layout { Shortage }
+import ./notation
+import ./translate { Refusal }
+
+fn describe_refusal(refusal: Refusal, map: GameMap) -> Text {
+  match refusal {
+    :unreadable(mistake) => "{mistake}"
+    :lost_codes(codes) =>
+      "the translation loses {codes.map(code => notation.show_token(code, map.font)).join(", ")}"
+    :too_wide(wide) => "\"{notation.show(wide.word, map.font)}\" is {wide.width} pixels wide, but the box is {map.box.width}"
+  }
+}
+
+fn describe_shortage(shortage: Shortage) -> Text {
+  cause = if shortage.needed > shortage.available {
+    "so it's {shortage.needed - shortage.available} short"
+  } else if shortage.is_certain {
+    "but a message can't be split between regions"
+  } else {
+    "but the search gave up before it found an arrangement"
+  }
+
+  "needs {shortage.needed} bytes and has {shortage.available}, {cause}"
+}
+
+pub fn lines(shortfalls: [Shortfall], map: GameMap) -> List<Text> {
+  var out = List<Text>()
+  for shortfall in shortfalls {
+    match shortfall {
+      :refused(id, refusal) => out.push("{id}: {describe_refusal(refusal, map)}")
+      :no_room(bank, shortage) => {
+        out.push("bank {bank}: {describe_shortage(shortage)}")
+        for (id, size) in shortage.left_out {
+          out.push("  {id}: no room for its {size.with_noun("byte", "bytes")}")
+        }
+      }
+    }
+  }
+
+  out
+}
