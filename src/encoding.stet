@@ -68,6 +68,13 @@ fn first_token(bytes: [u8]) -> (Token, Size)? {
   }
 
   claim if bytes.starts_with([end_code]) { succeeds and result is none }
+  claim if succeeds {
+    if result is some((token, size)) {
+      size <= bytes.size and bytes[..size] == token_bytes(token)
+    } else {
+      bytes.starts_with([end_code])
+    }
+  }
 
   match bytes {
     [encoding.end_code, ..] => none
@@ -84,6 +91,9 @@ fn first_token(bytes: [u8]) -> (Token, Size)? {
 // Reads the message at the start of `bytes`, as the game would. A code's argument may be zero, so
 // the end can't be found by searching for the end code.
 pub fn decode(bytes: [u8]) -> List<Token> {
+  // Nothing in the message is skipped or made up.
+  claim if succeeds { bytes.starts_with(stored(result)) }
+
   // A stored message reads back whole, whatever follows it.
   claim every message: List<Token> {
     if bytes.starts_with(stored(message)) { succeeds and result == message }
@@ -91,6 +101,7 @@ pub fn decode(bytes: [u8]) -> List<Token> {
 
   var tokens = List<Token>(), rest = bytes
   loop {
+    invariant bytes == tokens.flat_map(token_bytes) + rest
     invariant every message: List<Token> {
       if bytes.starts_with(stored(message)) {
         tokens.is_prefix_of(message) and rest.starts_with(stored(message[tokens.size..]))

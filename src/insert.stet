@@ -3,8 +3,10 @@ import ./encoding { Token, stored }
 import ./extract { Message }
 import ./game_map { GameMap }
 import ./layout { Shortage }
+import ./notation
 import ./patch { changes_only_declared, reaches }
-import ./translate { Refusal }
+import ./translate { Refusal, keeps_codes }
+import ./wrap { content, stays_in_box }
 
 pub type Shortfall = refused(id: Text, Refusal) | no_room(bank: Text, Shortage)
 
@@ -12,6 +14,16 @@ pub data Shortfalls { list: List<Shortfall> }
 
 // What the patched game should say.
 fn wording(message: Message, translation: Text?, map: GameMap) -> List<Token> {
+  claim if succeeds {
+    if translation is some(text) {
+      keeps_codes(message.tokens, result)
+        and stays_in_box(result, map.font, map.box)
+        and content(result) == content(notation.parse(text, map.font))
+    } else {
+      result == message.tokens
+    }
+  }
+
   text = translation else return message.tokens
   translate.translate(message.tokens, text, map.font, map.box)
 }

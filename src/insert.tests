@@ -1,6 +1,5 @@
 import random
 import ./map_file
-import ./notation
 import ./sample
 import ./script
 
