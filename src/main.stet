@@ -84,7 +84,7 @@ fn export_script(game: Game, out: cli.File?) {
     if out is some(file) {
       save_without_replacing(file.path(), text)
     } else {
-      io.write_stdout(text)
+      io.with_stdout(print => print(text))
     }
   } catch e {
     fail Failure.cant_write("{e.unquoted()}")

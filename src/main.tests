@@ -1,6 +1,7 @@
 // These tests run the real main on a simulated machine.
 import server/scenarios {
-  CommandResult, check_all_or_nothing, read_file, read_file_bytes, run_command, write_file,
+  CommandResult, check_all_or_nothing, check_concurrent, read_file, read_file_bytes, run_command,
+  start_command, write_file,
 }
 
 // Runs a test's commands on a machine that has the sample's files.
@@ -166,4 +167,17 @@ test "a script isn't inserted into a game that says something else" with scenari
 test "whatever fails, a file is written whole or not at all" with scenarios {
   command = each("insert game map basque -o new", "export game map -o script")
   with_sample(() => check_all_or_nothing(command))
+}
+
+test "two commands with one output act as if one ran after the other" with scenarios {
+  other = each("insert game map basque -o new", "export game map -o new")
+  with_sample(() => check_concurrent("insert game map basque -o new", other))
+}
+
+test "a reader that goes away ends an export quietly" with scenarios {
+  with_sample(() => {
+    process = start_command("export game map")
+    process.close_output()
+    expect process.wait_for_exit(1m) == 141
+  })
 }
