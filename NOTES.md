@@ -16,3 +16,21 @@
 5. I get a whole patched file or a list of shortfalls, and never a half-patched game.
 6. My only copy of the game, my map and my translations are never overwritten by a command that reads
    them, nor by an export or a sample.
+
+## Other rules
+- Regions that touch count as one. Otherwise a message has to lie in a single text or spare region.
+- A message that equals another in its bank, or the end of another, shares that one's bytes.
+- A bank whose messages are all unchanged isn't touched. In other banks any message may move, and
+  bytes that no message needs keep their old values.
+- A message with no translation isn't rewrapped.
+- A run of spaces becomes one, and spaces at the ends of a line are dropped. A `{line}` on a box's
+  last line starts a new box. Words are never hyphenated.
+- A translation may add pauses, and the names of any players that the map declares.
+- A refused translation isn't counted in its bank's bytes, so mending it can reveal a lack of room.
+- A script's `<` lines may be left out, but one that differs from the game stops the insertion, as
+  does an unknown or repeated heading.
+- A map is refused if banks overlap, or if any tables or regions do.
+- A game is refused if a pointer doesn't lead to a whole message, in the map's font, inside its bank's
+  text and spare regions. To skip a null pointer, declare a table on each side of it.
+- `insert` replaces an existing output, unless it's one of its three inputs. `export` and `sample`
+  refuse to replace a file that holds anything else.
