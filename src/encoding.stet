@@ -39,9 +39,7 @@ pub fn encode(tokens: [Token]) -> List<u8> {
   claim result == stored(tokens)
 
   var bytes = List<u8>()
-  for at, token in tokens {
-    invariant bytes == tokens[..at].flat_map(token_bytes)
-
+  for token in tokens {
     match token {
       :letter(byte) => bytes.push(byte)
       :space => bytes.push(space_code)

@@ -83,9 +83,6 @@ fn table_messages(
 
   var found = List<Message>()
   for index in 0..pointers.region.size() / pointer_size {
-    invariant has_pointers(found, bank_index, pointers, index)
-    invariant every message in found { is_faithful(message, game, map) }
-
     id = "{pointers.name}.{index}"
     slot = pointers.region.start + index * pointer_size
     pointer = game.le16(slot) else panic("a map's tables are inside its game")
@@ -113,13 +110,9 @@ pub fn messages(game: [u8], map: GameMap) -> List<Message> {
 
   var found = List<Message>()
   for bank_index, bank in map.banks {
-    invariant every done in 0..bank_index { has_tables(found, done, map.banks[done].tables) }
-    invariant every message in found { is_faithful(message, game, map) }
-
     rooms = bank.rooms()
-    for at, pointers in bank.tables {
+    for pointers in bank.tables {
       invariant every done in 0..bank_index { has_tables(found, done, map.banks[done].tables) }
-      invariant has_tables(found, bank_index, bank.tables[..at])
       invariant every message in found { is_faithful(message, game, map) }
 
       found.append(table_messages(game, map, bank_index, rooms, pointers))

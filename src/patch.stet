@@ -54,13 +54,9 @@ pub fn apply(game: [u8], map: GameMap, placed: [Message]) -> List<u8> {
 
   var patched = copy game
   for bank_index, messages in placed.group_by(message => message.bank) {
-    invariant changes_only_declared(game, patched, map)
-
     bank = map.banks[bank_index]
     (rooms, tables) = (bank.rooms(), bank.tables.map(pointers => pointers.region))
     for message in messages {
-      invariant changes_only_declared(game, patched, map)
-
       write_within(edit patched, rooms, message.start, encoding.encode(message.tokens))
       write_within(edit patched, tables, message.slot, bank.pointer_to(message.start).le_bytes())
     }

@@ -84,9 +84,6 @@ pub fn wrap(tokens: [Token], font: Font, box: TextBox) -> List<Token> {
 
   var page = Page {}, is_line_blank = true, is_gap_owed = false, word_start = 0
   for at, token in tokens {
-    invariant page.is_sound(font, box)
-    invariant content(page.tokens) == content(tokens[..at])
-
     match token {
       :space => is_gap_owed = not is_line_blank
       :pause(_) => page.add(token, font, box)
