@@ -75,8 +75,8 @@ Checked on every run before the file is saved, with a proof that the checks are 
 - Each pointer reaches its own complete message within its bank.
 
 Only tested:
-- Reading maps and scripts (widths and codes in braces included), writing scripts and shortfalls,
-  and the command line.
+- Reading maps and scripts (codes in braces included), looking up widths, writing scripts and
+  shortfalls, and that the command hands the right game and messages to the proved parts.
 - That good translations are accepted, lines are as full as they can be, and messages that can fit
   do. In a very tight bank the search can give up, and the shortfall then says so.
 - That inputs aren't overwritten, and that a crash or a power cut leaves no half-written file.
