@@ -10,6 +10,17 @@ pub fn Region.size(self) -> Size { @end - @start }
 
 pub fn Region.has(self, offset: Int) -> Bool { @start <= offset < @end }
 
+// No byte is in both.
+pub spec fn Region.is_apart_from(self, other: Region) -> Bool {
+  @end <= other.start or other.end <= @start
+}
+
+pub spec fn are_apart(regions: [Region]) -> Bool {
+  every i, one in regions {
+    every j, other in regions { i == j or one.is_apart_from(other) }
+  }
+}
+
 pub Region is Shown {
   fn text(self) -> Text { "{hex(@start)}..{hex(@end)}" }
 }
@@ -27,6 +38,18 @@ pub data Bank {
   regions: List<Region> = [],  // its text and spare regions
 }
 
+// Its text, spare and pointer regions.
+pub spec fn Bank.declared(self) -> List<Region> { @regions + @tables.map(each => each.region) }
+
+// The bank and its tables are inside the file, its regions are inside it, and there's a 16-bit
+// pointer to each of its bytes.
+pub spec fn Bank.is_sound(self, game_size: Int) -> Bool {
+  @span.end <= game_size
+    and @base + (@span.end - 1 - @span.start) <= 0xFFFF
+    and (every region in @regions { @span.start <= region.start < region.end <= @span.end })
+    and (every pointers in @tables { pointers.region.end <= game_size })
+}
+
 // Where a pointer leads in the file, which may be outside the bank.
 pub fn Bank.offset_of(self, pointer: u16) -> Int { @span.start + Int(pointer) - Int(@base) }
 
@@ -41,6 +64,13 @@ pub type LineCount = Int where it >= 1
 pub data TextBox { width: Width, lines: LineCount }
 
 pub data GameMap { box: TextBox, font: Font, banks: List<Bank> }
+
+// Each bank is sound, no two banks overlap, and nor do any two tables or regions.
+pub spec fn GameMap.is_sound(self, game_size: Int) -> Bool {
+  (every bank in @banks { bank.is_sound(game_size) })
+    and are_apart(@banks.map(bank => bank.span))
+    and are_apart(@banks.flat_map(bank => bank.declared()))
+}
 
 // Returns the stretches that can hold messages, in order. Regions that touch make one room, since a
 // message can run from one into the next.

@@ -2,7 +2,7 @@
 import unicode
 import ./encoding { Letter }
 import ./font { Font }
-import ./game_map { Bank, GameMap, Region, Table, TextBox, pointer_size }
+import ./game_map { Bank, GameMap, Region, Table, TextBox, are_apart, pointer_size }
 
 // A mistake that isn't on one line has no line number.
 pub data BadMap { line: Int? = none, reason: Text }
@@ -21,6 +21,7 @@ type Draft {
   banks: List<Bank> = [],
   declared: Set<Text> = Set(),  // what may appear only once, such as "box" or "bank town"
 }
+  claim every bank in @banks { bank.is_sound(@game_size) }
 
 fn refuse(reason: Str) -> never { fail BadMap { reason } }
 
@@ -108,6 +109,8 @@ table usage(keyword: Str) -> Str {
 }
 
 fn Draft.add_line(edit self, words: [Str]) {
+  claim @game_size == old @game_size
+
   match words {
     [] => {}
     [first, ..] if first.starts_with("#") => {}
@@ -136,8 +139,15 @@ fn Draft.add_line(edit self, words: [Str]) {
 }
 
 fn refuse_overlaps(what: Str, regions: [Region]) {
+  claim if succeeds { are_apart(regions) }
+  claim if are_apart(regions) and regions.all(region => region.size() > 0) { succeeds }
+
   sorted = regions.sorted_by(region => region.start)
   for at in 1..sorted.size {
+    invariant every i in 0..min(at, sorted.size) {
+      every j in 0..i { sorted[j].end <= sorted[i].start }
+    }
+
     if sorted[at].start < sorted[at - 1].end {
       refuse("the {what} {sorted[at - 1]} and {sorted[at]} overlap")
     }
@@ -145,6 +155,8 @@ fn refuse_overlaps(what: Str, regions: [Region]) {
 }
 
 pub fn parse(text: Str, game_size: Size) -> GameMap {
+  claim if succeeds { result.is_sound(game_size) }
+
   var draft = Draft { game_size }
   for index, line in text.lines() {
     draft.add_line(line.words().list()) catch bad { fail BadMap { ..bad, line: index + 1 } }

@@ -1,3 +1,5 @@
+import random
+
 const small_map = """
   # A comment
   box 20 2
@@ -34,6 +36,10 @@ fn complaint(text: Str) -> Text? {
 test "a line that's wrong is refused" {
   (line, expected) = each(
     ("box 20 2", "line 11: box is declared twice"),
+    ("space 2", "line 11: space is declared twice"),
+    ("names 2 9", "line 11: names is declared twice"),
+    ("bank town 0x50..0x60 0", "line 11: bank town is declared twice"),
+    ("spar 1..2", "line 11: expected box, space, names, letters, bank, table, text or spare"),
     ("table inn 0x50 1", "line 11: table inn is declared twice"),
     ("table shop 0x50", "line 11: expected table NAME START COUNT"),
     ("table shop 0xFE 2", "line 11: this runs past the end of the game, at 0x0100"),
@@ -58,6 +64,7 @@ test "a map that lacks something is refused" {
   expect complaint("box 1 1") == "there's no space line"
   expect complaint("box 1 1\nspace 1") == "there's no bank"
   expect complaint("text 0..1") == "line 1: a region has to come after its bank"
+  expect complaint("table t 0 1") == "line 1: a table has to come after its bank"
 }
 
 test "a huge number is refused wherever it stands" {
@@ -65,4 +72,57 @@ test "a huge number is refused wherever it stands" {
   (a, b) = each((huge, "0x50"), ("0x50", huge), (huge, huge))
   line = each("table t {a} {b}", "bank b {a}..{b} {a}", "text {a}..{b}", "letters {a} {b} x")
   expect complaint(small_map + line) is some(text) and text.starts_with("line 11: ")
+}
+
+// A bank of about 12 bytes, whose parts nearly touch and nearly reach each limit.
+fn borderline_bank(edit rng: random.Rng, name: Str, start: Size) -> Bank {
+  slips = List.filled_by(8, _ => if rng.chance(0.2) { rng.below(3) - 1 } else { 0 })
+  table_start = start + 4 + slips[0]
+  Bank {
+    name,
+    span: Region { start: start + slips[1], end: start + 12 + slips[2] },
+    base: u16(0x10000 - 12 + slips[3]),
+    tables: [Table { name, region: Region { start: table_start, end: table_start + 4 } }],
+    regions: [
+      Region { start: start + 8 + slips[4], end: start + 12 + slips[5] },
+      Region { start: start + slips[6], end: start + 4 + slips[7] },
+    ],
+  }
+}
+
+// Judges the banks a byte at a time.
+fn is_sound_by_hand(banks: [Bank], game_size: Size) -> Bool {
+  for offset in 0..2 * game_size {
+    var bank_count = 0, use_count = 0
+    for bank in banks {
+      in_regions = bank.regions.count(region => region.has(offset))
+      use_count += in_regions + bank.tables.count(each => each.region.has(offset))
+      if bank.span.has(offset) {
+        if offset >= game_size or offset - bank.span.start + bank.base > 0xFFFF { return false }
+        bank_count += 1
+      } else if in_regions > 0 {
+        return false
+      }
+    }
+
+    if bank_count > 1 or use_count > 1 { return false }
+  }
+
+  true
+}
+
+test "a sound map is read exactly, and one that's a byte out is refused" (seed: u32) {
+  var rng = random.new(seed), text = "box 1 1\nspace 1\n"
+  banks = [borderline_bank(edit rng, "high", 13), borderline_bank(edit rng, "low", 1)]
+  for bank in banks {
+    text.add("bank {bank.name} {bank.span} {bank.base}\n")
+    text.add("table {bank.name} {bank.tables[0].region.start} 2\n")
+    text.add("spare {bank.regions[0]}\ntext {bank.regions[1]}\n")
+  }
+
+  if is_sound_by_hand(banks, 25) {
+    expect parse(text, 25).banks == banks
+  } else {
+    expect parse(text, 25) fails BadMap { .. }
+  }
 }
