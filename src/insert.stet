@@ -6,7 +6,7 @@ import ./layout { Shortage }
 import ./notation
 import ./patch { changes_only_declared, reaches }
 import ./translate { Refusal, keeps_codes }
-import ./wrap { content, stays_in_box }
+import ./wrap { is_wrapping }
 
 pub type Shortfall = refused(id: Text, Refusal) | no_room(bank: Text, Shortage)
 
@@ -17,8 +17,7 @@ fn wording(message: Message, translation: Text?, map: GameMap) -> List<Token> {
   claim if succeeds {
     if translation is some(text) {
       keeps_codes(message.tokens, result)
-        and stays_in_box(result, map.font, map.box)
-        and content(result) == content(notation.parse(text, map.font))
+        and is_wrapping(notation.parse(text, map.font), result, map.font, map.box)
     } else {
       result == message.tokens
     }

@@ -3,7 +3,7 @@ import ./encoding { Token }
 import ./font { Font }
 import ./game_map { TextBox }
 import ./notation
-import ./wrap { TooWide, content, stays_in_box }
+import ./wrap { TooWide, is_wrapping, words_fit }
 
 pub type Refusal = unreadable(notation.Mistake) | lost_codes(List<Token>) | too_wide(TooWide)
 
@@ -46,11 +46,15 @@ fn lost_codes(original: [Token], translated: [Token]) -> List<Token> {
 }
 
 pub fn translate(original: [Token], text: Str, font: Font, box: TextBox) -> List<Token> {
-  claim if succeeds {
-    keeps_codes(original, result) and stays_in_box(result, font, box)
-  }
+  claim if succeeds { keeps_codes(original, result) }
+  claim if succeeds { is_wrapping(notation.parse(text, font), result, font, box) }
 
-  claim if succeeds { content(result) == content(notation.parse(text, font)) }
+  // A translation that can be read, keeps its codes and has no word that's too wide is accepted.
+  claim if notation.parse(text, font) returns written
+      and keeps_codes(original, written)
+      and words_fit(written, font, box) {
+    succeeds
+  }
 
   tokens = notation.parse(text, font) catch mistake { fail Refusal.unreadable(mistake) }
   lost = lost_codes(original, tokens)

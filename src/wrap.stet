@@ -1,4 +1,6 @@
 // Breaks a translation into lines and boxes by the widths of its letters.
+part proofs/wrap
+
 import ./encoding { Token }
 import ./font { Font }
 import ./game_map { TextBox }
@@ -27,7 +29,7 @@ spec fn lines_used(tokens: [Token]) -> Int {
 }
 
 // At no point does the game draw past the right or the bottom of the box.
-pub spec fn stays_in_box(tokens: [Token], font: Font, box: TextBox) -> Bool {
+spec fn stays_in_box(tokens: [Token], font: Font, box: TextBox) -> Bool {
   tokens.is_empty()
     or (pixels_used(tokens, font) <= box.width
       and lines_used(tokens) <= box.lines
@@ -35,8 +37,69 @@ pub spec fn stays_in_box(tokens: [Token], font: Font, box: TextBox) -> Bool {
 }
 
 // The letters, pauses and names.
-pub spec fn content(tokens: [Token]) -> List<Token> {
+spec fn content(tokens: [Token]) -> List<Token> {
   tokens.filter(token => token is :letter(_) | :pause(_) | :name(_))
+}
+
+// The words that a player reads. A pause draws nothing, so it neither makes a word nor ends one.
+spec fn words(tokens: [Token]) -> List<List<Token>> { runs(tokens).filter(run => run.size > 0) }
+
+spec fn runs(tokens: [Token]) -> List<List<Token>> {
+  tokens
+    .filter(token => token is not :pause(_))
+    .split_where(token => token is :space | :line | :box)
+}
+
+spec fn word_width(word: [Token], font: Font) -> Int { word.sum(token => font.width(token)) }
+
+pub spec fn words_fit(tokens: [Token], font: Font, box: TextBox) -> Bool {
+  every word in words(tokens) { word_width(word, font) <= box.width }
+}
+
+type Position = line_start | in_word | after_word
+
+spec fn position_after(tokens: [Token]) -> Position {
+  last = tokens.last() else return :line_start
+  earlier = position_after(tokens[..tokens.size - 1])
+  match last {
+    :letter(_) | :name(_) => :in_word
+    :line | :box => :line_start
+    :space if earlier is :in_word => :after_word
+    :space | :pause(_) => earlier
+  }
+}
+
+// The tokens with one space before each word that follows another on its line, and no other spaces.
+spec fn single_spaced(tokens: [Token]) -> List<Token> {
+  last = tokens.last() else return []
+  earlier = tokens[..tokens.size - 1]
+  match last {
+    :space => single_spaced(earlier)
+    :letter(_) | :name(_) if position_after(earlier) is :after_word =>
+      single_spaced(earlier) + [:space, last]
+    else => single_spaced(earlier) + [last]
+  }
+}
+
+// Each token is still in its place, except that a space may have become a line break. A line break
+// starts a new box if, and only if, it's on a box's last line.
+spec fn only_adds_breaks(written: [Token], wrapped: [Token], box: TextBox) -> Bool {
+  wrapped.size == written.size and every at, token in written {
+    wrapped[at] == as_shown(token, wrapped[..at], box)
+      or (token is :space and wrapped[at] == as_shown(:line, wrapped[..at], box))
+  }
+}
+
+spec fn as_shown(token: Token, earlier: [Token], box: TextBox) -> Token {
+  if token is :line and lines_used(earlier) == box.lines { :box } else { token }
+}
+
+// All that `wrap` claims of its result.
+pub spec fn is_wrapping(written: [Token], wrapped: [Token], font: Font, box: TextBox) -> Bool {
+  stays_in_box(wrapped, font, box)
+    and content(wrapped) == content(written)
+    and words(wrapped) == words(written)
+    and only_adds_breaks(single_spaced(written), wrapped, box)
 }
 
 // The boxes so far.
@@ -53,8 +116,11 @@ spec fn Page.is_sound(self, font: Font, box: TextBox) -> Bool {
 fn Page.add(edit self, token: Token, font: Font, box: TextBox) {
   proved require @is_sound(font, box) and @pixels + font.width(token) <= box.width
   claim @is_sound(font, box)
+  claim words(@tokens) == with_token(words(old @tokens), position_after(old @tokens), token)
   claim content(@tokens) == content(old @tokens) + content([token])
+  claim @tokens == old @tokens + [as_shown(token, old @tokens, box)]
 
+  proof words_after(@tokens, as_shown(token, @tokens, box))
   if token is :box or (token is :line and @line == box.lines) {
     @tokens.push(:box)
     (@pixels, @line) = (0, 1)
@@ -82,8 +148,34 @@ pub fn wrap(tokens: [Token], font: Font, box: TextBox) -> List<Token> {
   // No letter, pause or name is lost, added or moved.
   claim if succeeds { content(result) == content(tokens) }
 
+  // No two words are joined, and none is split.
+  claim if succeeds { words(result) == words(tokens) }
+
+  // Each forced break stays where it was written, and a new one only takes the place of a space.
+  claim if succeeds { only_adds_breaks(single_spaced(tokens), result, box) }
+
+  // Only a word that's wider than the box stops it.
+  claim if words_fit(tokens, font, box) { succeeds }
+
   var page = Page {}, is_line_blank = true, is_gap_owed = false, word_start = 0
   for at, token in tokens {
+    invariant page.is_sound(font, box)
+    invariant content(page.tokens) == content(tokens[..at])
+    invariant is_line_blank == (position_after(tokens[..at]) is :line_start)
+    invariant is_gap_owed == (position_after(tokens[..at]) is :after_word)
+    invariant (position_after(page.tokens) is :in_word) == not is_line_blank
+    invariant only_adds_breaks(single_spaced(tokens[..at]), page.tokens, box)
+    invariant words(page.tokens) == words(tokens[..at])
+    invariant if is_line_blank { page.pixels == 0 }
+    invariant is_line_blank
+      or is_gap_owed
+      or page.pixels == last_run_width(tokens[..at], font)
+      or page.pixels + width_ahead(tokens[at..], font) <= box.width
+
+    proof last_run_width_after(tokens[..at], token, font)
+    prove tokens[at..][1..] == tokens[at + 1..]
+    prove tokens[..at + 1] == tokens[..at] + [token]
+    proof words_after(tokens[..at], token)
     match token {
       :space => is_gap_owed = not is_line_blank
       :pause(_) => page.add(token, font, box)
@@ -94,11 +186,13 @@ pub fn wrap(tokens: [Token], font: Font, box: TextBox) -> List<Token> {
       :letter(_) | :name(_) => {
         if is_line_blank or is_gap_owed { word_start = at }
         if is_gap_owed {
+          proof width_up_to_gap(tokens[at..], first_word(tokens[at..]).size, font)
           needed = font.space_width + width_of(first_word(tokens[at..]), font)
           page.add(if page.pixels + needed <= box.width { :space } else { :line }, font, box)
         }
 
         if page.pixels + font.width(token) > box.width {
+          proof stays_too_wide(tokens, at + 1, font, box)
           word = first_word(tokens[word_start..])
           fail TooWide { word, width: width_of(word, font) }
         }

@@ -1,4 +1,4 @@
-import ./fixtures { small_font }
+import ./fixtures { Piece, small_font, tokens_of }
 import ./notation
 
 // In the small font, i is 1 pixel wide, a space 2, a 3, m 5 and a name 9.
@@ -24,6 +24,23 @@ test "a name has room for the widest one" {
 
 test "forced breaks are kept, but can't run off the bottom" {
   expect wrapped(`a{box}a{line}a{line}a`) == `a{box}a{line}a{box}a`
+}
+
+test "forced breaks are kept at the ends, and side by side" {
+  expect wrapped(`{line}a {box}{box} {line}{line}a{line}`) == `{line}a{box}{box}{line}{box}a{line}`
+  expect wrapped("") == "" and wrapped("  ") == ""
+}
+
+test "wrapping an exported translation again changes nothing" (
+  pieces: List<Piece>,
+  height: FewLines,
+) {
+  once = wrapped(notation.show(tokens_of(pieces), small_font()), 30, height) catch TooWide(wide) {
+    expect wide.width > 30
+    return
+  }
+
+  expect wrapped(once, 30, height) == once
 }
 
 test "extra spaces are dropped" { expect wrapped(`  a   a {line} a `) == `a a{line}a` }
