@@ -1,7 +1,7 @@
 // Follows each of a game's pointers to its message.
 import ./encoding { Token, stored }
 import ./font { Font }
-import ./game_map { GameMap, Region, Table, hex, pointer_size }
+import ./game_map { Bank, GameMap, Region, Table, hex, pointer_size }
 import ./notation
 
 // What one pointer reaches. Two pointers into the same bytes make two messages.
@@ -23,7 +23,14 @@ pub BadPointer is Shown {
 data Unreadable { reason: Text }
 
 fn read_message(game: [u8], rooms: [Region], start: Int, font: Font) -> List<Token> {
+  proved require every room in rooms { room.end <= game.size }
+  claim never panics
   claim if succeeds { appears_at(game, stored(result), start) }
+  claim if succeeds {
+    any room in rooms {
+      room.start <= start and start + stored(result).size <= room.end
+    }
+  }
 
   room = rooms.first_where(room => room.has(start))
     else fail Unreadable { reason: "it points outside its bank's text and spare regions" }
@@ -45,17 +52,49 @@ fn read_message(game: [u8], rooms: [Region], start: Int, font: Font) -> List<Tok
   tokens
 }
 
+// The message's pointer is in one of the bank's tables, and all of its bytes are in the bank's text
+// and spare regions.
+pub spec fn Message.belongs_in(self, bank: Bank) -> Bool {
+  (any pointers in bank.tables {
+    pointers.region.start <= @slot and @slot + 2 <= pointers.region.end
+  }) and every offset in @start..@start + stored(@tokens).size { bank.has_text_at(offset) }
+}
+
 // The message is just what its pointer leads to.
-spec fn is_faithful(message: Message, game: [u8], map: GameMap) -> Bool {
+pub spec fn Message.is_stored(self, game: [u8], bank: Bank) -> Bool {
+  pointer = game.le16(@slot) else return false
+  @start == bank.span.start + pointer - bank.base and appears_at(game, stored(@tokens), @start)
+}
+
+pub spec fn is_faithful(message: Message, game: [u8], map: GameMap) -> Bool {
   bank = map.banks.get(message.bank) else return false
-  pointer = game.le16(message.slot) else return false
-  appears_at(game, stored(message.tokens), bank.span.start + pointer - bank.base)
+  message.belongs_in(bank) and message.is_stored(game, bank)
+}
+
+// No two of them share a byte of a pointer.
+pub spec fn have_own_pointers(found: [Message]) -> Bool {
+  every i, one in found {
+    every j, other in found {
+      i == j or one.slot + 2 <= other.slot or other.slot + 2 <= one.slot
+    }
+  }
+}
+
+// There's just one message for each pointer in the map, and it's what the game has there.
+pub spec fn is_dialogue(found: [Message], game: [u8], map: GameMap) -> Bool {
+  (every bank_index, bank in map.banks { has_tables(found, bank_index, bank.tables) })
+    and (every message in found { is_faithful(message, game, map) })
+    and have_own_pointers(found)
+}
+
+pub spec fn Message.is_entry(self, pointers: Table, index: Int) -> Bool {
+  @slot == pointers.region.start + 2 * index and @id == "{pointers.name}.{index}"
 }
 
 spec fn has_pointers(found: [Message], bank_index: Int, pointers: Table, count: Int) -> Bool {
   every index in 0..count {
     any message in found {
-      message.bank == bank_index and message.slot == pointers.region.start + 2 * index
+      message.bank == bank_index and message.is_entry(pointers, index)
     }
   }
 }
@@ -73,6 +112,18 @@ fn table_messages(
   rooms: [Region],
   pointers: Table,
 ) -> List<Message> {
+  proved require bank_index < map.banks.size and map.banks[bank_index].tables.has(pointers)
+  proved require pointers.region.end <= game.size, every room in rooms { room.end <= game.size }
+  proved require every room in rooms {
+    every offset in room.start..room.end { map.banks[bank_index].has_text_at(offset) }
+  }
+
+  claim if succeeds {
+    result.size == pointers.region.size() / 2 and every index, message in result {
+      message.bank == bank_index and message.is_entry(pointers, index)
+    }
+  }
+
   claim if succeeds {
     has_pointers(result, bank_index, pointers, pointers.region.size() / 2)
   }
@@ -81,8 +132,17 @@ fn table_messages(
     every message in result { is_faithful(message, game, map) }
   }
 
+  claim never panics
+
   var found = List<Message>()
   for index in 0..pointers.region.size() / pointer_size {
+    invariant found.size == index
+    invariant every at, message in found {
+      message.bank == bank_index and message.is_entry(pointers, at)
+    }
+
+    invariant every message in found { is_faithful(message, game, map) }
+
     id = "{pointers.name}.{index}"
     slot = pointers.region.start + index * pointer_size
     pointer = game.le16(slot) else panic("a map's tables are inside its game")
@@ -99,21 +159,45 @@ fn table_messages(
 
 // Returns a message for each pointer, in the map's order.
 pub fn messages(game: [u8], map: GameMap) -> List<Message> {
-  // No pointer is overlooked, and each is read as the game would read it.
-  claim if succeeds {
-    every bank_index, bank in map.banks { has_tables(result, bank_index, bank.tables) }
-  }
+  proved require map.is_sound(game.size)
 
-  claim if succeeds {
-    every message in result { is_faithful(message, game, map) }
-  }
+  // No pointer is overlooked or repeated, and each is read as the game would read it.
+  claim if succeeds { is_dialogue(result, game, map) }
+  claim never panics
 
+  proof game_map.each_byte_has_one_use(map, game.size)
   var found = List<Message>()
   for bank_index, bank in map.banks {
+    invariant every done in 0..bank_index { has_tables(found, done, map.banks[done].tables) }
+    invariant every message in found {
+      is_faithful(message, game, map) and message.bank < bank_index
+    }
+
+    invariant have_own_pointers(found)
+
+    prove every message in found {
+      map.banks[message.bank].owns(message.slot) and map.banks[message.bank].owns(message.slot + 1)
+    }
+
+    prove every message in found {
+      not bank.owns(message.slot) and not bank.owns(message.slot + 1)
+    }
+
     rooms = bank.rooms()
-    for pointers in bank.tables {
+    for at, pointers in bank.tables {
       invariant every done in 0..bank_index { has_tables(found, done, map.banks[done].tables) }
-      invariant every message in found { is_faithful(message, game, map) }
+      invariant has_tables(found, bank_index, bank.tables[..at])
+      invariant every message in found {
+        is_faithful(message, game, map) and message.bank <= bank_index
+      }
+
+      invariant have_own_pointers(found)
+      invariant every message in found {
+        every later in at..bank.tables.size {
+          not bank.tables[later].region.has(message.slot)
+            and not bank.tables[later].region.has(message.slot + 1)
+        }
+      }
 
       found.append(table_messages(game, map, bank_index, rooms, pointers))
     }

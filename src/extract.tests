@@ -3,6 +3,14 @@ import ./sample
 
 fn sample_map() -> GameMap { map_file.parse(sample.map_text, sample.game().size) }
 
+test "each pointer has one message, in the map's order" {
+  found = messages(sample.game(), sample_map())
+  expect found.map(message => message.slot)
+    == [0x100, 0x102, 0x104, 0x106, 0x108, 0x10A, 0x10C, 0x40, 0x42, 0x44]
+  expect found.map(message => message.id).join(" ")
+    == "elder.0 elder.1 elder.2 shop.0 shop.1 shop.2 shop.3 keeper.0 keeper.1 keeper.2"
+}
+
 test "a pointer into the middle of a message has a message of its own" {
   map = sample_map()
   found = messages(sample.game(), map)

@@ -1,4 +1,6 @@
 // Where a game keeps its dialogue, and how it draws it.
+part proofs/game_map
+
 import ./font { Font, Width }
 
 pub const pointer_size = 2
@@ -41,6 +43,31 @@ pub data Bank {
 // Its text, spare and pointer regions.
 pub spec fn Bank.declared(self) -> List<Region> { @regions + @tables.map(each => each.region) }
 
+// The byte is in one of its text or spare regions.
+pub spec fn Bank.has_text_at(self, offset: Int) -> Bool {
+  any region in @regions { region.start <= offset < region.end }
+}
+
+pub spec fn Bank.has_table_at(self, offset: Int) -> Bool {
+  any pointers in @tables { pointers.region.start <= offset < pointers.region.end }
+}
+
+pub spec fn Bank.owns(self, offset: Int) -> Bool { @has_text_at(offset) or @has_table_at(offset) }
+
+pub spec fn Bank.has_no_overlaps(self) -> Bool {
+  are_apart(@regions)
+    and are_apart(@tables.map(each => each.region))
+    and every offset: Int { not (@has_text_at(offset) and @has_table_at(offset)) }
+}
+
+pub spec fn share_no_bytes(banks: [Bank]) -> Bool {
+  every i, one in banks {
+    every j, other in banks {
+      i == j or every offset: Int { not (one.owns(offset) and other.owns(offset)) }
+    }
+  }
+}
+
 // The bank and its tables are inside the file, its regions are inside it, and there's a 16-bit
 // pointer to each of its bytes.
 pub spec fn Bank.is_sound(self, game_size: Int) -> Bool {
@@ -72,6 +99,12 @@ pub spec fn GameMap.is_sound(self, game_size: Int) -> Bool {
     and are_apart(@banks.flat_map(bank => bank.declared()))
 }
 
+spec fn are_in_order(rooms: [Region]) -> Bool {
+  every at, room in rooms {
+    every earlier in 0..at { rooms[earlier].end < room.start }
+  }
+}
+
 // Returns the stretches that can hold messages, in order. Regions that touch make one room, since a
 // message can run from one into the next.
 pub fn Bank.rooms(self) -> List<Region> {
@@ -81,8 +114,43 @@ pub fn Bank.rooms(self) -> List<Region> {
     }
   }
 
+  claim every room in result {
+    any region in @regions { region.end == room.end }
+  }
+
+  // No byte of a region is wasted.
+  claim every offset: Int {
+    if @has_text_at(offset) {
+      any room in result { room.has(offset) }
+    }
+  }
+
+  // Rooms neither overlap nor touch.
+  spec is_tidy = are_apart(@regions) and every region in @regions { region.start < region.end }
+  claim if is_tidy { are_in_order(result) }
+
   var rooms = List<Region>()
-  for region in @regions.sorted_by(region => region.start) {
+  sorted = @regions.sorted_by(region => region.start)
+  prove if is_tidy {
+    are_apart(sorted) and every region in sorted { region.start < region.end }
+  }
+
+  for at, region in sorted {
+    invariant every room in rooms {
+      every offset in room.start..room.end { @has_text_at(offset) }
+    }
+
+    invariant every done in sorted[..at] {
+      any room in rooms { room.start <= done.start and done.end <= room.end }
+    }
+
+    invariant if rooms.last() is some(last) { at > 0 and last.end == sorted[at - 1].end }
+    invariant every room in rooms {
+      any each in @regions { each.end == room.end }
+    }
+
+    invariant if is_tidy { are_in_order(rooms) }
+
     if rooms.last() is some(last) and last.end == region.start {
       rooms[rooms.size - 1] = Region { start: last.start, end: region.end }
     } else {
