@@ -1,6 +1,6 @@
 // Fits a script's translations into the game, or finds all that's in the way.
 import ./encoding { Token, stored }
-import ./extract { Message }
+import ./extract { Message, is_dialogue }
 import ./game_map { GameMap }
 import ./layout { Shortage }
 import ./notation
@@ -30,6 +30,7 @@ fn wording(message: Message, translation: Text?, map: GameMap) -> List<Token> {
 // Returns the patched game. There's one translation, or none, for each message.
 pub fn insert(game: [u8], map: GameMap, messages: [Message], translations: [Text?]) -> List<u8> {
   require translations.size == messages.size
+  proved require map.is_sound(game.size), is_dialogue(messages, game, map)
 
   // Bytes outside the declared regions never change.
   claim if succeeds { changes_only_declared(game, result, map) }
@@ -52,6 +53,8 @@ pub fn insert(game: [u8], map: GameMap, messages: [Message], translations: [Text
       }
     }
 
+    invariant every each in reworded { starts_in_its_bank(each, map) }
+
     tokens = wording(message, translations[at], map) catch refusal {
       shortfalls.push(:refused(message.id, refusal))
       continue
@@ -71,6 +74,10 @@ pub fn insert(game: [u8], map: GameMap, messages: [Message], translations: [Text
   patched
 }
 
+spec fn starts_in_its_bank(message: Message, map: GameMap) -> Bool {
+  map.banks.get(message.bank) is some(bank) and bank.has_text_at(message.start)
+}
+
 // A bank that already says what it should is left exactly as it is.
 fn place_changed_banks(
   game: [u8],
@@ -78,8 +85,11 @@ fn place_changed_banks(
   reworded: [Message],
   edit shortfalls: List<Shortfall>,
 ) -> List<Message> {
+  proved require map.is_sound(game.size),
+    every message in reworded { starts_in_its_bank(message, map) }
   claim shortfalls.size >= old shortfalls.size
 
+  proof game_map.each_byte_has_one_use(map, game.size)
   var placed = List<Message>()
   for bank_index, messages in reworded.group_by(message => message.bank) {
     bank = map.banks[bank_index]

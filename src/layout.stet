@@ -1,8 +1,10 @@
 // Decides where in its bank each message goes.
-import ./encoding
+part proofs/layout
+
+import ./encoding { stored }
 import ./extract { Message }
-import ./game_map { Region }
-import ./packing { Item, indexes }
+import ./game_map { Region, are_apart }
+import ./packing { Item, fits, indexes, load }
 
 pub data Shortage {
   needed: Int,
@@ -11,14 +13,44 @@ pub data Shortage {
   is_certain: Bool,              // false if the search gave up, and an arrangement may exist
 }
 
+// All of the message's bytes are in one room.
+pub spec fn lies_in(message: Message, rooms: [Region]) -> Bool {
+  any room in rooms {
+    room.start <= message.start and message.start + stored(message.tokens).size <= room.end
+  }
+}
+
+// Wherever the two overlap they have the same bytes, so writing one can't damage the other.
+pub spec fn can_coexist(one: Message, other: Message) -> Bool {
+  every at, byte in stored(one.tokens) {
+    if stored(other.tokens).get(one.start + at - other.start) is some(theirs) { theirs == byte }
+  }
+}
+
 // Returns each message's host, which is a message that ends with all of its bytes. Only those that
 // are their own hosts take up room. Sorting by reversed bytes puts a tail just before such a
 // message.
 fn find_hosts(encoded: [List<u8>]) -> List<Size> {
+  claim never panics
+  claim result.size == encoded.size
+  claim every index, host in result {
+    host < encoded.size and result[host] == host and encoded[host].ends_with(encoded[index])
+  }
+
   backward = encoded.map(bytes => bytes.reversed())
   order = indexes(encoded.size).sorted_by(index => backward[index][..])
   var hosts = indexes(encoded.size)
+  prove order.all_distinct(index => index) and every index in order { index < encoded.size }
   for rank in reverse 1..order.size {
+    invariant hosts.size == encoded.size
+    invariant every index, host in hosts {
+      host < encoded.size and hosts[host] == host and encoded[host].ends_with(encoded[index])
+    }
+
+    invariant every waiting in 0..rank - 1 {
+      every index, host in hosts { (host == order[waiting]) == (index == order[waiting]) }
+    }
+
     (tail, next) = (order[rank - 1], order[rank])
     if encoded[next].ends_with(encoded[tail]) { hosts[tail] = hosts[next] }
   }
@@ -26,11 +58,95 @@ fn find_hosts(encoded: [List<u8>]) -> List<Size> {
   hosts
 }
 
-// Returns the messages with their new starts. Each has to start in one of the rooms already.
+fn own_hosts(hosts: [Size]) -> List<Size> {
+  claim result.all_distinct(index => index)
+  claim every index in result { index < hosts.size }
+  claim every index, host in hosts {
+    if host == index { result.has(host) }
+  }
+
+  all = indexes(hosts.size)
+  prove every index, host in hosts {
+    if host == index { all[index] == host }
+  }
+
+  all.filter(index => hosts[index] == index)
+}
+
+// Puts each room's items one after another. Returns where they end, by their indexes in `whole`.
+fn find_ends(
+  whole: [Size],
+  items: [Item],
+  chosen_rooms: [Size],
+  rooms: [Region],
+) -> Map<Size, Size> {
+  proved require whole.size == items.size and whole.all_distinct(index => index)
+  proved require are_apart(rooms), fits(items, rooms.map(room => room.size()), chosen_rooms)
+  claim every item, index in whole {
+    result.has(index)
+      and any room in rooms { room.start + items[item].size <= result[index] <= room.end }
+  }
+
+  claim every i, one in whole {
+    every j, other in whole {
+      i == j
+        or result[one] + items[j].size <= result[other]
+        or result[other] + items[i].size <= result[one]
+    }
+  }
+
+  proof items_follow_one_another(items, chosen_rooms, rooms)
+  var next_free = rooms.map(room => room.start), ends = Map<Size, Size>()
+  for item, room in chosen_rooms {
+    invariant next_free.size == rooms.size
+    invariant every at, each in rooms {
+      next_free[at] == each.start + load(items, chosen_rooms[..item], at)
+    }
+
+    invariant every done in 0..item {
+      ends.get(whole[done]) is some(end) and end == end_of(done, items, chosen_rooms, rooms)
+    }
+
+    prove chosen_rooms[..item + 1][..item] == chosen_rooms[..item]
+    next_free[room] += items[item].size
+    ends[whole[item]] = next_free[room]
+  }
+
+  ends
+}
+
+// Returns the messages with their new starts.
 pub fn place(messages: [Message], rooms: [Region]) -> List<Message> {
+  proved require are_apart(rooms)
+  proved require every message in messages {
+    any room in rooms { room.has(message.start) }
+  }
+
+  // Every message is placed, and only its start changes.
+  claim if succeeds {
+    result.size == messages.size
+      and every at, moved in result { moved == Message { ..messages[at], start: moved.start } }
+  }
+
+  claim if succeeds {
+    every moved in result { lies_in(moved, rooms) }
+  }
+
+  claim if succeeds {
+    every one in result {
+      every other in result { can_coexist(one, other) }
+    }
+  }
+
+  // A shortage always names a message to shorten.
+  claim if fails Shortage { left_out, .. } { not left_out.is_empty() }
+
+  // A total would have to pass 2^63 bytes to overflow.
+  claim never panics except [prelude.Slice.sum]
+
   encoded = messages.map(message => encoding.encode(message.tokens))
   hosts = find_hosts(encoded)
-  whole = indexes(messages.size).filter(index => hosts[index] == index)
+  whole = own_hosts(hosts)
   items = whole.map(index => Item {
     size: encoded[index].size,
     home: rooms.find_where(room => room.has(messages[index].start))
@@ -46,12 +162,23 @@ pub fn place(messages: [Message], rooms: [Region]) -> List<Message> {
     }
   }
 
-  var next_free = rooms.map(room => room.start), ends = Map<Size, Size>()
-  for item, room in chosen_rooms {
-    next_free[room] += items[item].size
-    ends[whole[item]] = next_free[room]
+  ends = find_ends(whole, items, chosen_rooms, rooms)
+  prove every host in hosts { whole.has(host) }
+  prove every host in hosts {
+    ends.has(host)
+      and any room in rooms { room.start + encoded[host].size <= ends[host] <= room.end }
   }
 
+  prove every one in hosts {
+    every other in hosts {
+      one == other
+        or ends[one] + encoded[other].size <= ends[other]
+        or ends[other] + encoded[one].size <= ends[one]
+    }
+  }
+
+  prove every at, host in hosts { encoded[at].size <= encoded[host].size <= ends[host] }
+  prove every at, message in messages { encoded[at] == stored(message.tokens) }
   indexes(messages.size)
     .map(index => Message { ..messages[index], start: ends[hosts[index]] - encoded[index].size })
 }

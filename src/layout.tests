@@ -27,6 +27,12 @@ test "a message that only begins another has its own bytes" {
   expect starts(["aaami", "aaa"]) == [10, 20]
 }
 
+test "a tail may start at another message's argument" {
+  // The pause's argument is the byte of the letter a, and the name's is the byte of a line break.
+  expect starts([`{pause 97}m`, "am"]) == [10, 11]
+  expect starts([`{name 1}`, `{line}`]) == [10, 11]
+}
+
 test "a shortage names what's left out" {
   expect starts(["aaaaa", "mmm", "i"]) fails Shortage {
     needed: 12,

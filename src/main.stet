@@ -2,7 +2,7 @@
 import cli
 import io
 import printf
-import ./extract { Message }
+import ./extract { Message, is_dialogue }
 import ./game_map { GameMap }
 import ./insert
 import ./map_file
@@ -36,7 +36,8 @@ type Failure = falls_short(count: Size) | bad_input(Text) | cant_write(Text)
 claim before io.save(_, contents) { last insert.insert returned patched and patched == contents }
 claim never uses files except [files.read, io.save, io.save_new, io.make_folders, io.sync_parent]
 
-data Game { bytes: List<u8>, map: GameMap, messages: List<Message> }
+type Game { bytes: List<u8>, map: GameMap, messages: List<Message> }
+  claim @map.is_sound(@bytes.size) and is_dialogue(@messages, @bytes, @map)
 
 fn read_text(file: cli.File) -> Text {
   text = io.read_text(file.path()) catch e { fail Failure.bad_input("{e.unquoted()}") }

@@ -29,7 +29,7 @@ pub spec fn load(items: [Item], rooms: [Int], room: Int) -> Int {
 }
 
 // Each item has a room, and no room holds more than its capacity.
-spec fn fits(items: [Item], capacities: [Size], rooms: [Size]) -> Bool {
+pub spec fn fits(items: [Item], capacities: [Size], rooms: [Size]) -> Bool {
   rooms.size == items.size
     and (every room in rooms { room < capacities.size })
     and every room, capacity in capacities { load(items, rooms, room) <= capacity }
