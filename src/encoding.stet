@@ -35,6 +35,22 @@ spec fn token_bytes(token: Token) -> List<u8> {
 // A complete message, as the game stores it.
 pub spec fn stored(tokens: [Token]) -> List<u8> { tokens.flat_map(token_bytes) + [end_code] }
 
+// The same bytes can't be read as two different messages.
+pub proof fn reads_one_way(bytes: [u8], one: [Token], other: [Token]) {
+  require bytes.starts_with(stored(one)), bytes.starts_with(stored(other))
+  claim one == other
+
+  if one.size > 0 { prove stored(one) == token_bytes(one[0]) + stored(one[1..]) }
+  if other.size > 0 {
+    prove stored(other) == token_bytes(other[0]) + stored(other[1..])
+  }
+
+  if one.size > 0 and other.size > 0 {
+    prove one[0] == other[0]
+    reads_one_way(bytes[token_bytes(one[0]).size..], one[1..], other[1..])
+  }
+}
+
 pub fn encode(tokens: [Token]) -> List<u8> {
   claim result == stored(tokens)
 

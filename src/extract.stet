@@ -52,12 +52,17 @@ fn read_message(game: [u8], rooms: [Region], start: Int, font: Font) -> List<Tok
   tokens
 }
 
+pub spec fn Message.has_pointer_in(self, bank: Bank) -> Bool {
+  any pointers in bank.tables {
+    pointers.region.start <= @slot and @slot + 2 <= pointers.region.end
+  }
+}
+
 // The message's pointer is in one of the bank's tables, and all of its bytes are in the bank's text
 // and spare regions.
 pub spec fn Message.belongs_in(self, bank: Bank) -> Bool {
-  (any pointers in bank.tables {
-    pointers.region.start <= @slot and @slot + 2 <= pointers.region.end
-  }) and every offset in @start..@start + stored(@tokens).size { bank.has_text_at(offset) }
+  @has_pointer_in(bank)
+    and every offset in @start..@start + stored(@tokens).size { bank.has_text_at(offset) }
 }
 
 // The message is just what its pointer leads to.

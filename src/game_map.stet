@@ -99,7 +99,7 @@ pub spec fn GameMap.is_sound(self, game_size: Int) -> Bool {
     and are_apart(@banks.flat_map(bank => bank.declared()))
 }
 
-spec fn are_in_order(rooms: [Region]) -> Bool {
+pub spec fn are_in_order(rooms: [Region]) -> Bool {
   every at, room in rooms {
     every earlier in 0..at { rooms[earlier].end < room.start }
   }

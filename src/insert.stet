@@ -1,10 +1,12 @@
 // Fits a script's translations into the game, or finds all that's in the way.
+part proofs/insert
+
 import ./encoding { Token, stored }
-import ./extract { Message, is_dialogue }
+import ./extract { Message, have_own_pointers, is_dialogue }
 import ./game_map { GameMap }
 import ./layout { Shortage }
 import ./notation
-import ./patch { changes_only_declared, reaches }
+import ./patch { can_be_written, changes_only_declared, reaches }
 import ./translate { Refusal, keeps_codes }
 import ./wrap { is_wrapping }
 
@@ -66,16 +68,46 @@ pub fn insert(game: [u8], map: GameMap, messages: [Message], translations: [Text
   placed = place_changed_banks(game, map, reworded, edit shortfalls)
   if not shortfalls.is_empty() { fail Shortfalls { list: shortfalls } }
 
+  prove have_own_pointers(reworded)
+  prove every at, message in reworded { is_faithful_if_reached(message, game, map) } by {
+    unchanged_if_reached(messages[at], message, game, map)
+  }
+
+  write_and_read_back(game, map, reworded, placed)
+}
+
+spec fn is_reached(message: Message, game: [u8], map: GameMap) -> Bool {
+  map.banks.get(message.bank) is some(bank)
+    and reaches(game, bank, message.slot, stored(message.tokens))
+}
+
+fn write_and_read_back(
+  game: [u8],
+  map: GameMap,
+  reworded: [Message],
+  placed: [Message],
+) -> List<u8> {
+  proved require map.is_sound(game.size), can_be_written(placed, map)
+  proved require every message in reworded {
+    is_provided_for(message, placed, game, map) and is_faithful_if_reached(message, game, map)
+  }
+
+  claim changes_only_declared(game, result, map)
+  claim every message in reworded { is_reached(message, result, map) }
+
+  // The last check never fails, so the claims above don't rest on it.
+  claim never panics
+
   patched = patch.apply(game, map, placed)
+  prove every message in reworded { is_reached(message, patched, map) } by {
+    reached_after_writing(message, placed, game, patched, map)
+  }
+
   if not reworded.all(message => patch.is_in_game(message, patched, map.banks[message.bank])) {
     panic("a pointer in the patched game doesn't reach its message")
   }
 
   patched
-}
-
-spec fn starts_in_its_bank(message: Message, map: GameMap) -> Bool {
-  map.banks.get(message.bank) is some(bank) and bank.has_text_at(message.start)
 }
 
 // A bank that already says what it should is left exactly as it is.
@@ -88,14 +120,66 @@ fn place_changed_banks(
   proved require map.is_sound(game.size),
     every message in reworded { starts_in_its_bank(message, map) }
   claim shortfalls.size >= old shortfalls.size
+  claim if have_own_pointers(reworded) { can_be_written(result, map) }
+  claim if shortfalls.is_empty() {
+    every message in reworded { is_provided_for(message, result, game, map) }
+  }
+
+  // A total would have to pass 2^63 bytes to overflow.
+  claim never panics except [prelude.Slice.sum]
 
   proof game_map.each_byte_has_one_use(map, game.size)
   var placed = List<Message>()
-  for bank_index, messages in reworded.group_by(message => message.bank) {
+  groups = reworded.group_by(message => message.bank)
+  for bank_index, messages in groups {
+    invariant shortfalls.size >= old shortfalls.size
+    invariant every moved in placed { not _rest.has(moved.bank) }
+    invariant if have_own_pointers(reworded) { can_be_written(placed, map) }
+    invariant if shortfalls.is_empty() {
+      every message in reworded {
+        _rest.has(message.bank) or is_provided_for(message, placed, game, map)
+      }
+    }
+
+    prove reworded.has(messages[0]) and messages[0].bank == bank_index
+    prove every message in messages {
+      message.bank == bank_index and starts_in_its_bank(message, map)
+    }
+
+    prove if have_own_pointers(reworded) { have_own_pointers(messages) } by {
+      bank_has_own_pointers(reworded, bank_index)
+    }
+
+    prove every message in reworded {
+      if message.bank == bank_index { messages.has(message) }
+    }
+
     bank = map.banks[bank_index]
-    if messages.all(message => patch.is_in_game(message, game, bank)) { continue }
-    placed.append(layout.place(messages, bank.rooms())) catch shortage {
+    if messages.all(message => patch.is_in_game(message, game, bank)) {
+      prove every message in messages { is_reached(message, game, map) }
+      prove every message in messages { is_provided_for(message, placed, game, map) }
+      continue
+    }
+
+    moved = layout.place(messages, bank.rooms()) catch shortage {
       shortfalls.push(:no_room(bank.name, shortage))
+      continue
+    }
+
+    prove every at, message in messages { is_same_but_for_start(moved[at], message) }
+    prove every message in moved { message.bank == bank_index and message.belongs_in(bank) }
+    prove if have_own_pointers(reworded) { can_be_written(moved, map) }
+    prove every message in messages {
+      any each in moved { is_same_but_for_start(each, message) }
+    }
+
+    spec before = placed
+    placed.append(moved)
+    prove every message in messages { is_provided_for(message, placed, game, map) }
+    prove every message in reworded {
+      if message.bank != bank_index and is_provided_for(message, before, game, map) {
+        is_provided_for(message, placed, game, map)
+      }
     }
   }
 
