@@ -14,16 +14,43 @@ pub type Shortfall = refused(id: Text, Refusal) | no_room(bank: Text, Shortage)
 
 pub data Shortfalls { list: List<Shortfall> }
 
-// What the patched game should say.
-fn wording(message: Message, translation: Text?, map: GameMap) -> List<Token> {
-  claim if succeeds {
-    if translation is some(text) {
-      keeps_codes(message.tokens, result)
-        and is_wrapping(notation.parse(text, map.font), result, map.font, map.box)
-    } else {
-      result == message.tokens
+// What's said is the translation, wrapped and with the original's codes. If there's no translation,
+// it's the original.
+spec fn is_wording(said: [Token], original: [Token], translation: Text?, map: GameMap) -> Bool {
+  text = translation else return said == original
+  notation.parse(text, map.font) returns written
+    and is_wrapping(written, said, map.font, map.box)
+    and keeps_codes(original, said)
+}
+
+// Each pointer in the map leads, within its bank, to the whole wording of the message that it led
+// to before. That message has the pointer's name, and the translation at its place in the list.
+pub spec fn has_every_pointer_right(
+  game: [u8],
+  patched: [u8],
+  map: GameMap,
+  messages: [Message],
+  translations: [Text?],
+) -> Bool {
+  translations.size == messages.size and every bank in map.banks {
+    every pointers in bank.tables {
+      every index in 0..(pointers.region.end - pointers.region.start) / 2 {
+        any at, message in messages {
+          message.is_entry(pointers, index)
+            and reaches(game, bank, message.slot, stored(message.tokens))
+            and any said: List<Token> {
+              reaches(patched, bank, message.slot, stored(said))
+                and is_wording(said, message.tokens, translations[at], map)
+            }
+        }
+      }
     }
   }
+}
+
+// What the patched game should say.
+fn wording(message: Message, translation: Text?, map: GameMap) -> List<Token> {
+  claim if succeeds { is_wording(result, message.tokens, translation, map) }
 
   text = translation else return message.tokens
   translate.translate(message.tokens, text, map.font, map.box)
@@ -39,19 +66,17 @@ pub fn insert(game: [u8], map: GameMap, messages: [Message], translations: [Text
 
   // No translation was refused, and each pointer reaches its own complete message within its bank.
   claim if succeeds {
-    every at, message in messages {
-      wording(message, translations[at], map) returns tokens
-        and map.banks.get(message.bank) is some(bank)
-        and reaches(result, bank, message.slot, stored(tokens))
-    }
+    has_every_pointer_right(game, result, map, messages, translations)
   }
+
+  claim if fails Shortfalls { list } { not list.is_empty() }
 
   var shortfalls = List<Shortfall>(), reworded = List<Message>()
   for at, message in messages {
     invariant if shortfalls.is_empty() {
-      reworded.size == at and every i in 0..at {
-        wording(messages[i], translations[i], map) returns tokens
-          and reworded[i] == Message { ..messages[i], tokens }
+      reworded.size == at and every i, each in reworded {
+        each == Message { ..messages[i], tokens: each.tokens }
+          and is_wording(each.tokens, messages[i].tokens, translations[i], map)
       }
     }
 
@@ -73,7 +98,16 @@ pub fn insert(game: [u8], map: GameMap, messages: [Message], translations: [Text
     unchanged_if_reached(messages[at], message, game, map)
   }
 
-  write_and_read_back(game, map, reworded, placed)
+  prove every message in messages { is_reached(message, game, map) } by {
+    faithful_is_reached(message, game, map, game.size)
+  }
+
+  patched = write_and_read_back(game, map, reworded, placed)
+  prove every at, message in messages {
+    reaches(patched, map.banks[message.bank], message.slot, stored(reworded[at].tokens))
+  }
+
+  patched
 }
 
 spec fn is_reached(message: Message, game: [u8], map: GameMap) -> Bool {

@@ -36,6 +36,27 @@ test "two pointers to one message are translated apart" {
   expect said(patched, "shop.2") == "You can't afford it." and said(patched, "shop.3") == "Ez."
 }
 
+test "a table between another bank's rooms is left alone" {
+  map_text = """
+    box 99 1
+    space 1
+    letters 0x61 1 ab
+    bank low 0..10 0
+    table low 0 1
+    text 2..4
+    spare 6..10
+    bank high 10..12 0x700
+    table high 4 1
+    text 10..12
+    """
+  game: List<u8> = [2, 0, 'a', 0, 0, 7, 9, 9, 9, 9, 'b', 0]
+  map = map_file.parse(map_text, game.size)
+  messages = extract.messages(game, map)
+  expect insert(game, map, messages, ["aba", none])
+    == [6, 0, 'a', 0, 0, 7, 'a', 'b', 'a', 0, 'b', 0]
+  expect insert(game, map, messages, ["abab", none]) fails Shortfalls { .. }
+}
+
 // Each bank has four pointers, 16 bytes of text, and two spare regions.
 const two_banks = """
   box 999 1
