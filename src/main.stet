@@ -4,8 +4,9 @@ import io
 import printf
 import ./extract { Message, is_dialogue }
 import ./game_map { GameMap }
-import ./insert
+import ./insert { has_every_pointer_right }
 import ./map_file
+import ./patch { changes_only_declared }
 import ./report
 import ./sample
 import ./script
@@ -34,6 +35,31 @@ type Failure = falls_short(count: Size) | bad_input(Text) | cant_write(Text)
 
 // The only thing that can replace a file is a game that was patched with no shortfall.
 claim before io.save(_, contents) { last insert.insert returned patched and patched == contents }
+
+// What's saved to --out is the named game, with only declared bytes changed, and with every pointer
+// in the named map leading to its wording in the named script.
+claim before io.save(out, contents) {
+  last cli.read<Command> returned command
+    and command is :insert(game_file, map_source, script_source, options)
+    and out == options.out.path()
+    and last io.read(game_path, _) returned game
+    and game_path == game_file.path()
+    and last map_file.parse(map_text, _) returned map
+    and (any read_text(file) returned text { identical(file, map_source) and text == map_text })
+    and last script.read_translations(script_text, messages, _) returned translations
+    and (any read_text(file) returned text {
+      identical(file, script_source) and text == script_text
+    })
+    and changes_only_declared(game, contents, map)
+    and has_every_pointer_right(game, contents, map, messages, translations)
+}
+
+// A file isn't replaced until the system has said that it's none of those that were read.
+claim before io.save(out, _) {
+  (every io.read(input, _) returned _ { io.is_same_file(out, input) returned false })
+    and every io.read_text(input, _) returned _ { io.is_same_file(out, input) returned false }
+}
+
 claim never uses files except [files.read, io.save, io.save_new, io.make_folders, io.sync_parent]
 
 type Game { bytes: List<u8>, map: GameMap, messages: List<Message> }
