@@ -14,11 +14,20 @@ pub type Font {
   chars: Map<Letter, Char> = Map(),
   letters: Map<Char, Letter> = Map(),
 }
+  // A letter that's exported as a character is inserted as the same byte, and the other way around.
+  claim every letter, char in @chars { @letters.get(char) == letter }
+  claim every char, letter in @letters { @chars.get(letter) == char }
 
 pub fn Font.new() -> Font { Font {} }
 
 // Returns false if the font already has the byte or the character.
 pub fn Font.add(edit self, letter: Letter, char: Char, width: Width) -> Bool {
+  claim result == ((old self).char(letter) is none and (old self).letter(char) is none)
+  claim if result { @letter(char) == letter and @width(:letter(letter)) == width }
+  claim every token: Token {
+    (result and token == :letter(letter)) or @width(token) == (old self).width(token)
+  }
+
   if @chars.has(letter) or @letters.has(char) { return false }
   @chars[letter] = char
   @letters[char] = letter
