@@ -36,6 +36,22 @@ test "two pointers to one message are translated apart" {
   expect said(patched, "shop.2") == "You can't afford it." and said(patched, "shop.3") == "Ez."
 }
 
+test "a message with no translation isn't rewrapped, even if it's too wide" {
+  map = map_file.parse(sample.map_text.replace("box 132 3", "box 20 1"), sample.game().size)
+  messages = extract.messages(sample.game(), map)
+  translations = script.read_translations("[shop.3]\n> Ez.", messages, map.font)
+  expect said(insert(sample.game(), map, messages, translations), "shop.2")
+    == "You can't afford it."
+}
+
+test "a refused translation isn't counted in its bank's bytes" {
+  long = "[keeper.1]\n> {"su ".repeat(48)}\n[keeper.2]\n> \{name 0} {"ba ".repeat(25)}\n"
+  expect sample_with(long) fails Shortfalls { list: [:no_room("lighthouse", _)] }
+  expect sample_with(long + "[keeper.0]\n> Nor?") fails Shortfalls {
+    list: [:refused("keeper.0", _)],
+  }
+}
+
 test "a table between another bank's rooms is left alone" {
   map_text = """
     box 99 1

@@ -92,6 +92,41 @@ test "the sample's Basque goes in, and comes out wrapped" with scenarios {
   })
 }
 
+test "a half-translated script is counted, and replaces the last patched game" with scenarios {
+  with_sample(() => {
+    write_file("half", "[shop.3]\n> Ez.\n[shop.2]\n>")
+    write_file("new", "the last one")
+    expect run_command("insert game map half -o new")
+      == CommandResult { stdout: "Wrote new, with 1 of 10 messages translated.\n" }
+    expect run_command("export new map").stdout.contains("[shop.3]\n< Ez.\n")
+  })
+}
+
+test "a patched game that can't be saved is reported" with scenarios {
+  with_sample(() => {
+    expect run_command("insert game map basque -o lost/new")
+      == CommandResult { exit_code: 3, stderr: "reinsert: lost/new: no such file or folder\n" }
+  })
+}
+
+test "insert needs to be told where to write" with scenarios {
+  with_sample(() => {
+    outcome = run_command("insert game map basque")
+    expect outcome.exit_code == 2 and outcome.stderr.contains("--out")
+    expect read_file_bytes("game") == sample.game()
+  })
+}
+
+test "a script can't send control characters to my terminal" with scenarios {
+  (text, exit_code) = each(("[shop.3]\n> \u{1b}", 1), ("[\u{1b}]", 2))
+  with_sample(() => {
+    write_file("odd", text)
+    outcome = run_command("insert game map odd -o new")
+    expect outcome.exit_code == exit_code
+      and not (outcome.stdout + outcome.stderr).contains("\u{1b}")
+  })
+}
+
 test "every shortfall is listed, and the last patched game is kept" with scenarios {
   faulty = """
     [elder.0]

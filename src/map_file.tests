@@ -23,6 +23,16 @@ test "a map gives the box, the font and the banks" {
   expect map.banks[0].tables == [Table { name: "inn", region: Region { start: 4, end: 10 } }]
 }
 
+test "a letter with a combining accent takes one byte" {
+  font = parse(small_map + "letters 0x90 4 u\u{308}z", 0x100).font
+  expect font.letter('ü') == 0x90 and font.letter('z') == 0x91
+}
+
+test "there can be a player for each value of a byte" {
+  expect parse(small_map.replace("names 2", "names 256"), 0x100).font.can_draw(:name(255))
+  expect complaint(small_map.replace("names 2", "names 257")) == "line 4: 257 isn't from 0 to 256"
+}
+
 test "regions that touch make one room" {
   expect parse(small_map, 0x100).banks[0].rooms()
     == [Region { start: 0x10, end: 0x28 }, Region { start: 0x30, end: 0x40 }]

@@ -14,11 +14,14 @@ test "a combining tilde makes the same letter" {
   expect parse("n\u{303}", small_font()) == [:letter(0x80)]
 }
 
+test "a tab is a space" { expect parse("\t", small_font()) == [:space] }
+
 test "each mistake is named" {
   (text, expected) = each(
     (`a{line`, `a { has no } to close it`),
     (`{wait}`, `{wait} isn't a control code`),
     (`{pause}`, `{pause} isn't a control code`),
+    (`{pause 3 0}`, `{pause 3 0} isn't a control code`),
     (`{pause 256}`, `{pause 256} isn't a control code`),
     (`{name 2}`, `the game has no {name 2}`),
     ("aç", "the font has no 'ç' (U+00E7)"),

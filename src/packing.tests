@@ -52,6 +52,12 @@ test "a message can't be split between rooms" {
   expect pack(items_of([1, 6]), [5, 5]) fails NoFit { left_out: [1], is_certain: true }
 }
 
+test "the attempt that left out fewer bytes is the one that's reported" {
+  // Keeping the items at home would leave out the 4, and not the 3.
+  items = [Item { size: 4, home: 1 }, Item { size: 6, home: 1 }, Item { size: 3, home: 0 }]
+  expect pack(items, [4, 6]) fails NoFit { left_out: [2], is_certain: true }
+}
+
 test "an empty bank needs no room" { expect pack([], []) == [] }
 
 // Returns items that exactly fill their homes, and the sizes of those.

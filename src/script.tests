@@ -13,6 +13,11 @@ test "a fresh export reads back with nothing translated" (first: List<Piece>, se
   expect read_translations(write(messages, small_font()), messages, small_font()) == [none, none]
 }
 
+test "an original with spaces at its ends is still recognized" {
+  messages = [inn_message(0, [:space, :medium, :space])]
+  expect read_translations(write(messages, small_font()), messages, small_font()) == [none]
+}
+
 test "a translation goes to its heading's message, in any order" {
   expect read_inn("[inn.1]\n> m\n[inn.0]\n>i") == ["i", "m"]
   expect read_inn("[inn.1]\n> m") == [none, "m"]
