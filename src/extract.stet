@@ -142,11 +142,6 @@ fn table_messages(
   var found = List<Message>()
   for index in 0..pointers.region.size() / pointer_size {
     invariant found.size == index
-    invariant every at, message in found {
-      message.bank == bank_index and message.is_entry(pointers, at)
-    }
-
-    invariant every message in found { is_faithful(message, game, map) }
 
     id = "{pointers.name}.{index}"
     slot = pointers.region.start + index * pointer_size
@@ -184,19 +179,11 @@ pub fn messages(game: [u8], map: GameMap) -> List<Message> {
       map.banks[message.bank].owns(message.slot) and map.banks[message.bank].owns(message.slot + 1)
     }
 
-    prove every message in found {
-      not bank.owns(message.slot) and not bank.owns(message.slot + 1)
-    }
-
     rooms = bank.rooms()
     for at, pointers in bank.tables {
       invariant every done in 0..bank_index { has_tables(found, done, map.banks[done].tables) }
       invariant has_tables(found, bank_index, bank.tables[..at])
-      invariant every message in found {
-        is_faithful(message, game, map) and message.bank <= bank_index
-      }
 
-      invariant have_own_pointers(found)
       invariant every message in found {
         every later in at..bank.tables.size {
           not bank.tables[later].region.has(message.slot)

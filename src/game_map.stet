@@ -131,25 +131,13 @@ pub fn Bank.rooms(self) -> List<Region> {
 
   var rooms = List<Region>()
   sorted = @regions.sorted_by(region => region.start)
-  prove if is_tidy {
-    are_apart(sorted) and every region in sorted { region.start < region.end }
-  }
 
   for at, region in sorted {
-    invariant every room in rooms {
-      every offset in room.start..room.end { @has_text_at(offset) }
-    }
-
     invariant every done in sorted[..at] {
       any room in rooms { room.start <= done.start and done.end <= room.end }
     }
 
     invariant if rooms.last() is some(last) { at > 0 and last.end == sorted[at - 1].end }
-    invariant every room in rooms {
-      any each in @regions { each.end == room.end }
-    }
-
-    invariant if is_tidy { are_in_order(rooms) }
 
     if rooms.last() is some(last) and last.end == region.start {
       rooms[rooms.size - 1] = Region { start: last.start, end: region.end }

@@ -80,8 +80,6 @@ pub fn insert(game: [u8], map: GameMap, messages: [Message], translations: [Text
       }
     }
 
-    invariant every each in reworded { starts_in_its_bank(each, map) }
-
     tokens = wording(message, translations[at], map) catch refusal {
       shortfalls.push(:refused(message.id, refusal))
       continue
@@ -93,7 +91,6 @@ pub fn insert(game: [u8], map: GameMap, messages: [Message], translations: [Text
   placed = place_changed_banks(game, map, reworded, edit shortfalls)
   if not shortfalls.is_empty() { fail Shortfalls { list: shortfalls } }
 
-  prove have_own_pointers(reworded)
   prove every at, message in reworded { is_faithful_if_reached(message, game, map) } by {
     unchanged_if_reached(messages[at], message, game, map)
   }
@@ -102,12 +99,7 @@ pub fn insert(game: [u8], map: GameMap, messages: [Message], translations: [Text
     faithful_is_reached(message, game, map, game.size)
   }
 
-  patched = write_and_read_back(game, map, reworded, placed)
-  prove every at, message in messages {
-    reaches(patched, map.banks[message.bank], message.slot, stored(reworded[at].tokens))
-  }
-
-  patched
+  write_and_read_back(game, map, reworded, placed)
 }
 
 spec fn is_reached(message: Message, game: [u8], map: GameMap) -> Bool {

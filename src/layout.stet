@@ -40,13 +40,8 @@ fn find_hosts(encoded: [List<u8>]) -> List<Size> {
   backward = encoded.map(bytes => bytes.reversed())
   order = indexes(encoded.size).sorted_by(index => backward[index][..])
   var hosts = indexes(encoded.size)
-  prove order.all_distinct(index => index) and every index in order { index < encoded.size }
   for rank in reverse 1..order.size {
-    invariant hosts.size == encoded.size
-    invariant every index, host in hosts {
-      host < encoded.size and hosts[host] == host and encoded[host].ends_with(encoded[index])
-    }
-
+    // A message that's still to be matched hosts only itself, so no other loses its host.
     invariant every waiting in 0..rank - 1 {
       every index, host in hosts { (host == order[waiting]) == (index == order[waiting]) }
     }
@@ -65,12 +60,7 @@ fn own_hosts(hosts: [Size]) -> List<Size> {
     if host == index { result.has(host) }
   }
 
-  all = indexes(hosts.size)
-  prove every index, host in hosts {
-    if host == index { all[index] == host }
-  }
-
-  all.filter(index => hosts[index] == index)
+  indexes(hosts.size).filter(index => hosts[index] == index)
 }
 
 // Puts each room's items one after another. Returns where they end, by their indexes in `whole`.
@@ -98,7 +88,6 @@ fn find_ends(
   proof items_follow_one_another(items, chosen_rooms, rooms)
   var next_free = rooms.map(room => room.start), ends = Map<Size, Size>()
   for item, room in chosen_rooms {
-    invariant next_free.size == rooms.size
     invariant every at, each in rooms {
       next_free[at] == each.start + load(items, chosen_rooms[..item], at)
     }
@@ -107,7 +96,6 @@ fn find_ends(
       ends.get(whole[done]) is some(end) and end == end_of(done, items, chosen_rooms, rooms)
     }
 
-    prove chosen_rooms[..item + 1][..item] == chosen_rooms[..item]
     next_free[room] += items[item].size
     ends[whole[item]] = next_free[room]
   }

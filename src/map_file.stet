@@ -144,6 +144,7 @@ fn refuse_overlaps(what: Str, regions: [Region]) {
 
   sorted = regions.sorted_by(region => region.start)
   for at in 1..sorted.size {
+    // Comparing neighbors is enough, since each region then ends before all the later ones start.
     invariant every i in 0..min(at, sorted.size) {
       every j in 0..i { sorted[j].end <= sorted[i].start }
     }

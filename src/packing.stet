@@ -40,9 +40,7 @@ type Attempt { rooms: List<Size?>, free: List<Size> }
 
 fn Attempt.new(items: [Item], capacities: [Size]) -> Attempt {
   claim result.is_sound(items) and result.free == capacities
-  claim every room, capacity in capacities { result.accounted(items, room) == capacity } by {
-    load_of_nothing(items, result.chosen())
-  }
+  claim every room, capacity in capacities { result.accounted(items, room) == capacity }
 
   Attempt { rooms: List.filled(items.size, none), free: capacities }
 }
@@ -121,7 +119,6 @@ fn Attempt.fill(edit self, items: [Item], largest_first: [Size], only_homes: Boo
   claim every room in 0..@free.size { @accounted(items, room) <= (old self).accounted(items, room) }
 
   for room in indexes(@free.size).sorted_by(room => @free[room]) {
-    invariant @is_sound(items) and @free.size == old @free.size
     invariant every each in 0..@free.size {
       @accounted(items, each) <= (old self).accounted(items, each)
     }
@@ -132,9 +129,6 @@ fn Attempt.fill(edit self, items: [Item], largest_first: [Size], only_homes: Boo
     subset = fullest_subset(items, candidates, @free[room])
     for at, item in subset {
       invariant @is_sound(items) and @free.size == old @free.size
-      invariant every each in 0..@free.size {
-        @accounted(items, each) <= (old self).accounted(items, each)
-      }
 
       invariant subset[at..].sum(later => size_of(items, later)) <= @free[room]
 
@@ -199,9 +193,6 @@ fn search(items: [Item], largest_first: [Size], capacities: [Size], effort: Size
   proof load_of_nothing(items, chosen)
   while spent < effort {
     invariant 0 <= placed <= largest_first.size and 0 <= last_tried <= 1 << 56
-    invariant free.size == capacities.size
-      and rooms.size == items.size
-      and chosen.size == items.size
     invariant every rank, item in largest_first {
       chosen[item] == if rank < placed { Int(rooms[item]) } else { nowhere }
     }

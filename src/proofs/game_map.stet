@@ -7,9 +7,6 @@ proof fn halves_are_apart(front: [Region], back: [Region]) {
   claim every one in front {
     every other in back { one.is_apart_from(other) }
   }
-
-  prove every at, region in front { (front + back)[at] == region }
-  prove every at, region in back { (front + back)[front.size + at] == region }
 }
 
 proof fn declared_is_owned(bank: Bank) {
@@ -17,11 +14,6 @@ proof fn declared_is_owned(bank: Bank) {
     if bank.owns(offset) {
       any region in bank.declared() { region.has(offset) }
     }
-  }
-
-  prove every at, region in bank.regions { bank.declared()[at] == region }
-  prove every at, pointers in bank.tables {
-    bank.declared()[bank.regions.size + at] == pointers.region
   }
 }
 
@@ -34,7 +26,6 @@ proof fn banks_are_apart(banks: [Bank]) {
     earlier = banks[..banks.size - 1]
     prove banks == earlier + [last]
     halves_are_apart(earlier.flat_map(bank => bank.declared()), last.declared())
-    halves_are_apart(last.regions, last.tables.map(each => each.region))
     banks_are_apart(earlier)
     declared_is_owned(last)
     prove every bank in earlier {

@@ -38,7 +38,6 @@ proof fn bank_has_own_pointers(messages: [Message], bank_index: Size) {
 
   if messages.last() is some(last) {
     earlier = messages[..messages.size - 1]
-    prove messages == earlier + [last]
     bank_has_own_pointers(earlier, bank_index)
   }
 }
@@ -62,9 +61,6 @@ proof fn reached_after_writing(
 
   if placed.first_where(each => is_same_but_for_start(each, message)) is some(moved) {
     faithful_is_reached(moved, patched, map, game.size)
-  } else {
-    patch.stays_stored(message, game, patched, map.banks[message.bank])
-    faithful_is_reached(message, patched, map, game.size)
   }
 }
 

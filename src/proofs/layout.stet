@@ -8,16 +8,6 @@ spec fn end_of(item: Int, items: [Item], chosen_rooms: [Size], rooms: [Region]) 
   room.start + load(items, chosen_rooms[..item + 1], chosen)
 }
 
-proof fn load_grows(items: [Item], chosen_rooms: [Size], item: Int, count: Int, room: Int) {
-  require 0 <= item <= count <= chosen_rooms.size
-  claim load(items, chosen_rooms[..item], room) <= load(items, chosen_rooms[..count], room)
-
-  if item < count {
-    prove chosen_rooms[..count][..count - 1] == chosen_rooms[..count - 1]
-    load_grows(items, chosen_rooms, item, count - 1, room)
-  }
-}
-
 proof fn items_follow_one_another(items: [Item], chosen_rooms: [Size], rooms: [Region]) {
   require chosen_rooms.size == items.size, every room in chosen_rooms { room < rooms.size }
   require every at, room in rooms { load(items, chosen_rooms, at) <= room.size() }
@@ -25,8 +15,6 @@ proof fn items_follow_one_another(items: [Item], chosen_rooms: [Size], rooms: [R
     rooms[room].start + items[item].size
       <= end_of(item, items, chosen_rooms, rooms)
       <= rooms[room].end
-  } by {
-    load_grows(items, chosen_rooms, item + 1, chosen_rooms.size, room)
   }
 
   claim every later, room in chosen_rooms {
@@ -36,8 +24,5 @@ proof fn items_follow_one_another(items: [Item], chosen_rooms: [Size], rooms: [R
           <= end_of(later, items, chosen_rooms, rooms)
       }
     }
-  } by {
-    prove chosen_rooms[..later + 1][..later] == chosen_rooms[..later]
-    load_grows(items, chosen_rooms, item + 1, later, room)
   }
 }

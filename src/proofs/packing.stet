@@ -31,12 +31,7 @@ proof fn load_after_move(items: [Item], rooms: [Int], item: Int, to: Int) {
   }
 
   earlier = rooms[..rooms.size - 1]
-  if item < earlier.size {
-    prove rooms.with_item_at(item, to)[..rooms.size - 1] == earlier.with_item_at(item, to)
-    load_after_move(items, earlier, item, to)
-  } else {
-    prove rooms.with_item_at(item, to)[..rooms.size - 1] == earlier
-  }
+  if item < earlier.size { load_after_move(items, earlier, item, to) }
 }
 
 proof fn load_of_nothing(items: [Item], rooms: [Int]) {

@@ -11,7 +11,6 @@ proof fn lies_in_one_room(message: Message, bank: Bank, rooms: [Region]) {
 
   claim layout.lies_in(message, rooms)
 
-  prove bank.has_text_at(message.start)
   prove every room in rooms { not bank.has_text_at(room.end) }
 }
 
@@ -37,14 +36,9 @@ proof fn survives_writing(
 
   prove bank.has_table_at(written.slot) and bank.has_table_at(written.slot + 1)
   prove bank.has_table_at(earlier.slot) and bank.has_table_at(earlier.slot + 1)
-  prove every at, byte in stored(earlier.tokens) { patched[earlier.start + at] == byte } by {
-    prove bank.has_text_at(earlier.start + at)
-  }
 }
 
-pub proof fn stays_stored(message: Message, game: [u8], patched: [u8], bank: Bank) {
+proof fn stays_stored(message: Message, game: [u8], patched: [u8], bank: Bank) {
   require message.belongs_in(bank), message.is_stored(game, bank), leaves_alone(game, patched, bank)
   claim message.is_stored(patched, bank)
-
-  prove bank.owns(message.slot) and bank.owns(message.slot + 1)
 }

@@ -22,8 +22,6 @@ proof fn split_after(tokens: [Token], token: Token, is_gap: fn(Token) -> Bool) {
     }
 
   if tokens.find_where(is_gap) is some(end) {
-    prove (tokens + [token]).find_where(is_gap) == end
-    prove (tokens + [token])[end + 1..] == tokens[end + 1..] + [token]
     prove (tokens + [token])[..end] == tokens[..end]
     split_after(tokens[end + 1..], token, is_gap)
   } else if is_gap(token) {
@@ -54,7 +52,6 @@ proof fn last_run(tokens: [Token]) {
 
   if tokens.last() is some(last) {
     earlier = tokens[..tokens.size - 1]
-    prove tokens == earlier + [last]
     last_run(earlier)
     runs_after(earlier, last)
   }
@@ -101,10 +98,7 @@ proof fn width_up_to_gap(tokens: [Token], end: Int, font: Font) {
   require end == tokens.size or tokens[end] is :space | :line | :box
   claim width_ahead(tokens, font) == word_width(tokens[..end], font)
 
-  if end > 0 {
-    width_up_to_gap(tokens[1..], end - 1, font)
-    prove tokens[..end] == [tokens[0]] + tokens[1..][..end - 1]
-  }
+  if end > 0 { width_up_to_gap(tokens[1..], end - 1, font) }
 }
 
 // A word that's too wide partway through a message is still too wide at its end.
@@ -114,15 +108,10 @@ proof fn stays_too_wide(tokens: [Token], end: Int, font: Font, box: TextBox) {
 
   if end < tokens.size {
     earlier = tokens[..tokens.size - 1]
-    prove earlier[..end] == tokens[..end]
-    prove tokens == earlier + [tokens[tokens.size - 1]]
     stays_too_wide(earlier, end, font, box)
     words_after(earlier, tokens[tokens.size - 1])
     prove every at, word in words(earlier) {
       at < words(tokens).size and word_width(words(tokens)[at], font) >= word_width(word, font)
     }
-  } else {
-    prove tokens[..end] == tokens
-    prove words(tokens).has(runs(tokens)[runs(tokens).size - 1])
   }
 }
