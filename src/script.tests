@@ -18,6 +18,13 @@ test "an original with spaces at its ends is still recognized" {
   expect read_translations(write(messages, small_font()), messages, small_font()) == [none]
 }
 
+test "an original whose accent is a letter of its own is still recognized" {
+  var font = small_font()
+  expect font.add(0x81, '\u{303}', 0)
+  messages = [Message { ..inn_message(0, []), tokens: [:letter('a'), :letter(0x81)] }]
+  expect read_translations(write(messages, font), messages, font) == [none]
+}
+
 test "a translation goes to its heading's message, in any order" {
   expect read_inn("[inn.1]\n> m\n[inn.0]\n>i") == ["i", "m"]
   expect read_inn("[inn.1]\n> m") == [none, "m"]
