@@ -12,7 +12,8 @@
 2. Each pointer reaches its own complete message within its bank, even if it originally pointed into
    the middle of another.
 3. A translation that loses a required control code is refused.
-4. A translation never spills out of its box, and wrapping never loses or reorders a letter or a code.
+4. A translation never spills out of its box, and wrapping never loses or reorders a letter or a code,
+   joins or splits a word, or drops a forced break.
 5. I get a whole patched file or a list of shortfalls, and never a half-patched game.
 6. My only copy of the game, my map and my translations are never overwritten by a command that reads
    them, nor by an export or a sample.
@@ -25,6 +26,8 @@
 - A message with no translation isn't rewrapped.
 - A run of spaces becomes one, and spaces at the ends of a line are dropped. A `{line}` on a box's
   last line starts a new box. Words are never hyphenated.
+- A pause between two words goes before the space, or the break that replaces it, even if it was
+  written after the space.
 - A translation may add pauses, and the names of any players that the map declares.
 - A refused translation isn't counted in its bank's bytes, so mending it can reveal a lack of room.
 - A script's `<` lines may be left out, but one that differs from the game stops the insertion, as

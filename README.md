@@ -62,21 +62,35 @@ Text and spare regions may be overwritten, so list every table that points into 
 
 ## What's proved, and what's tested
 
-Proved:
-- Each pointer in the map's tables is found, and its message is read exactly. A message that's
-  stored reads back whole, whatever follows it.
-- No patched game is made from a translation that has lost one of its original's pauses or names.
-- Wrapped text stays inside its box, going by the font's widths, and keeps every letter, pause and
-  name in order.
-- Nothing replaces a file except a game that was patched with no shortfall.
+Proved of the bytes that `insert` saves, for the game, map and script on its command line:
+- The game keeps its size, and bytes outside the declared regions don't change.
+- Every pointer in the map reaches a complete message within its bank. That's its own translation,
+  wrapped as below, or else just what it said before.
+- Each translation has all of its original's pauses and names.
+- They come from a run with no shortfall, and nothing else ever replaces a file. They aren't saved
+  until the system has said that the output is none of the three inputs.
 
-Checked on every run before the file is saved, with a proof that the checks are enough:
-- The file keeps its size, and bytes outside the declared regions don't change.
-- Each pointer reaches its own complete message within its bank.
+Proved of the steps on the way:
+- In a map that's accepted, banks and tables are inside the file, regions are inside their bank, and
+  16-bit pointers reach the whole of each bank. No two banks overlap, nor any two tables or regions.
+- In a game that's accepted, each pointer gives just one message, which is read exactly.
+- Wrapped text stays inside its box, and keeps every letter, pause and name in order. No words are
+  joined or split. Each forced break stays where it was written, though a `{line}` on a box's last
+  line becomes a `{box}`, and a new break only takes the place of a space.
+- A translation is refused only if it can't be read, loses a code or has a word wider than the box.
+- Each placed message lies in its bank's text and spare regions, and damages no other. A bank that's
+  short of room names at least one message that was left out.
+- Following pointers, and placing and writing messages, can't panic, unless a bank's messages add up
+  to 2^63 bytes. Each write is still checked and each pointer read back, and those checks can't fail.
+
+The proofs take Stet's libraries on trust, and don't cover running out of memory or time. They start
+from the map and the translations as they were parsed, and stop at the call that saves the file.
 
 Only tested:
-- Reading maps and scripts (codes in braces included), looking up widths, writing scripts and
-  shortfalls, and that the command hands the right game and messages to the proved parts.
-- That good translations are accepted, lines are as full as they can be, and messages that can fit
+- That maps and scripts are parsed as they're written: no line is overlooked, each translation goes
+  to its heading's message, and letters, widths and codes in braces mean what they say.
+- That good maps and games are accepted, lines are as full as they can be, and messages that can fit
   do. In a very tight bank the search can give up, and the shortfall then says so.
-- That inputs aren't overwritten, and that a crash or a power cut leaves no half-written file.
+- That copies and tails share their bytes, and that an unchanged bank isn't touched.
+- The text of exported scripts and of shortfalls, the exit codes, and that the other steps don't panic.
+- That a crash or a power cut leaves no half-written file.
