@@ -40,3 +40,6 @@ test ! -e faulty.bin
 ln -s demo/game.bin link.bin
 expect_exit 2 "$PROGRAM" insert demo/game.bin demo/game.map demo/basque.txt -o link.bin
 cmp demo/game.bin same.bin
+
+# A game that's written to standard output is the game and nothing else.
+"$PROGRAM" insert demo/game.bin demo/game.map demo/basque.txt -o /dev/stdout | cmp - basque.bin
