@@ -150,6 +150,9 @@ fn insert_script(game: Game, source: cli.File, out: cli.File) {
 }
 
 fn run(command: Command) {
+  // --out may lead to standard output, where anything that's printed would become part of the game.
+  claim io.save never called or Console.print never called
+
   match command {
     :sample(folder) => write_sample(folder.path())
     :export(game, map, options) => export_script(load_game(game, map), options.out)
