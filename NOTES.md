@@ -37,3 +37,4 @@
   text and spare regions. To skip a null pointer, declare a table on each side of it.
 - `insert` replaces an existing output, unless it's one of its three inputs. `export` and `sample`
   refuse to replace a file that holds anything else.
+- Standard output holds only an exported script or a list of shortfalls. Summaries go to standard error.

@@ -102,7 +102,7 @@ fn write_sample(folder: Path) {
     fail Failure.cant_write("{e.unquoted()}")
   }
 
-  Console.print("Wrote game.bin, game.map and basque.txt.")
+  io.print_error("Wrote game.bin, game.map and basque.txt.")
 }
 
 fn export_script(game: Game, out: cli.File?) {
@@ -146,12 +146,15 @@ fn insert_script(game: Game, source: cli.File, out: cli.File) {
 
   io.save(out.path(), patched) catch e { fail Failure.cant_write("{e.unquoted()}") }
   done = translations.count(translation => translation is not none)
-  Console.print("Wrote {out.text()}, with {done} of {translations.size} messages translated.")
+  io.print_error("Wrote {out.text()}, with {done} of {translations.size} messages translated.")
 }
 
 fn run(command: Command) {
   // --out may lead to standard output, where anything that's printed would become part of the game.
-  claim io.save never called or Console.print never called
+  claim io.save never called
+    or (Console.print never called
+      and Stdout.write never called
+      and Stdout.write_unbuffered never called)
 
   match command {
     :sample(folder) => write_sample(folder.path())

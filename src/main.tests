@@ -18,7 +18,7 @@ test "sample writes three files, and can be run again" with scenarios {
   with_sample(() => {
     for _ in 0..2 {
       expect run_command("sample demo")
-        == CommandResult { stdout: "Wrote game.bin, game.map and basque.txt.\n" }
+        == CommandResult { stderr: "Wrote game.bin, game.map and basque.txt.\n" }
     }
 
     expect read_file_bytes("demo/game.bin") == sample.game()
@@ -75,7 +75,7 @@ test "a game or a map that can't be used is named" with scenarios {
 test "the sample's Basque goes in, and comes out wrapped" with scenarios {
   with_sample(() => {
     expect run_command("insert game map basque -o new")
-      == CommandResult { stdout: "Wrote new, with 10 of 10 messages translated.\n" }
+      == CommandResult { stderr: "Wrote new, with 10 of 10 messages translated.\n" }
     expect run_command("export new map").stdout.lines().filter_map(line => line.strip_prefix("< "))
       == [
         `{name 0}, esna zaitez!{pause 30}{line}Itsasargia ilunpean geratu da.`,
@@ -97,7 +97,7 @@ test "a half-translated script is counted, and replaces the last patched game" w
     write_file("half", "[shop.3]\n> Ez.\n[shop.2]\n>")
     write_file("new", "the last one")
     expect run_command("insert game map half -o new")
-      == CommandResult { stdout: "Wrote new, with 1 of 10 messages translated.\n" }
+      == CommandResult { stderr: "Wrote new, with 1 of 10 messages translated.\n" }
     expect run_command("export new map").stdout.contains("[shop.3]\n< Ez.\n")
   })
 }
