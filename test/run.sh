@@ -43,3 +43,8 @@ cmp demo/game.bin same.bin
 
 # A game that's written to standard output is the game and nothing else.
 "$PROGRAM" insert demo/game.bin demo/game.map demo/basque.txt -o /dev/stdout | cmp - basque.bin
+
+# A pipe isn't a new file. Waiting to see what it holds would never end.
+mkfifo pipe
+expect_exit 3 timeout 20 "$PROGRAM" export demo/game.bin demo/game.map -o pipe
+expect_text err 'pipe: it already exists'
