@@ -86,6 +86,11 @@ fn load_game(game_file: cli.File, map_source: cli.File) -> Game {
 
 // Saves a file that must not replace anyone's work. Finding the same bytes there is fine.
 fn save_without_replacing(path: Path, contents: [u8]) {
+  // Reading a pipe or a device may never end, and a file of another size may be huge.
+  claim before io.read(existing, _) {
+    last io.stat(existing) returned some(stat) and stat.kind is :file and stat.size == contents.size
+  }
+
   io.save_new(path, contents) catch e {
     if e.reason is not :exists or io.read(path) != contents { fail e }
     io.sync_parent(path)
