@@ -84,6 +84,11 @@ fn load_game(game_file: cli.File, map_source: cli.File) -> Game {
   Game { bytes, map, messages }
 }
 
+fn is_file_holding(path: Path, contents: [u8]) -> Bool {
+  stat = io.stat(path) else return false
+  stat.kind is :file and stat.size == contents.size and io.read(path) == contents
+}
+
 // Saves a file that must not replace anyone's work. Finding the same bytes there is fine.
 fn save_without_replacing(path: Path, contents: [u8]) {
   // Reading a pipe or a device may never end, and a file of another size may be huge.
@@ -92,7 +97,7 @@ fn save_without_replacing(path: Path, contents: [u8]) {
   }
 
   io.save_new(path, contents) catch e {
-    if e.reason is not :exists or io.read(path) != contents { fail e }
+    if e.reason is not :exists or not is_file_holding(path, contents) { fail e }
     io.sync_parent(path)
   }
 }

@@ -55,6 +55,16 @@ test "export doesn't replace my translations" with scenarios {
   })
 }
 
+test "export doesn't replace a script that differs by one letter" with scenarios {
+  with_sample(() => {
+    edited = run_command("export game map").stdout.replace("Wake", "Woke")
+    write_file("script", edited)
+    expect run_command("export game map -o script")
+      == CommandResult { exit_code: 3, stderr: "reinsert: script: it already exists\n" }
+    expect read_file("script") == edited
+  })
+}
+
 test "a game or a map that can't be used is named" with scenarios {
   (command, complaint) = each(
     ("export lost map", "lost: no such file or folder"),
