@@ -1,7 +1,7 @@
 // These tests run the real main on a simulated machine.
 import server/scenarios {
-  CommandResult, check_all_or_nothing, check_concurrent, read_file, read_file_bytes, run_command,
-  start_command, write_file,
+  CommandResult, check_all_or_nothing, check_concurrent, main_host, read_file, read_file_bytes,
+  run_command, start_command, write_file,
 }
 
 // Runs a test's commands on a machine that has the sample's files.
@@ -116,6 +116,14 @@ test "a patched game that can't be saved is reported" with scenarios {
   with_sample(() => {
     expect run_command("insert game map basque -o lost/new")
       == CommandResult { exit_code: 3, stderr: "reinsert: lost/new: no such file or folder\n" }
+  })
+}
+
+test "an output that I may not use isn't blamed on the input" with scenarios {
+  with_sample(() => {
+    main_host().edit_disk(disk => disk.denied.push("new"))
+    expect run_command("insert game map basque -o new")
+      == CommandResult { exit_code: 3, stderr: "reinsert: new: access is denied\n" }
   })
 }
 

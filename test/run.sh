@@ -48,3 +48,9 @@ cmp demo/game.bin same.bin
 mkfifo pipe
 expect_exit 3 timeout 20 "$PROGRAM" export demo/game.bin demo/game.map -o pipe
 expect_text err 'pipe: it already exists'
+
+# A list of shortfalls that was lost isn't passed off as one that was printed.
+if [ -c /dev/full ]; then
+  expect_exit 3 sh -c '"$PROGRAM" insert demo/game.bin demo/game.map faulty.txt -o new > /dev/full'
+  expect_text err 'standard output: the disk is full'
+fi
