@@ -160,11 +160,11 @@ fn insert_script(game: Game, source: cli.File, out: cli.File) {
 }
 
 fn run(command: Command) {
+  // This way of printing can't say that its output was lost.
+  claim Console.print never called
+
   // --out may lead to standard output, where anything that's printed would become part of the game.
-  claim io.save never called
-    or (Console.print never called
-      and Stdout.write never called
-      and Stdout.write_unbuffered never called)
+  claim io.save never called or (Stdout.write never called and Stdout.write_unbuffered never called)
 
   match command {
     :sample(folder) => write_sample(folder.path())

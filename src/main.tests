@@ -127,6 +127,30 @@ test "an output that I may not use isn't blamed on the input" with scenarios {
   })
 }
 
+test "whatever stops an output, the exit code is 3" with scenarios {
+  command = each("insert game map basque -o", "export game map -o", "sample")
+  out = each("forbidden", "game/new", "a".repeat(300), "no_room")
+  with_sample(() => {
+    main_host().edit_disk(disk => {
+      disk.denied.push("forbidden")
+      if out == "no_room" { disk.free_bytes = 0 }
+    })
+
+    outcome = run_command("{command} {out}")
+    expect outcome.exit_code == 3 and outcome.stderr.starts_with("reinsert: {out}")
+  })
+}
+
+test "whichever input can't be read, the exit code is 2" with scenarios {
+  (name, out) = (each("game", "map", "basque"), each("new", "old"))
+  with_sample(() => {
+    write_file("old", "the last one")
+    main_host().edit_disk(disk => disk.denied.push(name))
+    expect run_command("insert game map basque -o {out}")
+      == CommandResult { exit_code: 2, stderr: "reinsert: {name}: access is denied\n" }
+  })
+}
+
 test "insert needs to be told where to write" with scenarios {
   with_sample(() => {
     outcome = run_command("insert game map basque")
