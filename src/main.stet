@@ -115,20 +115,22 @@ fn write_sample(folder: Path) {
   io.print_error("Wrote game.bin, game.map and basque.txt.")
 }
 
+fn print(text: Str) {
+  io.with_stdout(add => add(text)) catch e { fail Failure.cant_write("{e.unquoted()}") }
+}
+
 fn export_script(game: Game, out: cli.File?) {
   text = script.write(game.messages, game.map.font)
-  {
-    if out is some(file) {
-      save_without_replacing(file.path(), text)
-    } else {
-      io.with_stdout(print => print(text))
-    }
-  } catch e {
-    fail Failure.cant_write("{e.unquoted()}")
+  if out is some(file) {
+    save_without_replacing(file.path(), text) catch e { fail Failure.cant_write("{e.unquoted()}") }
+  } else {
+    print(text)
   }
 }
 
 fn refuse_if_input(out: cli.File, inputs: [cli.File]) {
+  // Looking at the output first leaves only the inputs to blame below.
+  _ = io.stat(out.path()) catch e { fail Failure.cant_write("{e.unquoted()}") }
   for input in inputs {
     is_same = io.is_same_file(out.path(), input.path()) catch e {
       fail Failure.bad_input("{e.unquoted()}")
@@ -148,7 +150,7 @@ fn insert_script(game: Game, source: cli.File, out: cli.File) {
 
   patched = insert.insert(game.bytes, game.map, game.messages, translations) catch shortfalls {
     for line in report.lines(shortfalls.list, game.map) {
-      Console.print(printf.replace_control_chars(line))
+      print("{printf.replace_control_chars(line)}\n")
     }
 
     fail Failure.falls_short(shortfalls.list.size)
