@@ -136,3 +136,14 @@ test "a sound map is read exactly, and one that's a byte out is refused" (seed: 
     expect parse(text, 25) fails BadMap { .. }
   }
 }
+
+test "accents that are letters of their own get their bytes in the order written" {
+  font = parse(small_map + "letters 0x90 0 \u{303}\u{327}\u{308}", 0x100).font
+  expect [0x90, 0x91, 0x92].map(byte => font.char(Letter(byte)))
+    == ['\u{303}', '\u{327}', '\u{308}']
+}
+
+test "a letter that Unicode prefers to take apart still takes one byte" {
+  font = parse(small_map + "letters 0x90 4 \u{958}z", 0x100).font
+  expect font.letter('\u{958}') == 0x90 and font.letter('z') == 0x91
+}
