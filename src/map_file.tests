@@ -147,3 +147,24 @@ test "a letter that Unicode prefers to take apart still takes one byte" {
   font = parse(small_map + "letters 0x90 4 \u{958}z", 0x100).font
   expect font.letter('\u{958}') == 0x90 and font.letter('z') == 0x91
 }
+
+// No accent here makes one character with another row's letter.
+table Glyph      | written: Str      | char: Char {
+  plain          | "q"               | 'q'
+  composed       | "ñ"               | 'ñ'
+  decomposed     | "u\u{308}"        | 'ü'
+  two_accents    | "e\u{302}\u{323}" | '\u{1ec7}'
+  other_name     | "\u{2126}"        | '\u{3a9}'
+  never_composed | "\u{958}"         | '\u{958}'
+  tilde          | "\u{303}"         | '\u{303}'
+  cedilla        | "\u{327}"         | '\u{327}'
+  diaeresis      | "\u{308}"         | '\u{308}'
+}
+
+test "each letter on a line gets the next byte, whatever its neighbors" (drawn: List<Glyph>) {
+  glyphs = Set.of(drawn).keys()
+  line = "letters 0x21 1 {glyphs.map(glyph => glyph.written).join("")}!"
+  font = parse(small_map.replace("ñ#", "#") + line, 0x100).font
+  for index, glyph in glyphs { expect font.char(Letter(0x21 + index)) == glyph.char }
+  expect font.letter('!') == Letter(0x21 + glyphs.size)
+}
