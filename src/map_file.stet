@@ -60,9 +60,29 @@ fn Draft.parse_region(self, word: Str) -> Region {
   @region(parse_number(start, 0, Int.max_value()), parse_number(end, 0, Int.max_value()))
 }
 
+fn as_one_char(text: Str) -> Char? {
+  [char] = unicode.nfc(text).char_list() else return none
+  char
+}
+
+// Some editors save ñ as an n and a combining tilde, so what makes one character is one letter.
+// Normalizing the whole list would also reorder accents and take some letters apart.
+fn split_letters(chars: Str) -> List<Char> {
+  var letters = List<Char>()
+  for char in chars.chars {
+    if letters.last() is some(last) and as_one_char("{last}{char}") is some(accented) {
+      letters[letters.size - 1] = accented
+    } else {
+      letters.push(as_one_char("{char}") else char)
+    }
+  }
+
+  letters
+}
+
 fn Draft.add_letters(edit self, first_byte: Str, width: Str, chars: Str) {
   first = parse_number(first_byte, 0x21, 0xFF)
-  for index, char in unicode.nfc(chars).char_list() {
+  for index, char in split_letters(chars) {
     letter = Letter.of(first + index) else refuse("these letters run past byte 0xFF")
     if not @font.add(letter, char, parse_number(width, 0, 0xFFFF)) {
       refuse("'{char}' or its byte is in the font already")
