@@ -14,6 +14,12 @@ test "a combining tilde makes the same letter" {
   expect parse("n\u{303}", small_font()) == [:letter(0x80)]
 }
 
+test "a font with a tilde of its own can draw an ñ, however it's saved" {
+  var font = Font.new()
+  expect font.add('n', 'n', 5) and font.add(0x80, '\u{303}', 0)
+  expect parse(each("n\u{303}", "ñ"), font) == [:letter('n'), :letter(0x80)]
+}
+
 test "a tab is a space" { expect parse("\t", small_font()) == [:space] }
 
 test "each mistake is named" {
