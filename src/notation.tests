@@ -1,3 +1,4 @@
+import ./encoding
 import ./fixtures { Piece, small_font, tokens_of }
 
 test "codes are written in braces" {
@@ -8,6 +9,40 @@ test "codes are written in braces" {
 test "what's shown reads back" (pieces: List<Piece>) {
   tokens = tokens_of(pieces)
   expect parse(show(tokens, small_font()), small_font()) == tokens
+}
+
+// Letters, accents, and what Unicode makes of some of them together.
+table Glyph      | char: Char {
+  n              | 'n'
+  u              | 'u'
+  brace          | '{'
+  tilde          | '\u{303}'
+  diaeresis      | '\u{308}'
+  acute          | '\u{301}'
+  cedilla        | '\u{327}'
+  n_tilde        | 'ñ'
+  u_diaeresis    | 'ü'
+  never_composed | '\u{958}'
+}
+
+type Part = glyph(Glyph) | space | pause
+
+test "in any font, what's shown reads back as the same text" (parts: List<Part>) {
+  var font = Font.new(), tokens = List<Token>()
+  for part in parts {
+    tokens.push(match part {
+      :glyph(glyph) => {
+        letter = encoding.Letter(0x80 + Int(glyph))
+        _ = font.add(letter, glyph.char, 1)
+        :letter(letter)
+      }
+      :space => :space
+      :pause => :pause(1)
+    })
+  }
+
+  shown = show(tokens, font)
+  expect unicode.nfc(show(parse(shown, font), font)) == unicode.nfc(shown)
 }
 
 test "a combining tilde makes the same letter" {
