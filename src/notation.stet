@@ -48,21 +48,42 @@ fn parse_code(code: Str) -> Token? {
   }
 }
 
+// Spells one character as a person sees it. An editor may save ñ whole or as an n and a combining
+// tilde, and a font may have it either way. The whole letter is best.
+fn spell(grapheme: Str, font: Font) -> List<Token> {
+  composed = unicode.nfc(grapheme)
+  spelling = [composed, "{grapheme}", unicode.nfd(grapheme)].first_where(
+    chars => chars.chars.all(char => font.letter(char) is not none)
+  )
+  var tokens = List<Token>()
+  for char in (spelling else composed).chars {
+    tokens.push(:letter(font.letter(char) else fail Mistake.not_in_font(char)))
+  }
+
+  tokens
+}
+
+const ends_letters = ascii_set(" \t\{")
+
 pub fn parse(text: Str, font: Font) -> List<Token> {
-  composed = unicode.nfc(text)  // Some editors save ñ as an n and a combining tilde.
-  var tokens = List<Token>(), rest: Str = composed
-  while rest.next_char() is some(char) {
-    if char == ' ' or char == '\t' {
+  var tokens = List<Token>(), rest = text
+  while not rest.is_empty() {
+    if rest[0] is ' ' | '\t' {
       tokens.push(:space)
-    } else if char == '{' and not rest.starts_with(`{`) {
-      (code, some(after)) = rest.cut('}') else fail Mistake.unclosed_code
+      rest = rest[1..]
+    } else if rest.strip_prefix(`{{`) is some(after) {
+      tokens.append(spell(`{`, font))
+      rest = after
+    } else if rest.strip_prefix(`{`) is some(opened) {
+      (code, some(after)) = opened.cut('}') else fail Mistake.unclosed_code
       token = parse_code(code) else fail Mistake.unknown_code(code)
       if token is :name(player) and not font.can_draw(token) { fail Mistake.unknown_player(player) }
       tokens.push(token)
       rest = after
     } else {
-      if char == '{' { rest = rest.trim_prefix(`{`) }
-      tokens.push(:letter(font.letter(char) else fail Mistake.not_in_font(char)))
+      end = rest.bytes.find_in(ends_letters) else rest.size
+      for grapheme in unicode.graphemes(rest[..end]) { tokens.append(spell(grapheme, font)) }
+      rest = rest[end..]
     }
   }
 

@@ -55,6 +55,12 @@ test "a font with a tilde of its own can draw an ñ, however it's saved" {
   expect parse(each("n\u{303}", "ñ"), font) == [:letter('n'), :letter(0x80)]
 }
 
+test "a font's whole ñ is preferred to its n and its tilde" {
+  var font = small_font()
+  expect font.add('n', 'n', 5) and font.add(0x81, '\u{303}', 0)
+  expect parse(each("n\u{303}", "ñ"), font) == [:letter(0x80)]
+}
+
 test "a tab is a space" { expect parse("\t", small_font()) == [:space] }
 
 test "each mistake is named" {
