@@ -221,6 +221,22 @@ test "a message can't be split, or moved to another bank's room" with scenarios 
   })
 }
 
+test "two messages with the same overlong translation are both listed" with scenarios {
+  listed = """
+    bank village: needs 364 bytes and has 384, but a message can't be split between regions
+      shop.3: no room for its 270 bytes, shared with shop.2
+
+    """
+  with_sample(() => {
+    write_file("long", "[shop.2]\n> {"su ".repeat(90)}\n[shop.3]\n> {"su ".repeat(90)}")
+    expect run_command("insert game map long -o new") == CommandResult {
+      exit_code: 1,
+      stdout: listed,
+      stderr: "reinsert: 1 shortfall, so nothing was written\n",
+    }
+  })
+}
+
 test "insert doesn't overwrite what it reads" with scenarios {
   name = each("game", "map", "basque")
   with_sample(() => {
