@@ -20,7 +20,8 @@
 
 ## Other rules
 - Regions that touch count as one. Otherwise a message has to lie in a single text or spare region.
-- A message that equals another in its bank, or the end of another, shares that one's bytes.
+- A message that equals another in its bank, or the end of another, shares that one's bytes. If
+  there's no room for them, the shortfall names them all.
 - A bank whose messages are all unchanged isn't touched. In other banks any message may move, and
   bytes that no message needs keep their old values.
 - A message with no translation isn't rewrapped.

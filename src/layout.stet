@@ -6,11 +6,14 @@ import ./extract { Message }
 import ./game_map { Region, are_apart }
 import ./packing { Item, fits, indexes, load }
 
+// A message that found no place. Shortening it helps only if its copies and tails fit too.
+pub data LeftOut { id: Text, size: Size, shared_with: List<Text> }
+
 pub data Shortage {
   needed: Int,
   available: Int,
-  left_out: List<(Text, Size)>,  // the id and size of each message that found no place
-  is_certain: Bool,              // false if the search gave up, and an arrangement may exist
+  left_out: List<LeftOut>,
+  is_certain: Bool,  // false if the search gave up, and an arrangement may exist
 }
 
 // All of the message's bytes are in one room.
@@ -61,6 +64,20 @@ fn own_hosts(hosts: [Size]) -> List<Size> {
   }
 
   indexes(hosts.size).filter(index => hosts[index] == index)
+}
+
+// Returns the ids of the other messages that each one hosts.
+fn find_guests(messages: [Message], hosts: [Size]) -> List<List<Text>> {
+  proved require hosts.size == messages.size, every host in hosts { host < messages.size }
+  claim never panics
+  claim result.size == messages.size
+
+  var guests = List.filled(messages.size, List<Text>())
+  for index, host in hosts {
+    if host != index { guests[host].push(messages[index].id) }
+  }
+
+  guests
 }
 
 // Puts each room's items one after another. Returns where they end, by their indexes in `whole`.
@@ -142,10 +159,15 @@ pub fn place(messages: [Message], rooms: [Region]) -> List<Message> {
   })
 
   chosen_rooms = packing.pack(items, rooms.map(room => room.size())) catch no_fit {
+    guests = find_guests(messages, hosts)
     fail Shortage {
       needed: items.sum(item => Int(item.size)),
       available: rooms.sum(room => Int(room.size())),
-      left_out: no_fit.left_out.map(item => (messages[whole[item]].id, items[item].size)),
+      left_out: no_fit.left_out.map(item => LeftOut {
+        id: messages[whole[item]].id,
+        size: items[item].size,
+        shared_with: guests[whole[item]],
+      }),
       is_certain: no_fit.is_certain,
     }
   }

@@ -37,7 +37,7 @@ test "a shortage names what's left out" {
   expect starts(["aaaaa", "mmm", "i"]) fails Shortage {
     needed: 12,
     available: 10,
-    left_out: [("i", 2)],
+    left_out: [LeftOut { id: "i", size: 2, shared_with: [] }],
     is_certain: true,
   }
 }

@@ -1,7 +1,7 @@
 // The list of shortfalls, as a translator reads it.
 import ./game_map { GameMap }
 import ./insert { Shortfall }
-import ./layout { Shortage }
+import ./layout { LeftOut, Shortage }
 import ./notation
 import ./translate { Refusal }
 
@@ -26,6 +26,15 @@ fn describe_shortage(shortage: Shortage) -> Text {
   "needs {shortage.needed} bytes and has {shortage.available}, {cause}"
 }
 
+fn describe_left_out(message: LeftOut) -> Text {
+  var text = "{message.id}: no room for its {message.size.with_noun("byte", "bytes")}"
+  if not message.shared_with.is_empty() {
+    text.add(", shared with {message.shared_with.join(", ")}")
+  }
+
+  text
+}
+
 pub fn lines(shortfalls: [Shortfall], map: GameMap) -> List<Text> {
   var out = List<Text>()
   for shortfall in shortfalls {
@@ -33,9 +42,7 @@ pub fn lines(shortfalls: [Shortfall], map: GameMap) -> List<Text> {
       :refused(id, refusal) => out.push("{id}: {describe_refusal(refusal, map)}")
       :no_room(bank, shortage) => {
         out.push("bank {bank}: {describe_shortage(shortage)}")
-        for (id, size) in shortage.left_out {
-          out.push("  {id}: no room for its {size.with_noun("byte", "bytes")}")
-        }
+        for message in shortage.left_out { out.push("  {describe_left_out(message)}") }
       }
     }
   }
