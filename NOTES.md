@@ -5,7 +5,18 @@
   with the same number and at least as often as in the original. They may move, since Basque orders
   its words differently. Line and box breaks aren't required, since wrapping makes them again.
 - **May a half-finished translation be inserted?** Here it may. A message with no translation keeps
-  its original bytes, and the summary counts them.
+  its original bytes, and the summary counts them. That count is also the only sign of a script that
+  was cut short, or of one whose lines end in a bare CR, which reads as one long comment.
+- **May `insert` replace a file that isn't a patched game?** Here it may, unless it's one of the three
+  inputs, so a mistyped `-o` can destroy another script, or one that's piped in. It could refuse any
+  file whose size isn't the game's.
+- **How hard should it search a tight bank?** Here it gives up within about a second, and says so. That
+  can refuse a translation that fits, as when twenty small regions hold two messages each and are 98%
+  full. An option could let it search longer.
+- **Should a shortfall give every fault of a translation?** Here it gives the first: a character or a
+  code that can't be read, then the lost codes, then a wide word. Mending one can reveal the next.
+- **Should `{line}{box}` on a box's last line show an empty box?** Here it does, since every forced
+  break is kept. The two could become one `{box}`.
 
 ## Rules that must always hold
 1. Bytes outside the declared text, pointer and spare regions never change.
@@ -39,5 +50,5 @@
 - A game is refused if a pointer doesn't lead to a whole message, in the map's font, inside its bank's
   text and spare regions. To skip a null pointer, declare a table on each side of it.
 - `insert` replaces an existing output, unless it's one of its three inputs. `export` and `sample`
-  refuse to replace a file that holds anything else.
+  refuse to replace a file that holds anything else, and refuse a pipe or a device.
 - Standard output holds only an exported script or a list of shortfalls. Summaries go to standard error.

@@ -69,6 +69,7 @@ Proved of the bytes that `insert` saves, for the game, map and script on its com
 - Each translation has all of its original's pauses and names.
 - They come from a run with no shortfall, and nothing else ever replaces a file. They aren't saved
   until the system has said that the output is none of the three inputs.
+- A run that saves them prints nothing to standard output, so `-o /dev/stdout` gives just the game.
 
 Proved of the steps on the way:
 - In a map that's accepted, banks and tables are inside the file, regions are inside their bank, and
@@ -89,8 +90,10 @@ from the map and the translations as they were parsed, and stop at the call that
 Only tested:
 - That maps and scripts are parsed as they're written: no line is overlooked, each translation goes
   to its heading's message, and letters, widths and codes in braces mean what they say.
-- That good maps and games are accepted, lines are as full as they can be, and messages that can fit
-  do. In a very tight bank the search can give up, and the shortfall then says so.
+- That good maps and games are accepted, text in the font's letters can be read, lines are as full as
+  they can be, and messages that can fit do. In a very tight bank the search can give up, and the
+  shortfall then says so.
+- That the messages which a bank's shortfall doesn't name would fit.
 - That copies and tails share their bytes, and that an unchanged bank isn't touched.
 - The text of exported scripts and of shortfalls, the exit codes, and that the other steps don't panic.
 - That a crash or a power cut leaves no half-written file.
