@@ -1,22 +1,7 @@
 # Notes
 
 ## Open questions
-- **Which control codes are required?** SPEC.md doesn't say. Here every pause and player name is,
-  with the same number and at least as often as in the original. They may move, since Basque orders
-  its words differently. Line and box breaks aren't required, since wrapping makes them again.
-- **May a half-finished translation be inserted?** Here it may. A message with no translation keeps
-  its original bytes, and the summary counts them. That count is also the only sign of a script that
-  was cut short, or of one whose lines end in a bare CR, which reads as one long comment.
-- **May `insert` replace a file that isn't a patched game?** Here it may, unless it's one of the three
-  inputs, so a mistyped `-o` can destroy another script, or one that's piped in. It could refuse any
-  file whose size isn't the game's.
-- **How hard should it search a tight bank?** Here it gives up within about a second, and says so. That
-  can refuse a translation that fits, as when twenty small regions hold two messages each and are 98%
-  full. An option could let it search longer.
-- **Should a shortfall give every fault of a translation?** Here it gives the first: a character or a
-  code that can't be read, then the lost codes, then a wide word. Mending one can reveal the next.
-- **Should `{line}{box}` on a box's last line show an empty box?** Here it does, since every forced
-  break is kept. The two could become one `{box}`.
+None.
 
 ## Rules that must always hold
 1. Bytes outside the declared text, pointer and spare regions never change.
@@ -28,8 +13,21 @@
 5. I get a whole patched file or a list of shortfalls, and never a half-patched game.
 6. My only copy of the game, my map and my translations are never overwritten by a command that reads
    them, nor by an export or a sample.
+7. A translation is refused exactly when a fault is listed for it, and every listed fault is real.
 
 ## Other rules
+- Every pause and player name is required, with the same number and at least as often as in the
+  original, in any order. Line and box breaks aren't required.
+- A half-finished script may be inserted, and the summary counts the messages that it translates.
+- The search of a tight bank may give up, within about a second, and says so.
+- `{line}{box}` on a box's last line shows an empty box.
+- Each fault of a refused translation has a line: first each character or code that can't be read, as
+  they're written, then the one line of lost codes, then each word that's too wide, as they're written.
+  A line that would repeat within a message is given once.
+- A code that can't be read stands for no code, so `{nme 0}` may also lose `{name 0}`. A `{` with no
+  `}` after it is one fault, and what follows it isn't examined. A word that holds anything unreadable
+  isn't measured.
+- The count of shortfalls has one for each refused message or short bank.
 - Regions that touch count as one. Otherwise a message has to lie in a single text or spare region.
 - A message that equals another in its bank, or the end of another, shares that one's bytes. If
   there's no room for them, the shortfall names them all.
