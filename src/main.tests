@@ -247,6 +247,15 @@ test "insert doesn't overwrite what it reads" with scenarios {
   })
 }
 
+test "insert doesn't overwrite my other script" with scenarios {
+  with_sample(() => {
+    write_file("part2", "[elder.2]\n> Zorte on!\n")
+    expect run_command("insert game map basque -o part2")
+      == CommandResult { exit_code: 2, stderr: "reinsert: --out would overwrite part2\n" }
+    expect read_file("part2") == "[elder.2]\n> Zorte on!\n"
+  })
+}
+
 test "a script isn't inserted into a game that says something else" with scenarios {
   with_sample(() => {
     expect run_command("insert game map basque -o new").exit_code == 0

@@ -41,6 +41,12 @@ ln -s demo/game.bin link.bin
 expect_exit 2 "$PROGRAM" insert demo/game.bin demo/game.map demo/basque.txt -o link.bin
 cmp demo/game.bin same.bin
 
+# The system can't say which file a pipe was filled from.
+cat demo/game.bin |
+  expect_exit 2 "$PROGRAM" insert /dev/stdin demo/game.map demo/basque.txt -o demo/game.bin
+expect_text err '--out would overwrite demo/game.bin'
+cmp demo/game.bin same.bin
+
 # A game that's written to standard output is the game and nothing else.
 "$PROGRAM" insert demo/game.bin demo/game.map demo/basque.txt -o /dev/stdout | cmp - basque.bin
 
