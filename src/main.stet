@@ -60,6 +60,28 @@ claim before io.save(out, _) {
     and every io.read_text(input, _) returned _ { io.is_same_file(out, input) returned false }
 }
 
+// A file that holds something is replaced only if it has the game's size, and can't be where an
+// input was piped from.
+claim before io.save(out, contents) {
+  last io.stat(out) returned found
+    and if found is some(stat) and stat.kind is :file and stat.size != 0 {
+      stat.size == contents.size
+        and (every io.read(input, _) returned bytes {
+          input == out or is_not_piped_from(input, bytes, out, stat.size)
+        })
+        and every io.read_text(input, _) returned text {
+          is_not_piped_from(input, text.bytes, out, stat.size)
+        }
+    }
+}
+
+// The input is a file of its own, or else its bytes aren't those of the output.
+spec fn is_not_piped_from(input: Path, bytes: [u8], out: Path, out_size: Int) -> Bool {
+  (any io.stat(path) returned some(stat) { path == input and stat.kind is :file })
+    or bytes.size != out_size
+    or (last io.read(out, _) returned held and held != bytes)
+}
+
 claim never uses files except [files.read, io.save, io.save_new, io.make_folders, io.sync_parent]
 
 type Game { bytes: List<u8>, map: GameMap, messages: List<Message> }
