@@ -14,6 +14,8 @@ None.
 6. My only copy of the game, my map and my translations are never overwritten by a command that reads
    them, nor by an export or a sample.
 7. A translation is refused exactly when a fault is listed for it, and every listed fault is real.
+8. `insert` never replaces what I gave it to read, even through a pipe, nor any file that holds
+   something and isn't the game's size.
 
 ## Other rules
 - Every pause and player name is required, with the same number and at least as often as in the
@@ -47,6 +49,9 @@ None.
 - A map is refused if banks overlap, or if any tables or regions do.
 - A game is refused if a pointer doesn't lead to a whole message, in the map's font, inside its bank's
   text and spare regions. To skip a null pointer, declare a table on each side of it.
-- `insert` replaces an existing output, unless it's one of its three inputs. `export` and `sample`
-  refuse to replace a file that holds anything else, and refuse a pipe or a device.
+- An input that isn't a plain file counts as piped in. An output is judged by what it leads to, so
+  `-o /dev/stdout >> notes.txt` is refused like `-o notes.txt`.
+- An output that is one of the three inputs is refused first, and any other once the inputs have been
+  found usable. If it has to be compared with a piped input and can't be read, the exit code is 3.
+- `export` and `sample` refuse to replace a file that holds anything else, and refuse a pipe or a device.
 - Standard output holds only an exported script or a list of shortfalls. Summaries go to standard error.

@@ -22,6 +22,11 @@ lists the shortfalls:
 
 It exits with 1 for shortfalls, 2 for input that it can't use, and 3 if a file can't be written.
 
+`insert` replaces a file that holds something only if it has exactly the game's size, is none of the
+three inputs, and doesn't hold the same bytes as an input that was piped in. Otherwise it exits with 2
+and `--out would overwrite NAME`, and lists no shortfalls. That's the limit of what it can tell: any
+other file of the game's size is taken for an earlier patched game, even a backup of the original.
+
 ## The script
 
     [elder.0]

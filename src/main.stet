@@ -34,29 +34,38 @@ InsertOptions is cli.Cli { out as "-o --out" }
 type Failure = falls_short(count: Size) | bad_input(Text) | cant_write(Text)
 
 // The only thing that can replace a file is a game that was patched with no shortfall.
-claim before io.save(_, contents) { last insert.insert returned patched and patched == contents }
+claim never uses io.save except [save_game]
+
+claim before save_game(_, contents, _) {
+  last insert.insert returned patched and patched == contents
+}
 
 // What's saved to --out is the named game, with only declared bytes changed, and with every pointer
 // in the named map leading to its wording in the named script.
-claim before io.save(out, contents) {
+claim before save_game(out, contents, _) {
   last cli.read<Command> returned command
     and command is :insert(game_file, map_source, script_source, options)
-    and out == options.out.path()
-    and last io.read(game_path, _) returned game
-    and game_path == game_file.path()
+    and identical(out, options.out)
     and last map_file.parse(map_text, _) returned map
-    and (any read_text(file) returned text { identical(file, map_source) and text == map_text })
+    and (any read_text(file, _) returned text { identical(file, map_source) and text == map_text })
     and last script.read_translations(script_text, messages, _) returned translations
-    and (any read_text(file) returned text {
+    and (any read_text(file, _) returned text {
       identical(file, script_source) and text == script_text
     })
-    and changes_only_declared(game, contents, map)
-    and has_every_pointer_right(game, contents, map, messages, translations)
+    and any io.read(game_path, _) returned game {
+      game_path == game_file.path()
+        and changes_only_declared(game, contents, map)
+        and has_every_pointer_right(game, contents, map, messages, translations)
+    }
 }
 
-// A file isn't replaced until the system has said that it's none of those that were read.
+// A file isn't replaced until the system has said that it's none of the inputs. The output itself
+// may be read, to compare it with one.
 claim before io.save(out, _) {
-  (every io.read(input, _) returned _ { io.is_same_file(out, input) returned false })
+  (every load_game(game, _, _) returned _ { io.is_same_file(out, game.path()) returned false })
+    and (every io.read(input, _) returned _ {
+      input == out or io.is_same_file(out, input) returned false
+    })
     and every io.read_text(input, _) returned _ { io.is_same_file(out, input) returned false }
 }
 
@@ -87,14 +96,24 @@ claim never uses files except [files.read, io.save, io.save_new, io.make_folders
 type Game { bytes: List<u8>, map: GameMap, messages: List<Message> }
   claim @map.is_sound(@bytes.size) and is_dialogue(@messages, @bytes, @map)
 
-fn read_text(file: cli.File) -> Text {
+// The bytes of each input that was piped in. Only they can show which file it came from.
+type Piped = List<List<u8>>
+
+fn keep_if_piped(input: cli.File, bytes: [u8], edit piped: Piped) {
+  stat = io.stat(input.path()) catch e { fail Failure.bad_input("{e.unquoted()}") }
+  if stat?.kind is not some(:file) { piped.push(bytes) }
+}
+
+fn read_text(file: cli.File, edit piped: Piped) -> Text {
   text = io.read_text(file.path()) catch e { fail Failure.bad_input("{e.unquoted()}") }
+  keep_if_piped(file, text, edit piped)
   text.trim_prefix("\u{feff}")  // Some editors begin a file with a byte-order mark.
 }
 
-fn load_game(game_file: cli.File, map_source: cli.File) -> Game {
+fn load_game(game_file: cli.File, map_source: cli.File, edit piped: Piped) -> Game {
   bytes = io.read(game_file.path()) catch e { fail Failure.bad_input("{e.unquoted()}") }
-  map_text = read_text(map_source)
+  keep_if_piped(game_file, bytes, edit piped)
+  map_text = read_text(map_source, edit piped)
   map = map_file.parse(map_text, bytes.size) catch bad {
     fail Failure.bad_input("{map_source.text()}: {bad}")
   }
@@ -164,12 +183,48 @@ fn refuse_if_input(out: cli.File, inputs: [cli.File]) {
   }
 }
 
-fn insert_script(game: Game, source: cli.File, out: cli.File) {
-  text = read_text(source)
+// Any file of the game's size is taken for an earlier patched game, unless it was piped in.
+fn holds_other_work(path: Path, game_size: Size, piped: Piped) -> Bool {
+  stat = io.stat(path) else return false
+  if stat.kind is not :file or stat.size == 0 { return false }
+  if stat.size != game_size { return true }
+  piped.any(bytes => bytes.size == game_size) and piped.has(io.read(path))
+}
+
+fn refuse_if_other_work(out: cli.File, game_size: Size, piped: Piped) {
+  is_refused = holds_other_work(out.path(), game_size, piped) catch e {
+    fail Failure.cant_write("{e.unquoted()}")
+  }
+
+  if is_refused { fail Failure.bad_input("--out would overwrite {out.text()}") }
+}
+
+// A file may have arrived since the output was last looked at, or may arrive during the save.
+fn save_game(out: cli.File, patched: [u8], piped: Piped) {
+  claim before io.save_new(path, contents) { path == out.path() and contents == patched }
+  claim before io.save(path, contents) { path == out.path() and contents == patched }
+
+  if save_if_new(out.path(), patched) { return }
+  refuse_if_other_work(out, patched.size, piped)
+  io.save(out.path(), patched)
+}
+
+// Returns false if the name is taken.
+fn save_if_new(path: Path, contents: [u8]) -> Bool {
+  if io.exists(path) { return false }
+  io.save_new(path, contents) catch io.Error { reason: :exists, .. } { return false }
+  true
+}
+
+fn insert_script(game: Game, source: cli.File, out: cli.File, edit piped: Piped) {
+  claim never uses files except [files.read, save_game]
+
+  text = read_text(source, edit piped)
   translations = script.read_translations(text, game.messages, game.map.font) catch bad {
     fail Failure.bad_input("{source.text()}: {bad}")
   }
 
+  refuse_if_other_work(out, game.bytes.size, piped)
   patched = insert.insert(game.bytes, game.map, game.messages, translations) catch shortfalls {
     for line in report.lines(shortfalls.list, game.map) {
       print("{printf.replace_control_chars(line)}\n")
@@ -178,7 +233,7 @@ fn insert_script(game: Game, source: cli.File, out: cli.File) {
     fail Failure.falls_short(shortfalls.list.size)
   }
 
-  io.save(out.path(), patched) catch e { fail Failure.cant_write("{e.unquoted()}") }
+  save_game(out, patched, piped) catch io.Error(e) { fail Failure.cant_write("{e.unquoted()}") }
   done = translations.count(translation => translation is not none)
   io.print_error("Wrote {out.text()}, with {done} of {translations.size} messages translated.")
 }
@@ -188,14 +243,17 @@ fn run(command: Command) {
   claim Console.print never called
 
   // --out may lead to standard output, where anything that's printed would become part of the game.
-  claim io.save never called or (Stdout.write never called and Stdout.write_unbuffered never called)
+  claim save_game never called
+    or (Stdout.write never called and Stdout.write_unbuffered never called)
 
+  var piped: Piped = []
   match command {
     :sample(folder) => write_sample(folder.path())
-    :export(game, map, options) => export_script(load_game(game, map), options.out)
+    :export(game, map, options) => export_script(load_game(game, map, edit piped), options.out)
     :insert(game, map, source, options) => {
       refuse_if_input(options.out, [game, map, source])
-      insert_script(load_game(game, map), source, options.out)
+      loaded = load_game(game, map, edit piped)
+      insert_script(loaded, source, options.out, edit piped)
     }
   }
 }

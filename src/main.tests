@@ -1,4 +1,5 @@
 // These tests run the real main on a simulated machine.
+import sim
 import server/scenarios {
   CommandResult, check_all_or_nothing, check_concurrent, main_host, read_file, read_file_bytes,
   run_command, start_command, write_file,
@@ -13,6 +14,8 @@ fn with_sample(scene: fn()) {
     scene()
   })
 }
+
+fn earlier_game() -> List<u8> { List.filled(sample.game().size, u8(7)) }
 
 test "sample writes three files, and can be run again" with scenarios {
   with_sample(() => {
@@ -105,7 +108,7 @@ test "the sample's Basque goes in, and comes out wrapped" with scenarios {
 test "a half-translated script is counted, and replaces the last patched game" with scenarios {
   with_sample(() => {
     write_file("half", "[shop.3]\n> Ez.\n[shop.2]\n>")
-    write_file("new", "the last one")
+    write_file("new", earlier_game())
     expect run_command("insert game map half -o new")
       == CommandResult { stderr: "Wrote new, with 1 of 10 messages translated.\n" }
     expect run_command("export new map").stdout.contains("[shop.3]\n< Ez.\n")
@@ -192,14 +195,14 @@ test "every shortfall is listed, and the last patched game is kept" with scenari
     """
   with_sample(() => {
     write_file("faulty", faulty)
-    write_file("new", "the last one")
+    write_file("new", earlier_game())
     expect run_command("insert game map faulty -o new") == CommandResult {
       exit_code: 1,
       stdout: listed,
       stderr: "reinsert: 4 shortfalls, so nothing was written\n",
     }
 
-    expect read_file("new") == "the last one"
+    expect read_file_bytes("new") == earlier_game()
   })
 }
 
@@ -253,6 +256,44 @@ test "insert doesn't overwrite my other script" with scenarios {
     expect run_command("insert game map basque -o part2")
       == CommandResult { exit_code: 2, stderr: "reinsert: --out would overwrite part2\n" }
     expect read_file("part2") == "[elder.2]\n> Zorte on!\n"
+  })
+}
+
+test "a file of another size is kept, and no shortfall is listed" with scenarios {
+  (size, source) = (each(1, 2047, 2049), each("basque", "faulty"))
+  with_sample(() => {
+    write_file("faulty", "[elder.2]\n> ¡Zorte on!")
+    write_file("mine", "x".repeat(size))
+    expect run_command("insert game map {source} -o mine")
+      == CommandResult { exit_code: 2, stderr: "reinsert: --out would overwrite mine\n" }
+    expect read_file("mine") == "x".repeat(size)
+  })
+}
+
+test "an empty file is replaced, and so is one of the game's size, even a copy" with scenarios {
+  before: List<u8> = each([], earlier_game(), sample.game())
+  with_sample(() => {
+    write_file("old", before)
+    for out in ["old", "new"] {
+      expect run_command("insert game map basque -o {out}").exit_code == 0
+    }
+
+    expect read_file_bytes("old") == read_file_bytes("new")
+  })
+}
+
+test "a script that's saved under the output's name while insert runs is kept" with scenarios {
+  operation = each(1..=60)
+  with_sample(() => {
+    (_, saved) = sim.pause_at_file_operation(
+      operation,
+      1m,
+      () => run_command("insert game map basque -o new"),
+      _ => write_file("new", "mine"),
+    )
+
+    if operation == 60 { expect saved is none }  // So no operation was left out.
+    if saved is not none { expect read_file("new") == "mine" }
   })
 }
 

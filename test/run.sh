@@ -47,6 +47,36 @@ cat demo/game.bin |
 expect_text err '--out would overwrite demo/game.bin'
 cmp demo/game.bin same.bin
 
+# A map or a script may have the game's size too. Its byte-order mark is one of its bytes.
+padded() {
+  printf '\357\273\277'
+  cat "$1"
+  printf "%$((2045 - $(wc -c < "$1")))s" ''
+}
+
+padded demo/game.map > padded.map
+cat padded.map |
+  expect_exit 2 "$PROGRAM" insert demo/game.bin /dev/stdin demo/basque.txt -o padded.map
+expect_text err '--out would overwrite padded.map'
+padded demo/game.map | cmp - padded.map
+
+padded demo/basque.txt > padded.txt
+cat padded.txt | expect_exit 2 "$PROGRAM" insert demo/game.bin demo/game.map /dev/stdin -o padded.txt
+expect_text err '--out would overwrite padded.txt'
+padded demo/basque.txt | cmp - padded.txt
+
+# A file of that size that isn't the one piped in is taken for an earlier patched game.
+for name in padded.map padded.txt; do
+  cat demo/game.bin | expect_exit 0 "$PROGRAM" insert /dev/stdin demo/game.map demo/basque.txt -o $name
+  cmp $name basque.bin
+done
+
+expect_exit 0 "$PROGRAM" insert demo/game.bin demo/game.map demo/basque.txt -o /dev/null
+
+ln -s linked.bin dangling.bin
+expect_exit 0 "$PROGRAM" insert demo/game.bin demo/game.map demo/basque.txt -o dangling.bin
+cmp linked.bin basque.bin
+
 # A game that's written to standard output is the game and nothing else.
 "$PROGRAM" insert demo/game.bin demo/game.map demo/basque.txt -o /dev/stdout | cmp - basque.bin
 
