@@ -115,6 +115,27 @@ test "a half-translated script is counted, and replaces the last patched game" w
   })
 }
 
+test "a map or a script with bare CR line ends is read whole" with scenarios {
+  (name, text) = each(("map", sample.map_text), ("basque", sample.basque_script))
+  with_sample(() => {
+    expect run_command("insert game map basque -o usual").exit_code == 0
+    write_file(name, text.replace("\n", "\r"))
+    expect run_command("insert game map basque -o new")
+      == CommandResult { stderr: "Wrote new, with 10 of 10 messages translated.\n" }
+    expect read_file_bytes("new") == read_file_bytes("usual")
+  })
+}
+
+test "an error's line number counts every kind of line end" with scenarios {
+  with_sample(() => {
+    write_file("mixed", "# A note.\r[elder.2]\r\n> Zorte on!\n\r[elder.9]\n")
+    expect run_command("insert game map mixed -o new") == CommandResult {
+      exit_code: 2,
+      stderr: "reinsert: mixed: line 5: the map has no message elder.9\n",
+    }
+  })
+}
+
 test "a patched game that can't be saved is reported" with scenarios {
   with_sample(() => {
     expect run_command("insert game map basque -o lost/new")
