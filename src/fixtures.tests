@@ -30,3 +30,22 @@ pub table Piece | token: Token {
 }
 
 pub fn tokens_of(pieces: [Piece]) -> List<Token> { pieces.map(piece => piece.token) }
+
+pub table LineEnd | chars: Str {
+  lf              | "\n"
+  crlf            | "\r\n"
+  cr              | "\r"
+}
+
+// The text of these lines, each with its own line end. An empty line can't end in LF just after a
+// CR, since the two would be one CRLF, so that line gets a space.
+pub fn text_of(lines: [(Text, LineEnd)]) -> Text {
+  var text = ""
+  for (line, end) in lines {
+    text.add(line)
+    if end is :lf and text.ends_with("\r") { text.add(" ") }
+    text.add(end.chars)
+  }
+
+  text
+}

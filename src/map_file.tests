@@ -1,4 +1,5 @@
 import random
+import ./fixtures { LineEnd, text_of }
 
 const small_map = """
   # A comment
@@ -167,4 +168,11 @@ test "each letter on a line gets the next byte, whatever its neighbors" (drawn: 
   font = parse(small_map.replace("ñ#", "#") + line, 0x100).font
   for index, glyph in glyphs { expect font.char(Letter(0x21 + index)) == glyph.char }
   expect font.letter('!') == Letter(0x21 + glyphs.size)
+}
+
+test "a map means the same whichever line ends it has" (ends: [LineEnd; 12]) {
+  var lines = List<(Text, LineEnd)>()
+  for index, line in "\n{small_map}\n".lines() { lines.push((line, ends[index])) }
+  expect parse(text_of(lines), 0x100) == parse(small_map, 0x100)
+  expect complaint(text_of(lines) + "space 2") == "line 13: space is declared twice"
 }

@@ -1,4 +1,4 @@
-import ./fixtures { Piece, small_font, tokens_of }
+import ./fixtures { LineEnd, Piece, small_font, text_of, tokens_of }
 
 fn inn_message(index: Int, pieces: [Piece]) -> Message {
   Message { id: "inn.{index}", bank: 0, slot: 0, start: 0, tokens: tokens_of(pieces) }
@@ -44,4 +44,28 @@ test "a script that could misplace a translation is refused" {
     ("[inn.0]\n[inn.1\n> a", "line 2: expected a [heading], or a line that starts with <, > or #"),
   )
   expect ({ "read {read_inn(text).size}" } catch BadScript(bad) { "{bad}" }) == expected
+}
+
+table Line | written: Str {
+  empty    | ""
+  comment  | "# A note"
+  heading  | "[inn.1]"
+  quote    | "< a"
+  words    | "> a m"
+  no_words | ">"
+}
+
+fn meaning(text: Str) -> Text {
+  read_inn(text).map(translation => translation else "none").join("|") catch BadScript(bad) {
+    "{bad}"
+  }
+}
+
+test "a script means the same whichever line ends it has" (
+  first_end: LineEnd,
+  drawn: List<(Line, LineEnd)>,
+) {
+  var lines: List<(Text, LineEnd)> = [("[inn.0]", first_end)]
+  for (line, end) in drawn { lines.push((line.written, end)) }
+  expect meaning(text_of(lines)) == meaning(lines.map(line => line.0).join("\n"))
 }
