@@ -16,6 +16,7 @@ None.
 7. A translation is refused exactly when a fault is listed for it, and every listed fault is real.
 8. `insert` never replaces what I gave it to read, even through a pipe, nor any file that holds
    something and isn't the game's size.
+9. A script or a map means the same whichever line ends it has.
 
 ## Other rules
 - Every pause and player name is required, with the same number and at least as often as in the

@@ -35,7 +35,8 @@ other file of the game's size is taken for an earlier patched game, even a backu
 
 Each pointer has an entry, named by its table and its place there. `<` quotes the original, and the
 translation goes on one or more `>` lines. A message with no translation keeps its original text.
-Scripts and maps are UTF-8, and a line that starts with `#` is a comment.
+Scripts and maps are UTF-8, and a line that starts with `#` is a comment. LF, CRLF and a bare CR each
+end one line, in any mix, and line numbers in errors count them so.
 
 | In a script | In the game | Meaning |
 |-|-|-|

@@ -3,6 +3,7 @@ import unicode
 import ./encoding { Letter }
 import ./font { Font }
 import ./game_map { Bank, GameMap, Region, Table, TextBox, are_apart, pointer_size }
+import ./text_file
 
 // A mistake that isn't on one line has no line number.
 pub data BadMap { line: Int? = none, reason: Text }
@@ -179,7 +180,7 @@ pub fn parse(text: Str, game_size: Size) -> GameMap {
   claim if succeeds { result.is_sound(game_size) }
 
   var draft = Draft { game_size }
-  for index, line in text.lines() {
+  for index, line in text_file.lines(text) {
     draft.add_line(line.words().list()) catch bad { fail BadMap { ..bad, line: index + 1 } }
   }
 

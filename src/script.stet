@@ -3,6 +3,7 @@ import unicode
 import ./extract { Message }
 import ./font { Font }
 import ./notation
+import ./text_file
 
 const instructions = """
   # Write each translation after its >. A message with none stays as it is.
@@ -38,7 +39,7 @@ pub fn read_translations(text: Str, messages: [Message], font: Font) -> List<Tex
 
   var translations: List<Text?> = List.filled(messages.size, none)
   var seen = Set<Size>(), current: Size? = none
-  for index, untrimmed in text.lines() {
+  for index, untrimmed in text_file.lines(text) {
     (line, content) = (index + 1, untrimmed.trim())
     if content.is_empty() or content.starts_with("#") { continue }
 
