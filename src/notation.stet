@@ -16,6 +16,17 @@ pub Mistake is Shown {
   }
 }
 
+// One thing that was written. What can't be read stands for no token.
+pub type Item = token(Token) | mistake(Mistake)
+
+pub fn tokens_in(items: [Item]) -> List<Token> {
+  items.filter_map(item => if item is :token(token) { token } else { none })
+}
+
+pub fn mistakes_in(items: [Item]) -> List<Mistake> {
+  items.filter_map(item => if item is :mistake(mistake) { mistake } else { none })
+}
+
 pub fn show_token(token: Token, font: Font) -> Text {
   match token {
     :letter(letter) => match font.char(letter) {
@@ -48,44 +59,67 @@ fn parse_code(code: Str) -> Token? {
   }
 }
 
-// Spells one character as a person sees it. An editor may save ñ whole or as an n and a combining
-// tilde, and a font may have it either way. The whole letter is best.
-fn spell(grapheme: Str, font: Font) -> List<Token> {
-  composed = unicode.nfc(grapheme)
-  spelling = [composed, "{grapheme}", unicode.nfd(grapheme)].first_where(
-    chars => chars.chars.all(char => font.letter(char) is not none)
-  )
-  var tokens = List<Token>()
-  for char in (spelling else composed).chars {
-    tokens.push(:letter(font.letter(char) else fail Mistake.not_in_font(char)))
+fn scan_code(code: Str, font: Font) -> Item {
+  token = parse_code(code) else return :mistake(:unknown_code(code))
+  if token is :name(player) and not font.can_draw(token) {
+    return :mistake(:unknown_player(player))
   }
 
-  tokens
+  :token(token)
+}
+
+// An editor may save ñ whole or as an n and a combining tilde, and a font may have it either way.
+// The whole letter is best.
+fn spelling(grapheme: Str, font: Font) -> Text? {
+  for chars in [unicode.nfc(grapheme), "{grapheme}", unicode.nfd(grapheme)] {
+    if chars.chars.all(char => font.letter(char) is not none) { return chars }
+  }
+
+  none
+}
+
+// Spells one character as a person sees it. If the font can't, its parts are taken one at a time,
+// so that only those which it lacks are blamed.
+fn spell(grapheme: Str, font: Font) -> List<Item> {
+  chars = spelling(grapheme, font)
+    else unicode.nfc(grapheme).chars.map(part => spelling("{part}", font) else "{part}").join("")
+  chars.chars.map(char => scan_char(char, font))
+}
+
+fn scan_char(char: Char, font: Font) -> Item {
+  letter = font.letter(char) else return :mistake(:not_in_font(char))
+  :token(:letter(letter))
 }
 
 const ends_letters = ascii_set(" \t\{")
 
-pub fn parse(text: Str, font: Font) -> List<Token> {
-  var tokens = List<Token>(), rest = text
+// Reads on past each mistake, except a { that's never closed.
+pub fn scan(text: Str, font: Font) -> List<Item> {
+  var items = List<Item>(), rest = text
   while not rest.is_empty() {
     if rest[0] is ' ' | '\t' {
-      tokens.push(:space)
+      items.push(:token(:space))
       rest = rest[1..]
     } else if rest.strip_prefix(`{{`) is some(after) {
-      tokens.append(spell(`{`, font))
+      items.append(spell(`{`, font))
       rest = after
     } else if rest.strip_prefix(`{`) is some(opened) {
-      (code, some(after)) = opened.cut('}') else fail Mistake.unclosed_code
-      token = parse_code(code) else fail Mistake.unknown_code(code)
-      if token is :name(player) and not font.can_draw(token) { fail Mistake.unknown_player(player) }
-      tokens.push(token)
+      (code, some(after)) = opened.cut('}') else return items + [:mistake(:unclosed_code)]
+      items.push(scan_code(code, font))
       rest = after
     } else {
       end = rest.bytes.find_in(ends_letters) else rest.size
-      for grapheme in unicode.graphemes(rest[..end]) { tokens.append(spell(grapheme, font)) }
+      for grapheme in unicode.graphemes(rest[..end]) { items.append(spell(grapheme, font)) }
       rest = rest[end..]
     }
   }
 
-  tokens
+  items
+}
+
+// Reads text that has to have no mistake.
+pub fn parse(text: Str, font: Font) -> List<Token> {
+  items = scan(text, font)
+  if mistakes_in(items).first() is some(mistake) { fail mistake }
+  tokens_in(items)
 }

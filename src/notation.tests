@@ -75,3 +75,20 @@ test "each mistake is named" {
   )
   expect (show(parse(text, small_font()), small_font()) catch mistake { "{mistake}" }) == expected
 }
+
+test "every mistake is found, up to a brace that's never closed" {
+  expect mistakes_in(scan(`z{wait}a {name 2}x{line y {`, small_font())) == [
+    :not_in_font('z'),
+    :unknown_code("wait"),
+    :unknown_player(2),
+    :not_in_font('x'),
+    :unclosed_code,
+  ]
+}
+
+test "of a letter and its accents, just those that can't be drawn are mistakes" {
+  var font = Font.new()
+  expect font.add('n', 'n', 5) and font.add(0x80, each('\u{303}', 'ñ'), 0)
+  expect mistakes_in(scan(each("n\u{303}", "ñ") + "\u{301}\u{308}", font))
+    == [:not_in_font('\u{301}'), :not_in_font('\u{308}')]
+}

@@ -1,17 +1,28 @@
 // The list of shortfalls, as a translator reads it.
+import printf
 import ./game_map { GameMap }
 import ./insert { Shortfall }
 import ./layout { LeftOut, Shortage }
 import ./notation
-import ./translate { Refusal }
+import ./translate { Fault, Refusal }
 
-fn describe_refusal(refusal: Refusal, map: GameMap) -> Text {
-  match refusal {
+fn describe_fault(fault: Fault, map: GameMap) -> Text {
+  match fault {
     :unreadable(mistake) => "{mistake}"
     :lost_codes(codes) =>
       "the translation loses {codes.map(code => notation.show_token(code, map.font)).join(", ")}"
     :too_wide(wide) => "\"{notation.show(wide.word, map.font)}\" is {wide.width} pixels wide, but the box is {map.box.width}"
   }
+}
+
+// Faults that would be printed alike are given once, even if they differ by a control character.
+fn describe_refusal(refusal: Refusal, map: GameMap) -> Set<Text> {
+  var described = Set<Text>()
+  for fault in refusal.faults {
+    described.add(printf.replace_control_chars(describe_fault(fault, map)))
+  }
+
+  described
 }
 
 fn describe_shortage(shortage: Shortage) -> Text {
@@ -39,7 +50,9 @@ pub fn lines(shortfalls: [Shortfall], map: GameMap) -> List<Text> {
   var out = List<Text>()
   for shortfall in shortfalls {
     match shortfall {
-      :refused(id, refusal) => out.push("{id}: {describe_refusal(refusal, map)}")
+      :refused(id, refusal) => for fault in describe_refusal(refusal, map) {
+        out.push("{id}: {fault}")
+      }
       :no_room(bank, shortage) => {
         out.push("bank {bank}: {describe_shortage(shortage)}")
         for message in shortage.left_out { out.push("  {describe_left_out(message)}") }

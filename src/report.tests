@@ -1,5 +1,7 @@
 import random
 import ./extract { Message }
+import ./fixtures { small_font }
+import ./game_map { TextBox }
 import ./map_file
 
 test "a search that gave up isn't reported as a lack of room" {
@@ -28,4 +30,23 @@ test "the messages that a shortage doesn't name fit without the others" (seed: u
     expect layout.place(unnamed, rooms).size == unnamed.size
     return
   }
+}
+
+// The lines for a translation of inn.0, in a box that's 12 pixels wide, or none if it's accepted.
+fn listed_for(original: Str, text: Str) -> List<Text>? {
+  map = GameMap { box: TextBox { width: 12, lines: 2 }, font: small_font(), banks: [] }
+  tokens = notation.parse(original, map.font)
+  _ = translate.translate(tokens, text, map.font, map.box) catch refusal {
+    return lines([:refused("inn.0", refusal)], map)
+  }
+
+  none
+}
+
+test "a line that would repeat is given once" {
+  expect listed_for("a", "z\{\u{1}}x z\{\u{2}}") == [
+    "inn.0: the font has no 'z' (U+007A)",
+    "inn.0: \{\u{fffd}} isn't a control code",
+    "inn.0: the font has no 'x' (U+0078)",
+  ]
 }

@@ -5,7 +5,9 @@ import ./game_map { TextBox }
 import ./notation
 import ./wrap { TooWide, is_wrapping, words_fit }
 
-pub type Refusal = unreadable(notation.Mistake) | lost_codes(List<Token>) | too_wide(TooWide)
+pub type Fault = unreadable(notation.Mistake) | lost_codes(List<Token>) | too_wide(TooWide)
+
+pub data Refusal { faults: List<Fault> }
 
 // Each of the original's pauses and names is there at least as often, in any order.
 pub spec fn keeps_codes(original: [Token], translated: [Token]) -> Bool {
@@ -56,8 +58,11 @@ pub fn translate(original: [Token], text: Str, font: Font, box: TextBox) -> List
     succeeds
   }
 
-  tokens = notation.parse(text, font) catch mistake { fail Refusal.unreadable(mistake) }
+  items = notation.scan(text, font)
+  tokens = notation.tokens_in(items)
+  var faults = notation.mistakes_in(items).map(mistake => Fault.unreadable(mistake))
   lost = lost_codes(original, tokens)
-  if not lost.is_empty() { fail Refusal.lost_codes(lost) }
-  wrap.wrap(tokens, font, box) catch word { fail Refusal.too_wide(word) }
+  if not lost.is_empty() { faults.push(:lost_codes(lost)) }
+  if not faults.is_empty() { fail Refusal { faults } }
+  wrap.wrap(tokens, font, box) catch word { fail Refusal { faults: [:too_wide(word)] } }
 }
