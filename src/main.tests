@@ -227,6 +227,60 @@ test "every shortfall is listed, and the last patched game is kept" with scenari
   })
 }
 
+const long_word = "Itsasargizainarenarengandikoarekin"
+
+fn expect_two_refused(faulty: Str, listed: Str) {
+  with_sample(() => {
+    write_file("faulty", faulty)
+    expect run_command("insert game map faulty -o new") == CommandResult {
+      exit_code: 1,
+      stdout: listed,
+      stderr: "reinsert: 2 shortfalls, so nothing was written\n",
+    }
+  })
+}
+
+test "every fault is listed in order, and a message is one shortfall" with scenarios {
+  faulty = """
+    [elder.0]
+    > {long_word} ¿Zer? «bai» ¿ \{nme 0} \{name 2}\{pause 30}
+    [shop.1]
+    > ¿Olioa?
+    """
+  listed = """
+    elder.0: the font has no '¿' (U+00BF)
+    elder.0: the font has no '«' (U+00AB)
+    elder.0: the font has no '»' (U+00BB)
+    elder.0: \{nme 0} isn't a control code
+    elder.0: the game has no \{name 2}
+    elder.0: the translation loses \{name 0}
+    elder.0: "{long_word}" is 148 pixels wide, but the box is 132
+    shop.1: the font has no '¿' (U+00BF)
+
+    """
+  expect_two_refused(faulty, listed)
+}
+
+test "a word isn't measured if it's unreadable, or follows an unclosed brace" with scenarios {
+  faulty = """
+    [elder.2]
+    > {long_word}! ¡{long_word}ak {long_word} {long_word}!
+    [shop.0]
+    > é {long_word} \{pause 15 ¿ {long_word}ak
+    """
+  listed = """
+    elder.2: the font has no '¡' (U+00A1)
+    elder.2: "{long_word}!" is 150 pixels wide, but the box is 132
+    elder.2: "{long_word}" is 148 pixels wide, but the box is 132
+    shop.0: the font has no 'é' (U+00E9)
+    shop.0: a \{ has no } to close it
+    shop.0: the translation loses \{pause 15}
+    shop.0: "{long_word}" is 148 pixels wide, but the box is 132
+
+    """
+  expect_two_refused(faulty, listed)
+}
+
 test "a message can't be split, or moved to another bank's room" with scenarios {
   listed = """
     bank lighthouse: needs 195 bytes and has 224, but a message can't be split between regions

@@ -50,3 +50,54 @@ test "a line that would repeat is given once" {
     "inn.0: the font has no 'x' (U+0078)",
   ]
 }
+
+// What a translation may be made of. The breaks and the pause have no width.
+table Part    | written: Str | width: Int | fault: Str? {
+  narrow      | "i"          | 1          | none
+  nearly_full | "mmi"        | 11         | none
+  wide        | "mam"        | 13         | none
+  name        | `{name 0}`   | 9          | none
+  pause       | `{pause 5}`  | 0          | none
+  space       | " "          | 2          | none
+  line        | `{line}`     | 0          | none
+  box         | `{box}`      | 0          | none
+  foreign     | "¿"          | 0          | "the font has no '¿' (U+00BF)"
+  misspelled  | `{nme 0}`    | 0          | `{nme 0} isn't a control code`
+  stranger    | `{name 2}`   | 0          | `the game has no {name 2}`
+}
+
+// The faults of a translation of `{name 0}{pause 5}`, which may end in a brace that's never closed.
+fn faults_by_hand(parts: [Part], is_unclosed: Bool) -> List<Text> {
+  var faults = List<Text>()
+  for part in parts {
+    if part.fault is some(fault) { faults.push_unique(fault) }
+  }
+
+  if is_unclosed { faults.push(`a { has no } to close it`) }
+  lost = [Part.name, :pause].filter(code => not parts.has(code)).map(code => code.written)
+  if not lost.is_empty() { faults.push("the translation loses {lost.join(", ")}") }
+
+  var words = parts.split_where(part => part is :space | :line | :box)
+  if is_unclosed { _ = words.pop() }
+  for word in words {
+    var shown = ""
+    for part in word {
+      if part is not :pause or not shown.is_empty() { shown.add(part.written) }
+    }
+
+    width = word.sum(part => part.width)
+    if width > 12 and word.all(part => part.fault is none) {
+      faults.push_unique("\"{shown}\" is {width} pixels wide, but the box is 12")
+    }
+  }
+
+  faults
+}
+
+test "a translation is refused just when it has faults, and each is listed" (drawn: List<Part>) {
+  (has_codes, is_unclosed) = (each(false, true), each(false, true))
+  parts: List<Part> = if has_codes { [Part.pause, :name, :space] + drawn } else { drawn }
+  text = parts.map(part => part.written).join("") + if is_unclosed { `{line z mmm` } else { "" }
+  expected = faults_by_hand(parts, is_unclosed).map(fault => "inn.0: {fault}")
+  expect listed_for(`{name 0}{pause 5}`, text) == if expected.is_empty() { none } else { expected }
+}

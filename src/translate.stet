@@ -2,7 +2,7 @@
 import ./encoding { Token }
 import ./font { Font }
 import ./game_map { TextBox }
-import ./notation
+import ./notation { Item }
 import ./wrap { TooWide, is_wrapping, words_fit }
 
 pub type Fault = unreadable(notation.Mistake) | lost_codes(List<Token>) | too_wide(TooWide)
@@ -47,6 +47,33 @@ fn lost_codes(original: [Token], translated: [Token]) -> List<Token> {
   lost
 }
 
+// Leaves out each word that holds a mistake, since its width isn't known.
+fn readable_words(items: [Item]) -> List<Token> {
+  var tokens = List<Token>(), word_start = 0, is_readable = true
+  for item in items {
+    match item {
+      :mistake(_) => {
+        tokens.truncate(word_start)
+        is_readable = false
+      }
+      :token(token) if token is :space | :line | :box => {
+        tokens.push(token)
+        (word_start, is_readable) = (tokens.size, true)
+      }
+      :token(token) => if is_readable { tokens.push(token) }
+    }
+  }
+
+  tokens
+}
+
+fn find_faults(original: [Token], items: [Item], font: Font, box: TextBox) -> List<Fault> {
+  var faults = notation.mistakes_in(items).map(mistake => Fault.unreadable(mistake))
+  lost = lost_codes(original, notation.tokens_in(items))
+  if not lost.is_empty() { faults.push(:lost_codes(lost)) }
+  faults + wrap.wide_words(readable_words(items), font, box).map(wide => Fault.too_wide(wide))
+}
+
 pub fn translate(original: [Token], text: Str, font: Font, box: TextBox) -> List<Token> {
   claim if succeeds { keeps_codes(original, result) }
   claim if succeeds { is_wrapping(notation.parse(text, font), result, font, box) }
@@ -59,10 +86,7 @@ pub fn translate(original: [Token], text: Str, font: Font, box: TextBox) -> List
   }
 
   items = notation.scan(text, font)
-  tokens = notation.tokens_in(items)
-  var faults = notation.mistakes_in(items).map(mistake => Fault.unreadable(mistake))
-  lost = lost_codes(original, tokens)
-  if not lost.is_empty() { faults.push(:lost_codes(lost)) }
+  faults = find_faults(original, items, font, box)
   if not faults.is_empty() { fail Refusal { faults } }
-  wrap.wrap(tokens, font, box) catch word { fail Refusal { faults: [:too_wide(word)] } }
+  wrap.wrap(notation.tokens_in(items), font, box)
 }

@@ -139,25 +139,36 @@ fn first_word(tokens: [Token]) -> [Token] {
 
 fn width_of(word: [Token], font: Font) -> Int { word.sum(token => Int(font.width(token))) }
 
+// Each word that's wider than the box, in order.
+pub fn wide_words(tokens: [Token], font: Font, box: TextBox) -> List<TooWide> {
+  var found = List<TooWide>()
+  for run in tokens.split_where(token => token is :space | :line | :box) {
+    word = run[run.find_where(token => token is not :pause(_)) else run.size..]
+    width = width_of(word, font)
+    if width > box.width { found.push(TooWide { word, width }) }
+  }
+
+  found
+}
+
 // Puts as many words on each line as fit. A run of spaces becomes one space or one break, which is
 // put off until there's something to draw, so that a lone pause never starts a line or a box.
 pub fn wrap(tokens: [Token], font: Font, box: TextBox) -> List<Token> {
+  proved require words_fit(tokens, font, box)
+
   // The text never spills out of its box.
-  claim if succeeds { stays_in_box(result, font, box) }
+  claim stays_in_box(result, font, box)
 
   // No letter, pause or name is lost, added or moved.
-  claim if succeeds { content(result) == content(tokens) }
+  claim content(result) == content(tokens)
 
   // No two words are joined, and none is split.
-  claim if succeeds { words(result) == words(tokens) }
+  claim words(result) == words(tokens)
 
   // Each forced break stays where it was written, and a new one only takes the place of a space.
-  claim if succeeds { only_adds_breaks(single_spaced(tokens), result, box) }
+  claim only_adds_breaks(single_spaced(tokens), result, box)
 
-  // Only a word that's wider than the box stops it.
-  claim if words_fit(tokens, font, box) { succeeds }
-
-  var page = Page {}, is_line_blank = true, is_gap_owed = false, word_start = 0
+  var page = Page {}, is_line_blank = true, is_gap_owed = false
   for at, token in tokens {
     invariant page.is_sound(font, box)
     invariant content(page.tokens) == content(tokens[..at])
@@ -184,17 +195,16 @@ pub fn wrap(tokens: [Token], font: Font, box: TextBox) -> List<Token> {
         (is_line_blank, is_gap_owed) = (true, false)
       }
       :letter(_) | :name(_) => {
-        if is_line_blank or is_gap_owed { word_start = at }
         if is_gap_owed {
           proof width_up_to_gap(tokens[at..], first_word(tokens[at..]).size, font)
           needed = font.space_width + width_of(first_word(tokens[at..]), font)
           page.add(if page.pixels + needed <= box.width { :space } else { :line }, font, box)
         }
 
-        if page.pixels + font.width(token) > box.width {
-          proof stays_too_wide(tokens, at + 1, font, box)
-          word = first_word(tokens[word_start..])
-          fail TooWide { word, width: width_of(word, font) }
+        prove if page.pixels + font.width(token) > box.width {
+          not words_fit(tokens, font, box)
+        } by {
+          stays_too_wide(tokens, at + 1, font, box)
         }
 
         page.add(token, font, box)

@@ -3,8 +3,9 @@ import ./notation
 
 // In the small font, i is 1 pixel wide, a space 2, a 3, m 5 and a name 9.
 fn wrapped(text: Str, width: font.Width = 12, lines: game_map.LineCount = 2) -> Text {
-  tokens = wrap(notation.parse(text, small_font()), small_font(), TextBox { width, lines })
-  notation.show(tokens, small_font())
+  (tokens, box) = (notation.parse(text, small_font()), TextBox { width, lines })
+  if wide_words(tokens, small_font(), box).first() is some(wide) { fail wide }
+  notation.show(wrap(tokens, small_font(), box), small_font())
 }
 
 test "lines break by width, and not by count" {
