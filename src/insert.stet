@@ -18,8 +18,9 @@ pub data Shortfalls { list: List<Shortfall> }
 // it's the original.
 spec fn is_wording(said: [Token], original: [Token], translation: Text?, map: GameMap) -> Bool {
   text = translation else return said == original
-  notation.parse(text, map.font) returns written
-    and is_wrapping(written, said, map.font, map.box)
+  items = notation.scan(text, map.font)
+  (every item in items { item is :token(_) })
+    and is_wrapping(notation.tokens_in(items), said, map.font, map.box)
     and keeps_codes(original, said)
 }
 

@@ -45,15 +45,23 @@ spec fn content(tokens: [Token]) -> List<Token> {
 spec fn words(tokens: [Token]) -> List<List<Token>> { runs(tokens).filter(run => run.size > 0) }
 
 spec fn runs(tokens: [Token]) -> List<List<Token>> {
-  tokens
-    .filter(token => token is not :pause(_))
-    .split_where(token => token is :space | :line | :box)
+  without_pauses(tokens).split_where(token => token is :space | :line | :box)
+}
+
+spec fn without_pauses(tokens: [Token]) -> List<Token> {
+  tokens.filter(token => token is not :pause(_))
 }
 
 spec fn word_width(word: [Token], font: Font) -> Int { word.sum(token => font.width(token)) }
 
 pub spec fn words_fit(tokens: [Token], font: Font, box: TextBox) -> Bool {
   every word in words(tokens) { word_width(word, font) <= box.width }
+}
+
+// It's a whole word of the text, it has the width that's given, and the box is narrower.
+pub spec fn is_too_wide(wide: TooWide, tokens: [Token], font: Font, box: TextBox) -> Bool {
+  word = without_pauses(wide.word)
+  words(tokens).has(word) and wide.width == word_width(word, font) and wide.width > box.width
 }
 
 type Position = line_start | in_word | after_word
@@ -139,12 +147,31 @@ fn first_word(tokens: [Token]) -> [Token] {
 
 fn width_of(word: [Token], font: Font) -> Int { word.sum(token => Int(font.width(token))) }
 
+fn skip_pauses(tokens: [Token]) -> [Token] {
+  claim without_pauses(result) == without_pauses(tokens)
+
+  start = tokens.find_where(token => token is not :pause(_)) else tokens.size
+  prove tokens == tokens[..start] + tokens[start..]
+  prove without_pauses(tokens[..start]).is_empty()
+  tokens[start..]
+}
+
 // Each word that's wider than the box, in order.
 pub fn wide_words(tokens: [Token], font: Font, box: TextBox) -> List<TooWide> {
+  claim result.is_empty() == words_fit(tokens, font, box)
+  claim every wide in result { is_too_wide(wide, tokens, font, box) }
+
   var found = List<TooWide>()
-  for run in tokens.split_where(token => token is :space | :line | :box) {
-    word = run[run.find_where(token => token is not :pause(_)) else run.size..]
+  proof runs_of_parts(tokens)
+  for at, part in tokens.split_where(token => token is :space | :line | :box) {
+    invariant found.is_empty()
+      == every i in 0..at { word_width(runs(tokens)[i], font) <= box.width }
+    invariant every wide in found { is_too_wide(wide, tokens, font, box) }
+
+    word = skip_pauses(part)
     width = width_of(word, font)
+    proof pauses_have_no_width(word, font)
+    prove without_pauses(word) == runs(tokens)[at]
     if width > box.width { found.push(TooWide { word, width }) }
   }
 

@@ -47,6 +47,27 @@ proof fn runs_after(tokens: [Token], token: Token) {
   )
 }
 
+// Pauses may be left out before the split or after it.
+proof fn runs_of_parts(tokens: [Token]) {
+  spec parts = tokens.split_where(token => token is :space | :line | :box)
+  claim runs(tokens).size == parts.size
+  claim every at, part in parts { runs(tokens)[at] == without_pauses(part) }
+
+  if tokens.last() is some(last) {
+    earlier = tokens[..tokens.size - 1]
+    prove tokens == earlier + [last]
+    runs_of_parts(earlier)
+    runs_after(earlier, last)
+    split_after(earlier, last, token => token is :space | :line | :box)
+  }
+}
+
+proof fn pauses_have_no_width(word: [Token], font: Font) {
+  claim word_width(without_pauses(word), font) == word_width(word, font)
+
+  if word.size > 0 { pauses_have_no_width(word[..word.size - 1], font) }
+}
+
 proof fn last_run(tokens: [Token]) {
   claim runs(tokens).last() is some(run) and (run.size > 0) == (position_after(tokens) is :in_word)
 
