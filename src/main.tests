@@ -126,6 +126,46 @@ test "a map or a script with bare CR line ends is read whole" with scenarios {
   })
 }
 
+test "part of a script goes in and comes out again, with bare CR line ends" with scenarios {
+  part = """
+    # Part two.
+    [elder.1]
+    > Eraman ezazu \{name 1} zurekin.
+    > Zorte on!
+
+    [elder.2]
+    < Good luck!
+    > Zorte on!
+
+    """
+  exported = """
+    # Write each translation after its >. A message with none stays as it is.
+    # Keep every \{name N} and \{pause N}, in any order. Lines and boxes are wrapped for you,
+    # and \{line} or \{box} forces a break.
+
+    [elder.0]
+    < Wake up, \{name 0}!\{pause 30}\{line}The lighthouse is dark.
+    >
+
+    [elder.1]
+    < Eraman ezazu \{name 1}\{line}zurekin. Zorte on!
+    >
+
+    [elder.2]
+    < Zorte on!
+    >
+
+    """
+  village = sample.map_text.cut_text("bank lighthouse").0
+  with_sample(() => {
+    write_file("part2", part.replace("\n", "\r"))
+    write_file("elder_map", village.replace("table shop", "# table shop").replace("\n", "\r"))
+    expect run_command("insert game map part2 -o new")
+      == CommandResult { stderr: "Wrote new, with 2 of 10 messages translated.\n" }
+    expect run_command("export new elder_map") == CommandResult { stdout: exported }
+  })
+}
+
 test "an error's line number counts every kind of line end" with scenarios {
   with_sample(() => {
     write_file("mixed", "# A note.\r[elder.2]\r\n> Zorte on!\n\r[elder.9]\n")
