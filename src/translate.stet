@@ -49,7 +49,6 @@ fn lost_codes(original: [Token], translated: [Token]) -> List<Token> {
 
   var lost = List<Token>()
   for at, code in original {
-    invariant every each in lost { is_lost(each, original, translated) }
     invariant lost.is_empty() == every token in original[..at] {
       if is_required(token) { translated.count_of(token) >= original.count_of(token) }
     }

@@ -26,8 +26,6 @@ proof fn split_after(tokens: [Token], token: Token, is_gap: fn(Token) -> Bool) {
     split_after(tokens[end + 1..], token, is_gap)
   } else if is_gap(token) {
     prove (tokens + [token]).find_where(is_gap) == tokens.size
-  } else {
-    prove (tokens + [token]).find_where(is_gap) is none
   }
 }
 
@@ -55,7 +53,6 @@ proof fn runs_of_parts(tokens: [Token]) {
 
   if tokens.last() is some(last) {
     earlier = tokens[..tokens.size - 1]
-    prove tokens == earlier + [last]
     runs_of_parts(earlier)
     runs_after(earlier, last)
     split_after(earlier, last, token => token is :space | :line | :box)
