@@ -43,6 +43,7 @@ None.
   written after the space.
 - An accented letter is drawn whole if the font has it, and otherwise as a letter and its accents. In a
   map, a letter and the accent after it take one byte if Unicode has one character for the two.
+  Of a letter with several accents, only the parts that can't be drawn are listed as faults.
 - A translation may add pauses, and the names of any players that the map declares.
 - A refused translation isn't counted in its bank's bytes, so mending it can reveal a lack of room.
 - A script's `<` lines may be left out, but one that differs from the game stops the insertion, as

@@ -12,8 +12,9 @@ the boxes by letter width, moves messages into their bank's spare room and repai
 
 The sample's basque.txt is a script that's already filled in, and the last command shows how it was
 wrapped. Always insert into the original game. If anything doesn't fit, `insert` writes no file, and
-lists the shortfalls:
+lists the shortfalls, with every fault of each translation that's refused:
 
+    elder.0: {nme 0} isn't a control code
     elder.0: the translation loses {name 0}, {pause 30}
     elder.2: the font has no '¡' (U+00A1)
     shop.1: "Itsasargizainarenarengandikoarekin" is 148 pixels wide, but the box is 132
@@ -73,8 +74,11 @@ Proved of the bytes that `insert` saves, for the game, map and script on its com
 - Every pointer in the map reaches a complete message within its bank. That's its own translation,
   wrapped as below, or else just what it said before.
 - Each translation has all of its original's pauses and names.
-- They come from a run with no shortfall, and nothing else ever replaces a file. They aren't saved
-  until the system has said that the output is none of the three inputs.
+- They come from a run with no shortfall, and nothing else ever replaces a file. They replace one
+  only after the system has said that it's none of the three inputs.
+- A file that they replace was empty when it was last looked at, or else had the game's size and
+  differed from each input that was piped in. What another program writes there after that look, which
+  comes just before the save, can still be lost.
 - A run that saves them prints nothing to standard output, so `-o /dev/stdout` gives just the game.
 
 Proved of the steps on the way:
@@ -85,6 +89,8 @@ Proved of the steps on the way:
   joined or split. Each forced break stays where it was written, though a `{line}` on a box's last
   line becomes a `{box}`, and a new break only takes the place of a space.
 - A translation is refused only if it can't be read, loses a code or has a word wider than the box.
+  A refusal has at least one fault. Each code that it calls lost is lost, and each word that it calls
+  too wide has the width given, which is more than the box's.
 - Each placed message lies in its bank's text and spare regions, and damages no other. A bank that's
   short of room names at least one message that was left out.
 - Following pointers, and placing and writing messages, can't panic, unless a bank's messages add up
@@ -96,6 +102,11 @@ from the map and the translations as they were parsed, and stop at the call that
 Only tested:
 - That maps and scripts are parsed as they're written: no line is overlooked, each translation goes
   to its heading's message, and letters, widths and codes in braces mean what they say.
+  That holds whichever line ends they have.
+- That every fault is listed, once and in order, that what's called unreadable is, and that the words
+  which are measured beside an unreadable one are whole.
+- That an empty file or an earlier patched game is replaced, that a refused output lists no
+  shortfalls, and that a file which takes a free output name while `insert` runs is kept.
 - That good maps and games are accepted, text in the font's letters can be read, lines are as full as
   they can be, and messages that can fit do. In a very tight bank the search can give up, and the
   shortfall then says so.
