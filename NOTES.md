@@ -1,10 +1,11 @@
 # Notes
 
 ## Open questions
-None.
+- Should the error for an unknown map line list `pairs` among the keywords? It doesn't, because a map
+  with no `pairs` line has to give the same answers as before.
 
 ## Rules that must always hold
-1. Bytes outside the declared text, pointer and spare regions never change.
+1. Bytes outside the declared text, pointer, spare and pair regions never change.
 2. Each pointer reaches its own complete message within its bank, even if it originally pointed into
    the middle of another.
 3. A translation that loses a required control code is refused.
@@ -17,12 +18,16 @@ None.
 8. `insert` never replaces what I gave it to read, even through a pipe, nor any file that holds
    something and isn't the game's size.
 9. A script or a map means the same whichever line ends it has.
+10. Pairs never change what a message says or where it breaks, translated or not, whatever happens to
+    the table.
+11. What would fit with no pairs, or with the old entries, still fits, unless the search gives up and
+    says so.
 
 ## Other rules
 - Every pause and player name is required, with the same number and at least as often as in the
   original, in any order. Line and box breaks aren't required.
 - A half-finished script may be inserted, and the summary counts the messages that it translates.
-- The search of a tight bank may give up, within about a second, and says so.
+- The search of a tight bank may give up, within about a second, or a few if it has pairs, and says so.
 - `{line}{box}` on a box's last line shows an empty box.
 - Each fault of a refused translation has a line: first each character or code that can't be read, as
   they're written, then the one line of lost codes, then each word that's too wide, as they're written.
@@ -34,6 +39,11 @@ None.
 - Regions that touch count as one. Otherwise a message has to lie in a single text or spare region.
 - A message that equals another in its bank, or the end of another, shares that one's bytes. If
   there's no room for them, the shortfall names them all.
+- Sharing a tail can split a pair, and so make the longer message too big for its region. If the bank
+  then fits with the old entries only when that tail is stored apart, it is, since rule 11 comes first.
+- A bank's shortfall gives the sizes of whichever pairing needed the fewest bytes, with the new entries
+  or the old ones.
+- New entries fill the table from its start. An entry may move, even if its letters stay the same.
 - A bank whose messages are all unchanged isn't touched. In other banks any message may move, and
   bytes that no message needs keep their old values.
 - A message with no translation isn't rewrapped.
@@ -48,7 +58,7 @@ None.
 - A refused translation isn't counted in its bank's bytes, so mending it can reveal a lack of room.
 - A script's `<` lines may be left out, but one that differs from the game stops the insertion, as
   does an unknown or repeated heading.
-- A map is refused if banks overlap, or if any tables or regions do.
+- A map is refused if banks overlap, or if any tables, pair tables or regions do.
 - A game is refused if a pointer doesn't lead to a whole message, in the map's font, inside its bank's
   text and spare regions. To skip a null pointer, declare a table on each side of it.
 - An input that isn't a plain file counts as piped in. An output is judged by what it leads to, so
