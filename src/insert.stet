@@ -14,6 +14,11 @@ pub type Shortfall = refused(id: Text, Refusal) | no_room(bank: Text, Shortage)
 
 pub data Shortfalls { list: List<Shortfall> }
 
+// How full a bank is, once it has been rewritten.
+pub data Usage { bank: Text, needed: Int, available: Int }
+
+pub data Patched { bytes: List<u8>, usages: List<Usage> }
+
 // What's said is the translation, wrapped and with the original's codes. If there's no translation,
 // it's the original.
 spec fn is_wording(said: [Token], original: [Token], translation: Text?, map: GameMap) -> Bool {
@@ -58,16 +63,16 @@ fn wording(message: Message, translation: Text?, map: GameMap) -> List<Token> {
 }
 
 // Returns the patched game. There's one translation, or none, for each message.
-pub fn insert(game: [u8], map: GameMap, messages: [Message], translations: [Text?]) -> List<u8> {
+pub fn insert(game: [u8], map: GameMap, messages: [Message], translations: [Text?]) -> Patched {
   require translations.size == messages.size
   proved require map.is_sound(game.size), is_dialogue(messages, game, map)
 
   // Bytes outside the declared regions never change.
-  claim if succeeds { changes_only_declared(game, result, map) }
+  claim if succeeds { changes_only_declared(game, result.bytes, map) }
 
   // No translation was refused, and each pointer reaches its own complete message within its bank.
   claim if succeeds {
-    has_every_pointer_right(game, result, map, messages, translations)
+    has_every_pointer_right(game, result.bytes, map, messages, translations)
   }
 
   claim if fails Shortfalls { list } { not list.is_empty() }
@@ -89,7 +94,8 @@ pub fn insert(game: [u8], map: GameMap, messages: [Message], translations: [Text
     reworded.push(Message { ..message, tokens })
   }
 
-  placed = place_changed_banks(game, map, reworded, edit shortfalls)
+  var usages = List<Usage>()
+  placed = place_changed_banks(game, map, reworded, edit usages, edit shortfalls)
   if not shortfalls.is_empty() { fail Shortfalls { list: shortfalls } }
 
   prove every at, message in reworded { is_faithful_if_reached(message, game, map) } by {
@@ -100,7 +106,7 @@ pub fn insert(game: [u8], map: GameMap, messages: [Message], translations: [Text
     faithful_is_reached(message, game, map, game.size)
   }
 
-  write_and_read_back(game, map, reworded, placed)
+  Patched { bytes: write_and_read_back(game, map, reworded, placed), usages }
 }
 
 spec fn is_reached(message: Message, game: [u8], map: GameMap) -> Bool {
@@ -142,6 +148,7 @@ fn place_changed_banks(
   game: [u8],
   map: GameMap,
   reworded: [Message],
+  edit usages: List<Usage>,
   edit shortfalls: List<Shortfall>,
 ) -> List<Message> {
   proved require map.is_sound(game.size),
@@ -188,11 +195,13 @@ fn place_changed_banks(
       continue
     }
 
-    moved = layout.place(messages, bank.rooms()) catch shortage {
+    laid_out = layout.place(messages, bank.rooms()) catch shortage {
       shortfalls.push(:no_room(bank.name, shortage))
       continue
     }
 
+    usages.push(Usage { bank: bank.name, needed: laid_out.needed, available: laid_out.available })
+    moved = laid_out.messages
     prove every at, message in messages { is_same_but_for_start(moved[at], message) }
     prove every message in moved { message.bank == bank_index and message.belongs_in(bank) }
     prove if have_own_pointers(reworded) { can_be_written(moved, map) }

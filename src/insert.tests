@@ -7,7 +7,7 @@ fn sample_with(script_text: Str) -> List<u8> {
   game = sample.game()
   map = map_file.parse(sample.map_text, game.size)
   messages = extract.messages(game, map)
-  insert(game, map, messages, script.read_translations(script_text, messages, map.font))
+  insert(game, map, messages, script.read_translations(script_text, messages, map.font)).bytes
 }
 
 fn said(game: [u8], id: Str) -> Text? {
@@ -40,7 +40,7 @@ test "a message with no translation isn't rewrapped, even if it's too wide" {
   map = map_file.parse(sample.map_text.replace("box 132 3", "box 20 1"), sample.game().size)
   messages = extract.messages(sample.game(), map)
   translations = script.read_translations("[shop.3]\n> Ez.", messages, map.font)
-  expect said(insert(sample.game(), map, messages, translations), "shop.2")
+  expect said(insert(sample.game(), map, messages, translations).bytes, "shop.2")
     == "You can't afford it."
 }
 
@@ -68,7 +68,7 @@ test "a table between another bank's rooms is left alone" {
   game: List<u8> = [2, 0, 'a', 0, 0, 7, 9, 9, 9, 9, 'b', 0]
   map = map_file.parse(map_text, game.size)
   messages = extract.messages(game, map)
-  expect insert(game, map, messages, ["aba", none])
+  expect insert(game, map, messages, ["aba", none]).bytes
     == [6, 0, 'a', 0, 0, 7, 'a', 'b', 'a', 0, 'b', 0]
   expect insert(game, map, messages, ["abab", none]) fails Shortfalls { .. }
 }
@@ -130,9 +130,9 @@ test "pointers that land anywhere in a message each get their own translation" (
     return
   }
 
-  for index in 0..8 { expect follow(patched, index) == expected[index] }
+  for index in 0..8 { expect follow(patched.bytes, index) == expected[index] }
   for (start, end) in [(16, 20), (40, 52), (64, 68), (88, 100), (112, 120)] {
-    expect patched[start..end] == game[start..end]
+    expect patched.bytes[start..end] == game[start..end]
   }
 }
 

@@ -16,6 +16,9 @@ pub data Shortage {
   is_certain: Bool,  // false if the search gave up, and an arrangement may exist
 }
 
+// A bank's messages in their new places. What copies and tails share is counted once.
+pub data Layout { messages: List<Message>, needed: Int, available: Int }
+
 // All of the message's bytes are in one room.
 pub spec fn lies_in(message: Message, rooms: [Region]) -> Bool {
   any room in rooms {
@@ -120,8 +123,8 @@ fn find_ends(
   ends
 }
 
-// Returns the messages with their new starts.
-pub fn place(messages: [Message], rooms: [Region]) -> List<Message> {
+// Gives each message a new start.
+pub fn place(messages: [Message], rooms: [Region]) -> Layout {
   proved require are_apart(rooms)
   proved require every message in messages {
     any room in rooms { room.has(message.start) }
@@ -129,17 +132,18 @@ pub fn place(messages: [Message], rooms: [Region]) -> List<Message> {
 
   // Every message is placed, and only its start changes.
   claim if succeeds {
-    result.size == messages.size
-      and every at, moved in result { moved == Message { ..messages[at], start: moved.start } }
+    result.messages.size == messages.size and every at, moved in result.messages {
+      moved == Message { ..messages[at], start: moved.start }
+    }
   }
 
   claim if succeeds {
-    every moved in result { lies_in(moved, rooms) }
+    every moved in result.messages { lies_in(moved, rooms) }
   }
 
   claim if succeeds {
-    every one in result {
-      every other in result { can_coexist(one, other) }
+    every one in result.messages {
+      every other in result.messages { can_coexist(one, other) }
     }
   }
 
@@ -158,11 +162,12 @@ pub fn place(messages: [Message], rooms: [Region]) -> List<Message> {
       else panic("it was read from a room"),
   })
 
+  (needed, available) = (items.sum(item => Int(item.size)), rooms.sum(room => Int(room.size())))
   chosen_rooms = packing.pack(items, rooms.map(room => room.size())) catch no_fit {
     guests = find_guests(messages, hosts)
     fail Shortage {
-      needed: items.sum(item => Int(item.size)),
-      available: rooms.sum(room => Int(room.size())),
+      needed,
+      available,
       left_out: no_fit.left_out.map(item => LeftOut {
         id: messages[whole[item]].id,
         size: items[item].size,
@@ -189,6 +194,7 @@ pub fn place(messages: [Message], rooms: [Region]) -> List<Message> {
 
   prove every at, host in hosts { encoded[at].size <= encoded[host].size <= ends[host] }
   prove every at, message in messages { encoded[at] == stored(message.tokens) }
-  indexes(messages.size)
+  placed = indexes(messages.size)
     .map(index => Message { ..messages[index], start: ends[hosts[index]] - encoded[index].size })
+  Layout { messages: placed, needed, available }
 }

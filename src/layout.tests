@@ -12,7 +12,7 @@ fn starts(texts: [Str]) -> List<Size> {
   })
 
   rooms = [Region { start: 10, end: 16 }, Region { start: 20, end: 24 }]
-  place(messages, rooms).map(message => message.start)
+  place(messages, rooms).messages.map(message => message.start)
 }
 
 test "messages follow one another, and overflow into another room" {

@@ -37,7 +37,7 @@ type Failure = falls_short(count: Size) | bad_input(Text) | cant_write(Text)
 claim never uses io.save except [save_game]
 
 claim before save_game(_, contents, _) {
-  last insert.insert returned patched and patched == contents
+  last insert.insert returned patched and patched.bytes == contents
 }
 
 // What's saved to --out is the named game, with only declared bytes changed, and with every pointer
@@ -233,7 +233,11 @@ fn insert_script(game: Game, source: cli.File, out: cli.File, edit piped: Piped)
     fail Failure.falls_short(shortfalls.list.size)
   }
 
-  save_game(out, patched, piped) catch io.Error(e) { fail Failure.cant_write("{e.unquoted()}") }
+  save_game(out, patched.bytes, piped) catch io.Error(e) {
+    fail Failure.cant_write("{e.unquoted()}")
+  }
+
+  for usage in patched.usages { io.print_error(report.describe_usage(usage)) }
   done = translations.count(translation => translation is not none)
   io.print_error("Wrote {out.text()}, with {done} of {translations.size} messages translated.")
 }

@@ -15,6 +15,13 @@ fn with_sample(scene: fn()) {
   })
 }
 
+const basque_summary = """
+  bank village: uses 210 of 384 bytes
+  bank lighthouse: uses 153 of 224 bytes
+  Wrote new, with 10 of 10 messages translated.
+
+  """
+
 fn earlier_game() -> List<u8> { List.filled(sample.game().size, u8(7)) }
 
 test "sample writes three files, and can be run again" with scenarios {
@@ -87,8 +94,7 @@ test "a game or a map that can't be used is named" with scenarios {
 
 test "the sample's Basque goes in, and comes out wrapped" with scenarios {
   with_sample(() => {
-    expect run_command("insert game map basque -o new")
-      == CommandResult { stderr: "Wrote new, with 10 of 10 messages translated.\n" }
+    expect run_command("insert game map basque -o new") == CommandResult { stderr: basque_summary }
     expect run_command("export new map").stdout.lines().filter_map(line => line.strip_prefix("< "))
       == [
         `{name 0}, esna zaitez!{pause 30}{line}Itsasargia ilunpean geratu da.`,
@@ -109,8 +115,10 @@ test "a half-translated script is counted, and replaces the last patched game" w
   with_sample(() => {
     write_file("half", "[shop.3]\n> Ez.\n[shop.2]\n>")
     write_file("new", earlier_game())
-    expect run_command("insert game map half -o new")
-      == CommandResult { stderr: "Wrote new, with 1 of 10 messages translated.\n" }
+    expect run_command("insert game map half -o new") == CommandResult {
+      stderr: "bank village: uses 119 of 384 bytes\nWrote new, with 1 of 10 messages translated.\n",
+    }
+
     expect run_command("export new map").stdout.contains("[shop.3]\n< Ez.\n")
   })
 }
@@ -120,8 +128,7 @@ test "a map or a script with bare CR line ends is read whole" with scenarios {
   with_sample(() => {
     expect run_command("insert game map basque -o usual").exit_code == 0
     write_file(name, text.replace("\n", "\r"))
-    expect run_command("insert game map basque -o new")
-      == CommandResult { stderr: "Wrote new, with 10 of 10 messages translated.\n" }
+    expect run_command("insert game map basque -o new") == CommandResult { stderr: basque_summary }
     expect read_file_bytes("new") == read_file_bytes("usual")
   })
 }
@@ -160,8 +167,10 @@ test "part of a script goes in and comes out again, with bare CR line ends" with
   with_sample(() => {
     write_file("part2", part.replace("\n", "\r"))
     write_file("elder_map", village.replace("table shop", "# table shop").replace("\n", "\r"))
-    expect run_command("insert game map part2 -o new")
-      == CommandResult { stderr: "Wrote new, with 2 of 10 messages translated.\n" }
+    expect run_command("insert game map part2 -o new") == CommandResult {
+      stderr: "bank village: uses 121 of 384 bytes\nWrote new, with 2 of 10 messages translated.\n",
+    }
+
     expect run_command("export new elder_map") == CommandResult { stdout: exported }
   })
 }

@@ -1,7 +1,7 @@
-// The list of shortfalls, as a translator reads it.
+// The shortfalls, or how full the banks are, as a translator reads them.
 import printf
 import ./game_map { GameMap }
-import ./insert { Shortfall }
+import ./insert { Shortfall, Usage }
 import ./layout { LeftOut, Shortage }
 import ./notation
 import ./translate { Fault, Refusal }
@@ -61,4 +61,8 @@ pub fn lines(shortfalls: [Shortfall], map: GameMap) -> List<Text> {
   }
 
   out
+}
+
+pub fn describe_usage(usage: Usage) -> Text {
+  "bank {usage.bank}: uses {usage.needed} of {usage.available} bytes"
 }

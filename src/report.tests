@@ -27,7 +27,7 @@ test "the messages that a shortage doesn't name fit without the others" (seed: u
   _ = layout.place(messages, rooms) catch shortage {
     listed = lines([:no_room("inn", shortage)], map).join("\n")
     unnamed = messages.filter(message => not listed.contains(message.id))
-    expect layout.place(unnamed, rooms).size == unnamed.size
+    expect layout.place(unnamed, rooms).messages.size == unnamed.size
     return
   }
 }
