@@ -1,9 +1,11 @@
 // Where a game keeps its dialogue, and how it draws it.
 part proofs/game_map
 
+import ./encoding { Letter }
 import ./font { Font, Width }
 
 pub const pointer_size = 2
+pub const entry_size = 2
 
 // The bytes of the file from `start` up to, but not including, `end`.
 pub data Region { start: Size, end: Size } where start <= end
@@ -32,16 +34,31 @@ pub fn hex(number: Int) -> Text { "0x{number.hex(4).upper_ascii()}" }
 // A run of 16-bit little-endian pointers. It may be anywhere in the file.
 pub data Table { name: Text, region: Region }
 
+// Entries of two letters each, anywhere in the file. In its bank's messages, the byte `first` draws
+// the first entry, the next byte the second, and so on.
+pub data PairTable { first: Letter, region: Region }
+
+pub fn PairTable.has(self, byte: u8) -> Bool {
+  @first <= byte < @first + @region.size() / entry_size
+}
+
 pub data Bank {
   name: Text,
   span: Region,
   base: u16,  // the pointer to the bank's first byte
   tables: List<Table> = [],
   regions: List<Region> = [],  // its text and spare regions
+  pairs: PairTable? = none,
 }
 
-// Its text, spare and pointer regions.
-pub spec fn Bank.declared(self) -> List<Region> { @regions + @tables.map(each => each.region) }
+// Its text, spare, pointer and pair regions.
+pub spec fn Bank.declared(self) -> List<Region> {
+  @regions + @tables.map(each => each.region) + @pair_regions()
+}
+
+pub fn Bank.pair_regions(self) -> List<Region> {
+  if @pairs is some(pairs) { [pairs.region] } else { [] }
+}
 
 // The byte is in one of its text or spare regions.
 pub spec fn Bank.has_text_at(self, offset: Int) -> Bool {
@@ -75,6 +92,7 @@ pub spec fn Bank.is_sound(self, game_size: Int) -> Bool {
     and @base + (@span.end - 1 - @span.start) <= 0xFFFF
     and (every region in @regions { @span.start <= region.start < region.end <= @span.end })
     and (every pointers in @tables { pointers.region.end <= game_size })
+    and (if @pairs is some(pairs) { pairs.region.end <= game_size })
 }
 
 // Where a pointer leads in the file, which may be outside the bank.
@@ -92,9 +110,21 @@ pub data TextBox { width: Width, lines: LineCount }
 
 pub data GameMap { box: TextBox, font: Font, banks: List<Bank> }
 
-// Each bank is sound, no two banks overlap, and nor do any two tables or regions.
+pub spec fn Bank.is_pair_byte(self, byte: u8) -> Bool {
+  @pairs is some(pairs)
+    and pairs.first <= byte < pairs.first + (pairs.region.end - pairs.region.start) / 2
+}
+
+pub spec fn Bank.suits(self, font: Font) -> Bool {
+  every letter: Letter {
+    not (@is_pair_byte(letter) and font.can_draw(:letter(letter)))
+  }
+}
+
+// Each bank is sound, no byte is both a pair's and a letter's, no two banks overlap, and nor do any
+// two tables or regions.
 pub spec fn GameMap.is_sound(self, game_size: Int) -> Bool {
-  (every bank in @banks { bank.is_sound(game_size) })
+  (every bank in @banks { bank.is_sound(game_size) and bank.suits(@font) })
     and are_apart(@banks.map(bank => bank.span))
     and are_apart(@banks.flat_map(bank => bank.declared()))
 }

@@ -2,7 +2,9 @@
 import unicode
 import ./encoding { Letter }
 import ./font { Font }
-import ./game_map { Bank, GameMap, Region, Table, TextBox, are_apart, pointer_size }
+import ./game_map {
+  Bank, GameMap, PairTable, Region, Table, TextBox, are_apart, entry_size, pointer_size,
+}
 import ./text_file
 
 // A mistake that isn't on one line has no line number.
@@ -107,6 +109,16 @@ fn Draft.add_table(edit self, name: Str, offset: Str, count: Str) {
   bank.tables.push(Table { name, region })
 }
 
+fn Draft.add_pairs(edit self, first_byte: Str, offset: Str, count: Str) {
+  first = parse_number(first_byte, 0x21, 0xFF)
+  start = parse_number(offset, 0, @game_size)
+  entry_count = parse_number(count, 1, 0x100 - first)
+  region = @region(start, start + entry_count * entry_size)
+  edit bank = @banks.last() else refuse("pairs have to come after their bank")
+  if bank.pairs is not none { refuse("bank {bank.name} has pairs already") }
+  bank.pairs = PairTable { first: Letter(first), region }
+}
+
 fn Draft.add_region(edit self, range: Str) {
   region = @parse_region(range)
   edit bank = @banks.last() else refuse("a region has to come after its bank")
@@ -124,6 +136,7 @@ table usage(keyword: Str) -> Str {
   "letters" => "letters FIRST_BYTE WIDTH CHARACTERS"
   "bank"    => "bank NAME START..END FIRST_POINTER"
   "table"   => "table NAME START COUNT"
+  "pairs"   => "pairs FIRST_BYTE START COUNT"
   "text"    => "text START..END"
   "spare"   => "spare START..END"
   else      => "box, space, names, letters, bank, table, text or spare"
@@ -154,6 +167,7 @@ fn Draft.add_line(edit self, words: [Str]) {
     ["letters", first_byte, width, chars] => @add_letters(first_byte, width, chars)
     ["bank", name, range, first_pointer] => @add_bank(name, range, first_pointer)
     ["table", name, offset, count] => @add_table(name, offset, count)
+    ["pairs", first_byte, offset, count] => @add_pairs(first_byte, offset, count)
     ["text" | "spare", range] => @add_region(range)
     [keyword, ..] => refuse("expected {usage(keyword)}")
   }
@@ -176,6 +190,17 @@ fn refuse_overlaps(what: Str, regions: [Region]) {
   }
 }
 
+fn refuse_pairs_in_font(bank: Bank, font: Font) {
+  claim succeeds == bank.suits(font)
+
+  pairs = bank.pairs else return
+  for byte in 0x21..0x100 {
+    if pairs.has(u8(byte)) and font.char(Letter(byte)) is some(char) {
+      refuse("0x{byte.hex(2).upper_ascii()} is both '{char}' and a pair of bank {bank.name}")
+    }
+  }
+}
+
 pub fn parse(text: Str, game_size: Size) -> GameMap {
   claim if succeeds { result.is_sound(game_size) }
 
@@ -187,10 +212,13 @@ pub fn parse(text: Str, game_size: Size) -> GameMap {
   box = draft.box else refuse("there's no box line")
   if not draft.declared.has("space") { refuse("there's no space line") }
   if draft.banks.is_empty() { refuse("there's no bank") }
+  for bank in draft.banks { refuse_pairs_in_font(bank, draft.font) }
   refuse_overlaps("banks", draft.banks.map(bank => bank.span))
   refuse_overlaps(
     "regions",
-    draft.banks.flat_map(bank => bank.regions + bank.tables.map(each => each.region)),
+    draft.banks.flat_map(
+      bank => bank.regions + bank.tables.map(each => each.region) + bank.pair_regions()
+    ),
   )
   GameMap { box, font: draft.font, banks: draft.banks }
 }

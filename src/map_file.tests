@@ -81,7 +81,13 @@ test "a map that lacks something is refused" {
 test "a huge number is refused wherever it stands" {
   huge = each("0x7FFFFFFFFFFFFFFF", "0xFFFFFFFFFFFFFFFF", "99999999999999999999")
   (a, b) = each((huge, "0x50"), ("0x50", huge), (huge, huge))
-  line = each("table t {a} {b}", "bank b {a}..{b} {a}", "text {a}..{b}", "letters {a} {b} x")
+  line = each(
+    "table t {a} {b}",
+    "bank b {a}..{b} {a}",
+    "text {a}..{b}",
+    "letters {a} {b} x",
+    "pairs 0x90 {a} {b}",
+  )
   expect complaint(small_map + line) is some(text) and text.starts_with("line 11: ")
 }
 
@@ -175,4 +181,44 @@ test "a map means the same whichever line ends it has" (ends: [LineEnd; 12]) {
   for index, line in "\n{small_map}\n".lines() { lines.push((line, ends[index])) }
   expect parse(text_of(lines), 0x100) == parse(small_map, 0x100)
   expect complaint(text_of(lines) + "space 2") == "line 13: space is declared twice"
+}
+
+test "a bank's pairs may be anywhere in the file, and other banks may use the same bytes" {
+  map = parse(small_map + "pairs 0x82 0x50 3\nbank cave 0x50..0x60 0\npairs 0x82 0x28 4", 0x100)
+  expect map.banks.map(bank => bank.pairs) == [
+    PairTable { first: 0x82, region: Region { start: 0x50, end: 0x56 } },
+    PairTable { first: 0x82, region: Region { start: 0x28, end: 0x30 } },
+  ]
+}
+
+test "pairs may reach each limit" {
+  line = each("pairs 0x21 0x40 95", "pairs 0xFF 0xFE 1", "pairs 0xF0 0x40 16", "pairs 0x90 0 2")
+  expect complaint(small_map + line) is none
+}
+
+test "pairs that are wrong are refused" {
+  (lines, expected) = each(
+    ("pairs 0x90 0x50", "line 11: expected pairs FIRST_BYTE START COUNT"),
+    ("pairs 0x90 0x50 1\npairs 0xA0 0x60 1", "line 12: bank town has pairs already"),
+    ("pairs 0x90 0x50 0", "line 11: 0 isn't from 1 to 112"),
+    ("pairs 0x20 0x50 1", "line 11: 0x20 isn't from 33 to 255"),
+    ("pairs 0x100 0x50 1", "line 11: 0x100 isn't from 33 to 255"),
+    ("pairs 0xF0 0x50 17", "line 11: 17 isn't from 1 to 16"),
+    ("pairs 0x7F 0x50 2", "0x80 is both 'ñ' and a pair of bank town"),
+    ("pairs 0x81 0x50 2", "0x81 is both '#' and a pair of bank town"),
+    ("pairs 0xFE 0x50 2\nletters 0xFF 3 x", "0xFF is both 'x' and a pair of bank town"),
+    (
+      "pairs 0x90 0x50 2\nbank cave 0x60..0x70 0\nletters 0x90 3 x",
+      "0x90 is both 'x' and a pair of bank town",
+    ),
+    ("pairs 0x90 0xFD 2", "line 11: this runs past the end of the game, at 0x0100"),
+    ("pairs 0x90 9 1", "the regions 0x0004..0x000A and 0x0009..0x000B overlap"),
+    ("pairs 0x90 0x2F 1", "the regions 0x002F..0x0031 and 0x0030..0x0040 overlap"),
+    (
+      "pairs 0x90 0x50 2\nbank cave 0x60..0x70 0\npairs 0xA0 0x53 1",
+      "the regions 0x0050..0x0054 and 0x0053..0x0055 overlap",
+    ),
+  )
+  expect complaint(small_map + lines) == expected
+  expect complaint("pairs 0x90 0 1") == "line 1: pairs have to come after their bank"
 }
