@@ -5,7 +5,7 @@ const line_code: u8 = 0x01
 const box_code: u8 = 0x02
 const pause_code: u8 = 0x03
 const name_code: u8 = 0x04
-const space_code: u8 = 0x20
+pub const space_code: u8 = 0x20
 
 // The byte of a letter, a digit or a punctuation mark. The font says which one it draws.
 pub type Letter = u8 where it > space_code

@@ -3,14 +3,16 @@ import ./encoding { Token, stored }
 import ./font { Font }
 import ./game_map { Bank, GameMap, Region, Table, hex, pointer_size }
 import ./notation
+import ./pairs { Pairs, as_shown }
 
 // What one pointer reaches. Two pointers into the same bytes make two messages.
 pub data Message {
-  id: Text,     // its table and its place there, such as shop.2
-  bank: Size,   // its bank's place in the map
-  slot: Size,   // where its pointer is in the file
-  start: Size,  // where its first byte is in the file
-  tokens: List<Token>,
+  id: Text,             // its table and its place there, such as shop.2
+  bank: Size,           // its bank's place in the map
+  slot: Size,           // where its pointer is in the file
+  start: Size,          // where its first byte is in the file
+  tokens: List<Token>,  // what it says
+  paired: List<Token>,  // what's stored, where a pair is one letter
 }
 
 // The game isn't as its map describes it.
@@ -22,7 +24,7 @@ pub BadPointer is Shown {
 
 data Unreadable { reason: Text }
 
-fn read_message(game: [u8], rooms: [Region], start: Int, font: Font) -> List<Token> {
+fn read_stored(game: [u8], rooms: [Region], start: Int) -> List<Token> {
   proved require every room in rooms { room.end <= game.size }
   claim never panics
   claim if succeeds { appears_at(game, stored(result), start) }
@@ -34,7 +36,7 @@ fn read_message(game: [u8], rooms: [Region], start: Int, font: Font) -> List<Tok
 
   room = rooms.first_where(room => room.has(start))
     else fail Unreadable { reason: "it points outside its bank's text and spare regions" }
-  tokens = encoding.decode(game[start..room.end]) catch damage {
+  encoding.decode(game[start..room.end]) catch damage {
     fail Unreadable {
       reason: match damage {
         :no_end => "its message has no end before {hex(room.end)}"
@@ -42,14 +44,36 @@ fn read_message(game: [u8], rooms: [Region], start: Int, font: Font) -> List<Tok
       },
     }
   }
+}
 
-  if tokens.first_where(token => not font.can_draw(token)) is some(token) {
+// Returns what's stored, and what that says.
+fn read_message(
+  game: [u8],
+  bank: Bank,
+  rooms: [Region],
+  start: Int,
+  font: Font,
+) -> (List<Token>, List<Token>) {
+  proved require bank.is_sound(game.size), every room in rooms { room.end <= game.size }
+  claim if succeeds {
+    result.1 == as_shown(result.0, game, bank) and font.draws_all(result.1)
+  }
+
+  (paired, pairs) = (read_stored(game, rooms, start), Pairs.read(game, bank))
+  tokens = pairs.spell_out(paired)
+  if tokens.all(token => font.can_draw(token)) { return (paired, tokens) }
+
+  culprit = paired.first_where(each => pairs.spell_out([each]).any(part => not font.can_draw(part)))
+    else panic("each token is spelled out from a stored one")
+  if culprit is :letter(byte) and bank.pairs is some(declared) and declared.has(byte) {
     fail Unreadable {
-      reason: "its message has {notation.show_token(token, font)}, which the map lacks",
+      reason: "its message has the pair 0x{byte.hex(2).upper_ascii()}, whose entry isn't two letters or spaces",
     }
   }
 
-  tokens
+  fail Unreadable {
+    reason: "its message has {notation.show_token(culprit, font)}, which the map lacks",
+  }
 }
 
 pub spec fn Message.has_pointer_in(self, bank: Bank) -> Bool {
@@ -62,18 +86,20 @@ pub spec fn Message.has_pointer_in(self, bank: Bank) -> Bool {
 // and spare regions.
 pub spec fn Message.belongs_in(self, bank: Bank) -> Bool {
   @has_pointer_in(bank)
-    and every offset in @start..@start + stored(@tokens).size { bank.has_text_at(offset) }
+    and every offset in @start..@start + stored(@paired).size { bank.has_text_at(offset) }
 }
 
 // The message is just what its pointer leads to.
 pub spec fn Message.is_stored(self, game: [u8], bank: Bank) -> Bool {
   pointer = game.le16(@slot) else return false
-  @start == bank.span.start + pointer - bank.base and appears_at(game, stored(@tokens), @start)
+  @start == bank.span.start + pointer - bank.base and appears_at(game, stored(@paired), @start)
 }
 
 pub spec fn is_faithful(message: Message, game: [u8], map: GameMap) -> Bool {
   bank = map.banks.get(message.bank) else return false
-  message.belongs_in(bank) and message.is_stored(game, bank)
+  message.belongs_in(bank)
+    and message.is_stored(game, bank)
+    and as_shown(message.paired, game, bank) == message.tokens
 }
 
 // No two of them share a byte of a pointer.
@@ -88,7 +114,9 @@ pub spec fn have_own_pointers(found: [Message]) -> Bool {
 // There's just one message for each pointer in the map, and it's what the game has there.
 pub spec fn is_dialogue(found: [Message], game: [u8], map: GameMap) -> Bool {
   (every bank_index, bank in map.banks { has_tables(found, bank_index, bank.tables) })
-    and (every message in found { is_faithful(message, game, map) })
+    and (every message in found {
+      is_faithful(message, game, map) and map.font.draws_all(message.tokens)
+    })
     and have_own_pointers(found)
 }
 
@@ -118,6 +146,7 @@ fn table_messages(
   pointers: Table,
 ) -> List<Message> {
   proved require bank_index < map.banks.size and map.banks[bank_index].tables.has(pointers)
+  proved require map.banks[bank_index].is_sound(game.size)
   proved require pointers.region.end <= game.size, every room in rooms { room.end <= game.size }
   proved require every room in rooms {
     every offset in room.start..room.end { map.banks[bank_index].has_text_at(offset) }
@@ -134,7 +163,9 @@ fn table_messages(
   }
 
   claim if succeeds {
-    every message in result { is_faithful(message, game, map) }
+    every message in result {
+      is_faithful(message, game, map) and map.font.draws_all(message.tokens)
+    }
   }
 
   claim never panics
@@ -147,11 +178,17 @@ fn table_messages(
     slot = pointers.region.start + index * pointer_size
     pointer = game.le16(slot) else panic("a map's tables are inside its game")
     start = map.banks[bank_index].offset_of(pointer)
-    tokens = read_message(game, rooms, start, map.font) catch unreadable {
+    (paired, tokens) = read_message(
+      game,
+      map.banks[bank_index],
+      rooms,
+      start,
+      map.font,
+    ) catch unreadable {
       fail BadPointer { id, pointer, reason: unreadable.reason }
     }
 
-    found.push(Message { id, bank: bank_index, slot, start, tokens })
+    found.push(Message { id, bank: bank_index, slot, start, tokens, paired })
   }
 
   found
@@ -170,7 +207,9 @@ pub fn messages(game: [u8], map: GameMap) -> List<Message> {
   for bank_index, bank in map.banks {
     invariant every done in 0..bank_index { has_tables(found, done, map.banks[done].tables) }
     invariant every message in found {
-      is_faithful(message, game, map) and message.bank < bank_index
+      is_faithful(message, game, map)
+        and map.font.draws_all(message.tokens)
+        and message.bank < bank_index
     }
 
     invariant have_own_pointers(found)

@@ -1,3 +1,4 @@
+import ./fixtures { inn_game, inn_map }
 import ./map_file
 import ./sample
 
@@ -48,4 +49,53 @@ test "a damaged game is refused, or read exactly" (position: u16, byte: u8) {
   for message in found {
     expect game[message.start..].starts_with(encoding.encode(message.tokens))
   }
+}
+
+fn said_at_inn(game: [u8], map_text: Str = inn_map) -> List<Text> {
+  map = map_file.parse(map_text, game.size)
+  messages(game, map).map(message => notation.show(message.tokens, map.font))
+}
+
+test "pairs are spelled out, but not the number of a pause" {
+  expect said_at_inn(inn_game) == [`the cat{pause 48} is on the mat`, "the mat", "then rest"]
+}
+
+test "an entry that a message uses has to hold letters of the font or spaces" {
+  var game = copy inn_game.bytes
+  game[each(8, 9)] = each(0, 1, 2, 3, 4, 0x1F, '0', '1', 'A', 0xFF)
+  expect said_at_inn(game) fails BadPointer {
+    id: "inn.0",
+    reason: "its message has the pair 0x31, whose entry isn't two letters or spaces",
+    ..,
+  }
+}
+
+test "an entry that no message uses may hold anything" (entry: [u8; 2]) {
+  var game = copy inn_game.bytes
+  game[10..12].copy_from(entry)
+  expect said_at_inn(game, inn_map.replace("0x30 6 2", "0x30 6 3")) == said_at_inn(inn_game)
+}
+
+test "the bytes on each side of the pairs aren't pairs" {
+  var game = copy inn_game.bytes
+  game[36] = each(0x2F, 0x32)
+  expect said_at_inn(game) fails BadPointer { id: "inn.2", .. }
+}
+
+test "each bank has its own pairs" {
+  game = "\0\0\0\0abba0\00\0"
+  map_text = """
+    box 9 1
+    space 1
+    letters 0x61 1 ab
+    bank one 8..10 0
+    table one 0 1
+    text 8..10
+    pairs 0x30 4 1
+    bank two 10..12 0
+    table two 2 1
+    text 10..12
+    """
+  expect said_at_inn(game, map_text + "\npairs 0x30 6 1") == ["ab", "ba"]
+  expect said_at_inn(game, map_text) fails BadPointer { id: "two.0", .. }
 }

@@ -49,3 +49,17 @@ pub fn text_of(lines: [(Text, LineEnd)]) -> Text {
 
   text
 }
+
+// A game whose two pairs, with the bytes of the digits 0 and 1, draw "th" and "e ".
+pub const inn_game: Str =
+  "\u{10}\0\u{1e}\0$\0the HEADER01cat\u{3}0 is on 01mat\00en rest\0.........END"
+
+pub const inn_map = """
+  box 200 2
+  space 3
+  letters 0x61 5 abcdefghijklmnopqrstuvwxyz
+  bank inn 0..57 0
+  table inn 0 3
+  pairs 0x30 6 2
+  text 16..54
+  """

@@ -47,6 +47,10 @@ pub fn Font.can_draw(self, token: Token) -> Bool {
   }
 }
 
+pub spec fn Font.draws_all(self, tokens: [Token]) -> Bool {
+  every token in tokens { @can_draw(token) }
+}
+
 pub fn Font.width(self, token: Token) -> Width {
   match token {
     :letter(letter) => @letter_widths[letter]

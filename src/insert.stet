@@ -6,7 +6,7 @@ import ./extract { Message, have_own_pointers, is_dialogue }
 import ./game_map { GameMap }
 import ./layout { Shortage }
 import ./notation
-import ./patch { can_be_written, changes_only_declared, reaches }
+import ./patch { can_be_written, changes_only_declared, says }
 import ./translate { Refusal, keeps_codes }
 import ./wrap { is_wrapping }
 
@@ -43,9 +43,9 @@ pub spec fn has_every_pointer_right(
       every index in 0..(pointers.region.end - pointers.region.start) / 2 {
         any at, message in messages {
           message.is_entry(pointers, index)
-            and reaches(game, bank, message.slot, stored(message.tokens))
+            and says(game, bank, message.slot, message.tokens)
             and any said: List<Token> {
-              reaches(patched, bank, message.slot, stored(said))
+              says(patched, bank, message.slot, said)
                 and is_wording(said, message.tokens, translations[at], map)
             }
         }
@@ -110,8 +110,7 @@ pub fn insert(game: [u8], map: GameMap, messages: [Message], translations: [Text
 }
 
 spec fn is_reached(message: Message, game: [u8], map: GameMap) -> Bool {
-  map.banks.get(message.bank) is some(bank)
-    and reaches(game, bank, message.slot, stored(message.tokens))
+  map.banks.get(message.bank) is some(bank) and says(game, bank, message.slot, message.tokens)
 }
 
 fn write_and_read_back(
@@ -195,7 +194,10 @@ fn place_changed_banks(
       continue
     }
 
-    laid_out = layout.place(messages, bank.rooms()) catch shortage {
+    laid_out = layout.place(
+      messages.map(each => Message { ..each, paired: each.tokens }),
+      bank.rooms(),
+    ) catch shortage {
       shortfalls.push(:no_room(bank.name, shortage))
       continue
     }

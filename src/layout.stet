@@ -22,14 +22,14 @@ pub data Layout { messages: List<Message>, needed: Int, available: Int }
 // All of the message's bytes are in one room.
 pub spec fn lies_in(message: Message, rooms: [Region]) -> Bool {
   any room in rooms {
-    room.start <= message.start and message.start + stored(message.tokens).size <= room.end
+    room.start <= message.start and message.start + stored(message.paired).size <= room.end
   }
 }
 
 // Wherever the two overlap they have the same bytes, so writing one can't damage the other.
 pub spec fn can_coexist(one: Message, other: Message) -> Bool {
-  every at, byte in stored(one.tokens) {
-    if stored(other.tokens).get(one.start + at - other.start) is some(theirs) { theirs == byte }
+  every at, byte in stored(one.paired) {
+    if stored(other.paired).get(one.start + at - other.start) is some(theirs) { theirs == byte }
   }
 }
 
@@ -153,7 +153,7 @@ pub fn place(messages: [Message], rooms: [Region]) -> Layout {
   // A total would have to pass 2^63 bytes to overflow.
   claim never panics except [prelude.Slice.sum]
 
-  encoded = messages.map(message => encoding.encode(message.tokens))
+  encoded = messages.map(message => encoding.encode(message.paired))
   hosts = find_hosts(encoded)
   whole = own_hosts(hosts)
   items = whole.map(index => Item {
@@ -193,7 +193,7 @@ pub fn place(messages: [Message], rooms: [Region]) -> Layout {
   }
 
   prove every at, host in hosts { encoded[at].size <= encoded[host].size <= ends[host] }
-  prove every at, message in messages { encoded[at] == stored(message.tokens) }
+  prove every at, message in messages { encoded[at] == stored(message.paired) }
   placed = indexes(messages.size)
     .map(index => Message { ..messages[index], start: ends[hosts[index]] - encoded[index].size })
   Layout { messages: placed, needed, available }

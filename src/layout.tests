@@ -8,7 +8,8 @@ fn starts(texts: [Str]) -> List<Size> {
     bank: 0,
     slot: 0,
     start: 10,
-    tokens: notation.parse(text, small_font()),
+    tokens: [],
+    paired: notation.parse(text, small_font()),
   })
 
   rooms = [Region { start: 10, end: 16 }, Region { start: 20, end: 24 }]

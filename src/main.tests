@@ -4,6 +4,7 @@ import server/scenarios {
   CommandResult, check_all_or_nothing, check_concurrent, main_host, read_file, read_file_bytes,
   run_command, start_command, write_file,
 }
+import ./fixtures { inn_game, inn_map }
 
 // Runs a test's commands on a machine that has the sample's files.
 fn with_sample(scene: fn()) {
@@ -446,5 +447,38 @@ test "a reader that goes away ends an export quietly" with scenarios {
     process = start_command("export game map")
     process.close_output()
     expect process.wait_for_exit(1m) == 141
+  })
+}
+
+fn with_inn(scene: fn()) {
+  scenarios.run(main, autostart: false, () => {
+    write_file("inn", inn_game)
+    write_file("map", inn_map)
+    scene()
+  })
+}
+
+fn quotes(script_text: Str) -> List<Text> {
+  script_text.lines().filter_map(line => line.strip_prefix("< ")).map(quote => "{quote}")
+}
+
+test "a game with pairs is exported in plain letters, and goes back untouched" with scenarios {
+  with_inn(() => {
+    exported = run_command("export inn map").stdout
+    expect quotes(exported) == [`the cat{pause 48} is on the mat`, "the mat", "then rest"]
+    write_file("same", exported.replace("< the mat\n>", "< the mat\n> the mat"))
+    expect run_command("insert inn map same -o new")
+      == CommandResult { stderr: "Wrote new, with 1 of 3 messages translated.\n" }
+    expect read_file("new") == inn_game
+  })
+}
+
+test "a game whose message uses a bad entry is refused" with scenarios {
+  with_inn(() => {
+    write_file("bad", inn_game.replace("the HEADER", "the\u{1}HEADER"))
+    expect run_command("export bad map") == CommandResult {
+      exit_code: 2,
+      stderr: "reinsert: bad: inn.0 (pointer 0x0010): its message has the pair 0x31, whose entry isn't two letters or spaces\n",
+    }
   })
 }

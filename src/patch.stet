@@ -1,10 +1,11 @@
 // Writes messages and their pointers into a copy of the game.
 part proofs/patch
 
-import ./encoding { stored }
+import ./encoding { Token, stored }
 import ./extract { Message }
 import ./game_map { Bank, GameMap, Region }
 import ./layout { can_coexist }
+import ./pairs { Pairs, as_shown }
 
 // The byte is in one of the map's text, spare or pointer regions.
 spec fn is_declared(map: GameMap, offset: Int) -> Bool {
@@ -28,14 +29,24 @@ pub spec fn reaches(game: [u8], bank: Bank, slot: Int, bytes: [u8]) -> Bool {
     and appears_at(game, bytes, start)
 }
 
-// Follows the message's pointer, to see whether the game would show these tokens.
+// The pointer at `slot` leads to a whole message, which shows these tokens with the game's own
+// pairs.
+pub spec fn says(game: [u8], bank: Bank, slot: Int, tokens: [Token]) -> Bool {
+  any paired: List<Token> {
+    reaches(game, bank, slot, stored(paired)) and as_shown(paired, game, bank) == tokens
+  }
+}
+
+// Follows the message's pointer, to see whether the game would show its tokens.
 pub fn is_in_game(message: Message, game: [u8], bank: Bank) -> Bool {
-  claim result == reaches(game, bank, message.slot, stored(message.tokens))
+  proved require bank.is_sound(game.size)
+  claim result == says(game, bank, message.slot, message.tokens)
 
   pointer = game.le16(message.slot) else return false
-  (start, bytes) = (bank.offset_of(pointer), encoding.encode(message.tokens))
-  end = start + bytes.size
-  bank.span.start <= start and end <= bank.span.end and game.slice(start, end) == bytes
+  start = bank.offset_of(pointer)
+  if not bank.span.has(start) { return false }
+  paired = encoding.decode(game[start..bank.span.end]) catch _ { return false }
+  Pairs.read(game, bank).spell_out(paired) == message.tokens
 }
 
 fn write_within(edit game: List<u8>, allowed: [Region], start: Size, bytes: [u8]) {
@@ -106,7 +117,7 @@ fn write_bank(edit game: List<u8>, bank: Bank, messages: [Message]) {
     prove bank.has_text_at(message.start)
       and bank.has_table_at(message.slot)
       and bank.has_table_at(message.slot + 1)
-    write_within(edit game, rooms, message.start, encoding.encode(message.tokens))
+    write_within(edit game, rooms, message.start, encoding.encode(message.paired))
     write_within(edit game, tables, message.slot, bank.pointer_to(message.start).le_bytes())
     prove message.is_stored(game, bank)
     prove every done in messages[..at] { done.is_stored(game, bank) } by {

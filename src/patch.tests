@@ -10,7 +10,8 @@ fn tiny_map() -> GameMap {
 }
 
 fn hi_at(start: Size) -> Message {
-  Message { id: "t.0", bank: 0, slot: 1, start, tokens: [:letter('h'), :letter('i')] }
+  tokens: List<Token> = [:letter('h'), :letter('i')]
+  Message { id: "t.0", bank: 0, slot: 1, start, tokens, paired: tokens }
 }
 
 test "a message and its pointer are written, and nothing else" {
@@ -20,7 +21,7 @@ test "a message and its pointer are written, and nothing else" {
 }
 
 test "the last pointer reaches a bank's last byte" {
-  patched = apply(blank_game, tiny_map(), [Message { ..hi_at(11), tokens: [] }])
+  patched = apply(blank_game, tiny_map(), [Message { ..hi_at(11), tokens: [], paired: [] }])
   expect patched == [9, 0xFF, 0xFF, 9, 9, 9, 9, 9, 9, 9, 9, 0]
 }
 

@@ -20,7 +20,8 @@ test "the messages that a shortage doesn't name fit without the others" (seed: u
     bank: 0,
     slot: 0,
     start: 0,
-    tokens: List.filled_by(rng.below(5), _ => :letter(if rng.chance(0.7) { 'a' } else { 'b' })),
+    tokens: [],
+    paired: List.filled_by(rng.below(5), _ => :letter(if rng.chance(0.7) { 'a' } else { 'b' })),
   })
 
   rooms = map.banks[0].rooms()

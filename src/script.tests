@@ -1,7 +1,7 @@
 import ./fixtures { LineEnd, Piece, small_font, text_of, tokens_of }
 
 fn inn_message(index: Int, pieces: [Piece]) -> Message {
-  Message { id: "inn.{index}", bank: 0, slot: 0, start: 0, tokens: tokens_of(pieces) }
+  Message { id: "inn.{index}", bank: 0, slot: 0, start: 0, tokens: tokens_of(pieces), paired: [] }
 }
 
 fn read_inn(text: Str) -> List<Text?> {

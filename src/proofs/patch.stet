@@ -29,7 +29,7 @@ proof fn survives_writing(
     every offset in 0..game.size {
       patched[offset] == game[offset]
         or written.slot <= offset < written.slot + 2
-        or written.start <= offset < written.start + stored(written.tokens).size
+        or written.start <= offset < written.start + stored(written.paired).size
     }
 
   claim earlier.is_stored(patched, bank)

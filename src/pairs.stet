@@ -1,0 +1,78 @@
+// A bank's table of letter pairs, with which one byte draws two letters. A pair is stored like a
+// letter, so the number after a pause or a name is never taken for one.
+import ./encoding { Letter, Token, space_code }
+import ./game_map { Bank, entry_size }
+
+// What a table holds. A bank that has none has no entries.
+pub data Pairs { first: Letter = 0x21, entries: List<u8> = [] }
+
+pub spec fn first_pair(bank: Bank) -> Int {
+  if bank.pairs is some(pairs) { pairs.first } else { 0x21 }
+}
+
+pub spec fn entries_in(game: [u8], bank: Bank) -> [u8] {
+  pairs = bank.pairs else return []
+  if pairs.region.end <= game.size { game[pairs.region.start..pairs.region.end] } else { [] }
+}
+
+// A pair stands for its entry's two letters or spaces. One whose entry holds a code stays as it is,
+// and no font can draw it.
+pub spec fn drawn(token: Token, first: Int, entries: [u8]) -> List<Token> {
+  :letter(byte) = token else return [token]
+  at = 2 * (byte - first)
+  if at < 0 or at + 2 > entries.size or entries[at] < 0x20 or entries[at + 1] < 0x20 {
+    return [token]
+  }
+
+  [
+    if entries[at] == 0x20 { :space } else { :letter(entries[at]) },
+    if entries[at + 1] == 0x20 { :space } else { :letter(entries[at + 1]) },
+  ]
+}
+
+pub spec fn spelled_out(paired: [Token], first: Int, entries: [u8]) -> List<Token> {
+  paired.flat_map(token => drawn(token, first, entries))
+}
+
+// What the game shows for these stored tokens, in this bank.
+pub spec fn as_shown(paired: [Token], game: [u8], bank: Bank) -> List<Token> {
+  spelled_out(paired, first_pair(bank), entries_in(game, bank))
+}
+
+pub fn Pairs.read(game: [u8], bank: Bank) -> Pairs {
+  proved require bank.is_sound(game.size)
+  claim result.first == first_pair(bank) and result.entries == entries_in(game, bank)
+
+  pairs = bank.pairs else return Pairs {}
+  Pairs { first: pairs.first, entries: game[pairs.region.start..pairs.region.end] }
+}
+
+fn letter_or_space(byte: u8) -> Token? {
+  if byte == space_code { :space } else { :letter(try Letter.of(byte)) }
+}
+
+// Returns none if the token isn't a pair, or its entry holds a code.
+fn Pairs.halves(self, token: Token) -> (Token, Token)? {
+  claim drawn(token, @first, @entries)
+    == if result is some((left, right)) { [left, right] } else { [token] }
+
+  :letter(byte) = token else return none
+  at = (Int(byte) - Int(@first)) * entry_size
+  (try letter_or_space(try @entries.get(at)), try letter_or_space(try @entries.get(at + 1)))
+}
+
+pub fn Pairs.spell_out(self, paired: [Token]) -> List<Token> {
+  claim result == spelled_out(paired, @first, @entries)
+
+  var tokens = List<Token>()
+  tokens.reserve(paired.size)
+  for token in paired {
+    if @halves(token) is some((left, right)) {
+      tokens.extend([left, right])
+    } else {
+      tokens.push(token)
+    }
+  }
+
+  tokens
+}
