@@ -1,5 +1,6 @@
 // Helpers that several modules' tests share.
 import ./encoding { Token }
+import ./extract { Message }
 import ./font { Font }
 
 pub fn small_font() -> Font {
@@ -30,6 +31,18 @@ pub table Piece | token: Token {
 }
 
 pub fn tokens_of(pieces: [Piece]) -> List<Token> { pieces.map(piece => piece.token) }
+
+// Messages that were at the start of the file, and haven't been paired.
+pub fn unplaced(texts: [List<Token>]) -> List<Message> {
+  List.filled_by(texts.size, index => Message {
+    id: "inn.{index}",
+    bank: 0,
+    slot: 2 * index,
+    start: 0,
+    tokens: texts[index],
+    paired: texts[index],
+  })
+}
 
 pub table LineEnd | chars: Str {
   lf              | "\n"

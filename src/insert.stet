@@ -3,9 +3,11 @@ part proofs/insert
 
 import ./encoding { Token, stored }
 import ./extract { Message, have_own_pointers, is_dialogue }
+import ./fitting
 import ./game_map { GameMap }
 import ./layout { Shortage }
 import ./notation
+import ./pairs { Pairs }
 import ./patch { can_be_written, changes_only_declared, says }
 import ./translate { Refusal, keeps_codes }
 import ./wrap { is_wrapping }
@@ -194,10 +196,7 @@ fn place_changed_banks(
       continue
     }
 
-    laid_out = layout.place(
-      messages.map(each => Message { ..each, paired: each.tokens }),
-      bank.rooms(),
-    ) catch shortage {
+    laid_out = fitting.fit(messages, Pairs.read(game, bank), bank.rooms()) catch shortage {
       shortfalls.push(:no_room(bank.name, shortage))
       continue
     }

@@ -36,7 +36,7 @@ pub spec fn can_coexist(one: Message, other: Message) -> Bool {
 // Returns each message's host, which is a message that ends with all of its bytes. Only those that
 // are their own hosts take up room. Sorting by reversed bytes puts a tail just before such a
 // message.
-fn find_hosts(encoded: [List<u8>]) -> List<Size> {
+pub fn find_hosts(encoded: [List<u8>]) -> List<Size> {
   claim never panics
   claim result.size == encoded.size
   claim every index, host in result {

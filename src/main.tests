@@ -482,3 +482,12 @@ test "a game whose message uses a bad entry is refused" with scenarios {
     }
   })
 }
+
+test "a translation that only fits with pairs goes in" with scenarios {
+  with_inn(() => {
+    write_file("script", "[inn.0]\n> the the the the\{pause 48} the the the the mat")
+    expect run_command("insert inn map script -o new").exit_code == 0
+    expect quotes(run_command("export new map").stdout)
+      == [`the the the the{pause 48} the the the the mat`, "the mat", "then rest"]
+  })
+}

@@ -76,3 +76,17 @@ pub fn Pairs.spell_out(self, paired: [Token]) -> List<Token> {
 
   tokens
 }
+
+// Returns the byte that draws each two tokens.
+pub fn Pairs.bytes_by_halves(self) -> Map<(Token, Token), Letter> {
+  claim every (left, right), byte in result {
+    drawn(:letter(byte), @first, @entries) == [left, right]
+  }
+
+  var bytes = Map<(Token, Token), Letter>()
+  for byte in reverse Int(@first)..0x100 {
+    if @halves(:letter(Letter(byte))) is some(halves) { bytes[halves] = Letter(byte) }
+  }
+
+  bytes
+}
