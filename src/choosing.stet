@@ -1,0 +1,86 @@
+// Chooses the pairs that make some text small, one at a time, by what each adds to the savings.
+//
+// A chosen pair that overlaps others makes a chain with them, in which every other one can be used.
+// So a new pair saves a byte just where the chains on both sides of it have even lengths.
+
+// The place between two bytes, if no chosen pair spans it.
+data Gap {
+  candidate: Size,     // the pair that would span it, or `no_pair`
+  is_after_odd: Bool,  // whether an odd number of chosen pairs lie between it and the gap before
+}
+
+const no_pair = 0
+
+// Returns each candidate's two bytes, and the gap after each byte of the text.
+fn find_gaps(text: [u8]) -> (List<[u8; 2]>, List<Gap>) {
+  claim result.0.size > 0 and every gap in result.1 { gap.candidate < result.0.size }
+
+  var candidates: List<[u8; 2]> = [[0, 0]], numbers = Map<[u8; 2], Size>(), gaps = List<Gap>()
+  for at, byte in text {
+    var candidate: Size = no_pair
+    if byte >= ' ' and text.get(at + 1) is some(next) and next >= ' ' {
+      candidate = numbers.get_or_insert([byte, next], candidates.size)
+      if candidate == candidates.size { candidates.push([byte, next]) }
+    }
+
+    gaps.push(Gap { candidate, is_after_odd: false })
+  }
+
+  (candidates, gaps)
+}
+
+// Returns how many more bytes would be saved by each candidate.
+fn find_savings(gaps: [Gap], candidate_count: Size) -> List<Int> {
+  proved require every gap in gaps { gap.candidate < candidate_count }
+  claim result.size == candidate_count
+
+  var savings = List.filled(candidate_count, 0), previous = no_pair, was_after_odd = false
+  for gap in gaps {
+    savings[previous] += if was_after_odd or gap.is_after_odd { 0 } else { 1 }
+
+    // A candidate that comes twice in a row joins the chains around its first place.
+    was_after_odd = if gap.candidate == previous {
+      was_after_odd == gap.is_after_odd
+    } else {
+      gap.is_after_odd
+    }
+
+    previous = gap.candidate
+  }
+
+  savings[no_pair] = 0
+  savings
+}
+
+fn close_gaps(edit gaps: List<Gap>, chosen: Size) {
+  var kept = 0, is_odd = false
+  for at in 0..gaps.size {
+    gap = gaps[at]
+    is_odd = is_odd != gap.is_after_odd
+    if gap.candidate == chosen {
+      is_odd = not is_odd
+    } else {
+      gaps[kept] = Gap { candidate: gap.candidate, is_after_odd: is_odd }
+      (kept, is_odd) = (kept + 1, false)
+    }
+  }
+
+  gaps.truncate(kept)
+}
+
+// Returns up to `count` pairs of letters and spaces. No pair takes in a byte below the space's.
+pub fn choose(text: [u8], count: Size) -> List<[u8; 2]> {
+  claim result.size <= count
+
+  (candidates, open) = find_gaps(text)
+  var gaps = open, chosen = List<[u8; 2]>()
+  while chosen.size < count {
+    savings = find_savings(gaps, candidates.size)
+    best = savings.find_max_by(bytes => bytes) else break
+    if savings[best] == 0 { break }
+    chosen.push(candidates[best])
+    close_gaps(edit gaps, best)
+  }
+
+  chosen
+}
