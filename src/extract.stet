@@ -95,11 +95,14 @@ pub spec fn Message.is_stored(self, game: [u8], bank: Bank) -> Bool {
   @start == bank.span.start + pointer - bank.base and appears_at(game, stored(@paired), @start)
 }
 
+// What's stored shows its tokens, with the pairs that the game has.
+pub spec fn Message.is_shown(self, game: [u8], bank: Bank) -> Bool {
+  @is_stored(game, bank) and as_shown(@paired, game, bank) == @tokens
+}
+
 pub spec fn is_faithful(message: Message, game: [u8], map: GameMap) -> Bool {
   bank = map.banks.get(message.bank) else return false
-  message.belongs_in(bank)
-    and message.is_stored(game, bank)
-    and as_shown(message.paired, game, bank) == message.tokens
+  message.belongs_in(bank) and message.is_shown(game, bank)
 }
 
 // No two of them share a byte of a pointer.

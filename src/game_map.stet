@@ -69,12 +69,21 @@ pub spec fn Bank.has_table_at(self, offset: Int) -> Bool {
   any pointers in @tables { pointers.region.start <= offset < pointers.region.end }
 }
 
-pub spec fn Bank.owns(self, offset: Int) -> Bool { @has_text_at(offset) or @has_table_at(offset) }
+pub spec fn Bank.has_pairs_at(self, offset: Int) -> Bool {
+  @pairs is some(pairs) and pairs.region.start <= offset < pairs.region.end
+}
+
+pub spec fn Bank.owns(self, offset: Int) -> Bool {
+  @has_text_at(offset) or @has_table_at(offset) or @has_pairs_at(offset)
+}
 
 pub spec fn Bank.has_no_overlaps(self) -> Bool {
   are_apart(@regions)
     and are_apart(@tables.map(each => each.region))
-    and every offset: Int { not (@has_text_at(offset) and @has_table_at(offset)) }
+    and (every offset: Int { not (@has_text_at(offset) and @has_table_at(offset)) })
+    and every offset: Int {
+      not (@has_pairs_at(offset) and (@has_text_at(offset) or @has_table_at(offset)))
+    }
 }
 
 pub spec fn share_no_bytes(banks: [Bank]) -> Bool {

@@ -3,12 +3,12 @@ part proofs/insert
 
 import ./encoding { Token, stored }
 import ./extract { Message, have_own_pointers, is_dialogue }
-import ./fitting
+import ./fitting { Fit }
 import ./game_map { GameMap }
 import ./layout { Shortage }
 import ./notation
 import ./pairs { Pairs }
-import ./patch { can_be_written, changes_only_declared, says }
+import ./patch { can_all_be_written, can_be_written, changes_only_declared, says }
 import ./translate { Refusal, keeps_codes }
 import ./wrap { is_wrapping }
 
@@ -96,8 +96,7 @@ pub fn insert(game: [u8], map: GameMap, messages: [Message], translations: [Text
     reworded.push(Message { ..message, tokens })
   }
 
-  var usages = List<Usage>()
-  placed = place_changed_banks(game, map, reworded, edit usages, edit shortfalls)
+  fits = fit_changed_banks(game, map, reworded, edit shortfalls)
   if not shortfalls.is_empty() { fail Shortfalls { list: shortfalls } }
 
   prove every at, message in reworded { is_faithful_if_reached(message, game, map) } by {
@@ -108,7 +107,13 @@ pub fn insert(game: [u8], map: GameMap, messages: [Message], translations: [Text
     faithful_is_reached(message, game, map, game.size)
   }
 
-  Patched { bytes: write_and_read_back(game, map, reworded, placed), usages }
+  usages = fits.map((bank_index, fit) => Usage {
+    bank: map.banks[bank_index].name,
+    needed: fit.layout.needed,
+    available: fit.layout.available,
+  })
+
+  Patched { bytes: write_and_read_back(game, map, reworded, fits), usages }
 }
 
 spec fn is_reached(message: Message, game: [u8], map: GameMap) -> Bool {
@@ -119,11 +124,11 @@ fn write_and_read_back(
   game: [u8],
   map: GameMap,
   reworded: [Message],
-  placed: [Message],
+  fits: Map<Size, Fit>,
 ) -> List<u8> {
-  proved require map.is_sound(game.size), can_be_written(placed, map)
+  proved require map.is_sound(game.size), can_all_be_written(fits, map)
   proved require every message in reworded {
-    is_provided_for(message, placed, game, map) and is_faithful_if_reached(message, game, map)
+    is_provided_for(message, fits, game, map) and is_faithful_if_reached(message, game, map)
   }
 
   claim changes_only_declared(game, result, map)
@@ -132,9 +137,9 @@ fn write_and_read_back(
   // The last check never fails, so the claims above don't rest on it.
   claim never panics
 
-  patched = patch.apply(game, map, placed)
+  patched = patch.apply(game, map, fits)
   prove every message in reworded { is_reached(message, patched, map) } by {
-    reached_after_writing(message, placed, game, patched, map)
+    reached_after_writing(message, fits, game, patched, map)
   }
 
   if not reworded.all(message => patch.is_in_game(message, patched, map.banks[message.bank])) {
@@ -145,17 +150,16 @@ fn write_and_read_back(
 }
 
 // A bank that already says what it should is left exactly as it is.
-fn place_changed_banks(
+fn fit_changed_banks(
   game: [u8],
   map: GameMap,
   reworded: [Message],
-  edit usages: List<Usage>,
   edit shortfalls: List<Shortfall>,
-) -> List<Message> {
+) -> Map<Size, Fit> {
   proved require map.is_sound(game.size),
     every message in reworded { starts_in_its_bank(message, map) }
   claim shortfalls.size >= old shortfalls.size
-  claim if have_own_pointers(reworded) { can_be_written(result, map) }
+  claim if have_own_pointers(reworded) { can_all_be_written(result, map) }
   claim if shortfalls.is_empty() {
     every message in reworded { is_provided_for(message, result, game, map) }
   }
@@ -164,15 +168,15 @@ fn place_changed_banks(
   claim never panics except [prelude.Slice.sum]
 
   proof game_map.each_byte_has_one_use(map, game.size)
-  var placed = List<Message>()
+  var fits = Map<Size, Fit>()
   groups = reworded.group_by(message => message.bank)
   for bank_index, messages in groups {
     invariant shortfalls.size >= old shortfalls.size
-    invariant every moved in placed { not _rest.has(moved.bank) }
-    invariant if have_own_pointers(reworded) { can_be_written(placed, map) }
+    invariant every index, _ in fits { not _rest.has(index) }
+    invariant if have_own_pointers(reworded) { can_all_be_written(fits, map) }
     invariant if shortfalls.is_empty() {
       every message in reworded {
-        _rest.has(message.bank) or is_provided_for(message, placed, game, map)
+        _rest.has(message.bank) or is_provided_for(message, fits, game, map)
       }
     }
 
@@ -192,33 +196,19 @@ fn place_changed_banks(
     bank = map.banks[bank_index]
     if messages.all(message => patch.is_in_game(message, game, bank)) {
       prove every message in messages { is_reached(message, game, map) }
-      prove every message in messages { is_provided_for(message, placed, game, map) }
+      prove every message in messages { is_provided_for(message, fits, game, map) }
       continue
     }
 
-    laid_out = fitting.fit(messages, Pairs.read(game, bank), bank.rooms()) catch shortage {
+    fit = fitting.fit(messages, Pairs.read(game, bank), bank.rooms()) catch shortage {
       shortfalls.push(:no_room(bank.name, shortage))
       continue
     }
 
-    usages.push(Usage { bank: bank.name, needed: laid_out.needed, available: laid_out.available })
-    moved = laid_out.messages
-    prove every at, message in messages { is_same_but_for_start(moved[at], message) }
-    prove every message in moved { message.bank == bank_index and message.belongs_in(bank) }
-    prove if have_own_pointers(reworded) { can_be_written(moved, map) }
-    prove every message in messages {
-      any each in moved { is_same_but_for_start(each, message) }
-    }
-
-    spec before = placed
-    placed.append(moved)
-    prove every message in messages { is_provided_for(message, placed, game, map) }
-    prove every message in reworded {
-      if message.bank != bank_index and is_provided_for(message, before, game, map) {
-        is_provided_for(message, placed, game, map)
-      }
-    }
+    prove if have_own_pointers(reworded) { can_be_written(fit, bank) }
+    fits[bank_index] = fit
+    prove every message in messages { is_provided_for(message, fits, game, map) }
   }
 
-  placed
+  fits
 }

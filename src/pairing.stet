@@ -1,6 +1,7 @@
 // Stores messages with a table's pairs, so that copies and tails can still share their bytes.
 import ./encoding { Letter, Token }
 import ./extract { Message }
+import ./game_map { entry_size }
 import ./pairs { Pairs, drawn, spelled_out }
 
 // For each of a message's tokens, whether it may make a pair with the next.
@@ -66,4 +67,27 @@ pub fn pair_all(messages: [Message], joints: [Joints], pairs: Pairs) -> List<Mes
     ..messages[index],
     paired: pair_up(messages[index].tokens, joints[index], bytes),
   })
+}
+
+// Returns the fresh entries that the messages use, and the old ones in place of the others.
+pub fn keep_unused(old_pairs: Pairs, fresh: Pairs, messages: [Message]) -> Pairs {
+  proved require fresh.first == old_pairs.first, fresh.entries.size == old_pairs.entries.size
+  claim result.first == fresh.first and result.entries.size == fresh.entries.size
+
+  var is_used = [false; 256]
+  for message in messages {
+    for token in message.paired {
+      if token is :letter(byte) { is_used[byte] = true }
+    }
+  }
+
+  entries = List.filled_by(fresh.entries.size, at => {
+    if is_used.get(Int(fresh.first) + at / entry_size) == true {
+      fresh.entries[at]
+    } else {
+      old_pairs.entries[at]
+    }
+  })
+
+  Pairs { first: fresh.first, entries }
 }

@@ -39,6 +39,13 @@ pub spec fn as_shown(paired: [Token], game: [u8], bank: Bank) -> List<Token> {
   spelled_out(paired, first_pair(bank), entries_in(game, bank))
 }
 
+// They'd exactly fill the bank's table.
+pub spec fn Pairs.is_for(self, bank: Bank) -> Bool {
+  @first == first_pair(bank)
+    and @entries.size
+      == if bank.pairs is some(pairs) { pairs.region.end - pairs.region.start } else { 0 }
+}
+
 pub fn Pairs.read(game: [u8], bank: Bank) -> Pairs {
   proved require bank.is_sound(game.size)
   claim result.first == first_pair(bank) and result.entries == entries_in(game, bank)

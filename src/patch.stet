@@ -1,17 +1,19 @@
-// Writes messages and their pointers into a copy of the game.
+// Writes messages, their pointers and their pairs into a copy of the game.
 part proofs/patch
 
 import ./encoding { Token, stored }
 import ./extract { Message }
+import ./fitting { Fit }
 import ./game_map { Bank, GameMap, Region }
 import ./layout { can_coexist }
-import ./pairs { Pairs, as_shown }
+import ./pairs { Pairs, as_shown, entries_in, spelled_out }
 
-// The byte is in one of the map's text, spare or pointer regions.
+// The byte is in one of the map's text, spare, pointer or pair regions.
 spec fn is_declared(map: GameMap, offset: Int) -> Bool {
   any bank in map.banks {
     (any region in bank.regions { region.start <= offset < region.end })
       or (any pointers in bank.tables { pointers.region.start <= offset < pointers.region.end })
+      or (bank.pairs is some(pairs) and pairs.region.start <= offset < pairs.region.end)
   }
 }
 
@@ -77,13 +79,21 @@ pub spec fn are_compatible(one: Message, other: Message) -> Bool {
       or other.slot + 2 <= one.slot)
 }
 
-pub spec fn can_be_written(placed: [Message], map: GameMap) -> Bool {
-  (every message in placed {
-    map.banks.get(message.bank) is some(bank) and message.belongs_in(bank)
-  })
-    and every one in placed {
-      every other in placed { one.bank != other.bank or are_compatible(one, other) }
+pub spec fn can_be_written(fit: Fit, bank: Bank) -> Bool {
+  fit.pairs.is_for(bank)
+    and (every message in fit.layout.messages {
+      message.belongs_in(bank)
+        and spelled_out(message.paired, fit.pairs.first, fit.pairs.entries) == message.tokens
+    })
+    and every one in fit.layout.messages {
+      every other in fit.layout.messages { are_compatible(one, other) }
     }
+}
+
+pub spec fn can_all_be_written(fits: Map<Size, Fit>, map: GameMap) -> Bool {
+  every bank_index, fit in fits {
+    map.banks.get(bank_index) is some(bank) and can_be_written(fit, bank)
+  }
 }
 
 pub spec fn leaves_alone(game: [u8], patched: [u8], bank: Bank) -> Bool {
@@ -91,7 +101,7 @@ pub spec fn leaves_alone(game: [u8], patched: [u8], bank: Bank) -> Bool {
     and every offset in 0..game.size { patched[offset] == game[offset] or not bank.owns(offset) }
 }
 
-fn write_bank(edit game: List<u8>, bank: Bank, messages: [Message]) {
+fn write_messages(edit game: List<u8>, bank: Bank, messages: [Message]) {
   proved require bank.is_sound(game.size), bank.has_no_overlaps()
   proved require every message in messages { message.belongs_in(bank) }
   proved require every one in messages {
@@ -100,14 +110,17 @@ fn write_bank(edit game: List<u8>, bank: Bank, messages: [Message]) {
 
   claim never panics
   claim game.size == old game.size
-  claim every offset in 0..game.size { game[offset] == (old game)[offset] or bank.owns(offset) }
+  claim every offset in 0..game.size {
+    game[offset] == (old game)[offset] or bank.has_text_at(offset) or bank.has_table_at(offset)
+  }
+
   claim every message in messages { message.is_stored(game, bank) }
 
   (rooms, tables) = (bank.rooms(), bank.tables.map(pointers => pointers.region))
   for at, message in messages {
     invariant game.size == old game.size
     invariant every offset in 0..game.size {
-      game[offset] == (old game)[offset] or bank.owns(offset)
+      game[offset] == (old game)[offset] or bank.has_text_at(offset) or bank.has_table_at(offset)
     }
 
     invariant every done in messages[..at] { done.is_stored(game, bank) }
@@ -126,41 +139,61 @@ fn write_bank(edit game: List<u8>, bank: Bank, messages: [Message]) {
   }
 }
 
-pub fn apply(game: [u8], map: GameMap, placed: [Message]) -> List<u8> {
-  proved require map.is_sound(game.size), can_be_written(placed, map)
+fn write_bank(edit game: List<u8>, bank: Bank, fit: Fit) {
+  proved require bank.is_sound(game.size), bank.has_no_overlaps(), can_be_written(fit, bank)
+  claim never panics
+  claim game.size == old game.size
+  claim every offset in 0..game.size { game[offset] == (old game)[offset] or bank.owns(offset) }
+  claim every message in fit.layout.messages { message.is_shown(game, bank) }
+
+  if bank.pairs is some(pairs) {
+    write_within(edit game, [pairs.region], pairs.region.start, fit.pairs.entries)
+  }
+
+  write_messages(edit game, bank, fit.layout.messages)
+  prove entries_in(game, bank) == fit.pairs.entries
+}
+
+// Each fit is listed by its bank's place in the map.
+pub fn apply(game: [u8], map: GameMap, fits: Map<Size, Fit>) -> List<u8> {
+  proved require map.is_sound(game.size), can_all_be_written(fits, map)
   claim never panics
   claim changes_only_declared(game, result, map)
-  claim every message in placed { message.is_stored(result, map.banks[message.bank]) }
+  claim every bank_index, fit in fits {
+    every message in fit.layout.messages { message.is_shown(result, map.banks[bank_index]) }
+  }
+
   claim every bank_index, bank in map.banks {
-    leaves_alone(game, result, bank) or any message in placed { message.bank == bank_index }
+    leaves_alone(game, result, bank) or fits.has(bank_index)
   }
 
   proof game_map.each_byte_has_one_use(map, game.size)
   var patched = copy game
-  groups = placed.group_by(message => message.bank)
-  for bank_index, messages in groups {
+  for bank_index, fit in fits {
     invariant changes_only_declared(game, patched, map)
-    invariant every message in placed {
-      _rest.has(message.bank) or message.is_stored(patched, map.banks[message.bank])
+    invariant every index, done in fits {
+      _rest.has(index)
+        or every message in done.layout.messages { message.is_shown(patched, map.banks[index]) }
     }
 
     invariant every index, bank in map.banks {
-      leaves_alone(game, patched, bank) or any message in placed { message.bank == index }
+      leaves_alone(game, patched, bank) or fits.has(index)
     }
 
     spec before = patched
-    prove placed.has(messages[0]) and messages[0].bank == bank_index
-    write_bank(edit patched, map.banks[bank_index], messages)
+    write_bank(edit patched, map.banks[bank_index], fit)
     prove every index, bank in map.banks {
       index == bank_index or leaves_alone(before, patched, bank)
     }
 
-    prove every message in placed {
-      if message.bank != bank_index and message.is_stored(before, map.banks[message.bank]) {
-        message.is_stored(patched, map.banks[message.bank])
+    prove every index, done in fits {
+      every message in done.layout.messages {
+        if index != bank_index and message.is_shown(before, map.banks[index]) {
+          message.is_shown(patched, map.banks[index])
+        }
       }
     } by {
-      stays_stored(message, before, patched, map.banks[message.bank])
+      stays_shown(message, before, patched, map.banks[index])
     }
   }
 

@@ -9,24 +9,33 @@ fn tiny_map() -> GameMap {
   )
 }
 
+fn written(message: Message) -> List<u8> {
+  fit = Fit {
+    layout: layout.Layout { messages: [message], needed: 3, available: 5 },
+    pairs: Pairs {},
+  }
+
+  apply(blank_game, tiny_map(), Map.of_pairs([(Size(0), fit)]))
+}
+
 fn hi_at(start: Size) -> Message {
   tokens: List<Token> = [:letter('h'), :letter('i')]
   Message { id: "t.0", bank: 0, slot: 1, start, tokens, paired: tokens }
 }
 
 test "a message and its pointer are written, and nothing else" {
-  patched = apply(blank_game, tiny_map(), [hi_at(6)])
+  patched = written(hi_at(6))
   expect patched == [9, 0xFA, 0xFF, 9, 9, 9, 'h', 'i', 0, 9, 9, 9]
   expect is_in_game(hi_at(6), patched, tiny_map().banks[0])
 }
 
 test "the last pointer reaches a bank's last byte" {
-  patched = apply(blank_game, tiny_map(), [Message { ..hi_at(11), tokens: [], paired: [] }])
+  patched = written(Message { ..hi_at(11), tokens: [], paired: [] })
   expect patched == [9, 0xFF, 0xFF, 9, 9, 9, 9, 9, 9, 9, 9, 0]
 }
 
 test "a wrong pointer, letter or end code is noticed" {
-  var patched = apply(blank_game, tiny_map(), [hi_at(6)])
+  var patched = written(hi_at(6))
   patched[each(1, 2, 6, 7, 8)] ^= 1
   expect not is_in_game(hi_at(6), patched, tiny_map().banks[0])
 }

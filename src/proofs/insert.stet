@@ -7,14 +7,12 @@ spec fn starts_in_its_bank(message: Message, map: GameMap) -> Bool {
     and message.has_pointer_in(bank)
 }
 
-spec fn is_same_but_for_start(one: Message, other: Message) -> Bool {
-  one.bank == other.bank and one.slot == other.slot and one.tokens == other.tokens
-}
-
 // The message has a new place, or else it's in the game already and nothing in its bank moves.
-spec fn is_provided_for(message: Message, placed: [Message], game: [u8], map: GameMap) -> Bool {
-  (any moved in placed { is_same_but_for_start(moved, message) })
-    or (is_reached(message, game, map) and every moved in placed { moved.bank != message.bank })
+spec fn is_provided_for(message: Message, fits: Map<Size, Fit>, game: [u8], map: GameMap) -> Bool {
+  fit = fits.get(message.bank) else return is_reached(message, game, map)
+  any moved in fit.layout.messages {
+    moved.slot == message.slot and moved.tokens == message.tokens
+  }
 }
 
 spec fn is_faithful_if_reached(message: Message, game: [u8], map: GameMap) -> Bool {
@@ -44,24 +42,24 @@ proof fn bank_has_own_pointers(messages: [Message], bank_index: Size) {
 
 proof fn reached_after_writing(
   message: Message,
-  placed: [Message],
+  fits: Map<Size, Fit>,
   game: [u8],
   patched: [u8],
   map: GameMap,
 ) {
   require map.is_sound(game.size),
-    is_provided_for(message, placed, game, map),
+    can_all_be_written(fits, map),
+    is_provided_for(message, fits, game, map),
     is_faithful_if_reached(message, game, map)
-  require every moved in placed { extract.is_faithful(moved, patched, map) }
+  require every bank_index, fit in fits {
+    every moved in fit.layout.messages { moved.is_shown(patched, map.banks[bank_index]) }
+  }
+
   require every bank_index, bank in map.banks {
-    patch.leaves_alone(game, patched, bank) or any moved in placed { moved.bank == bank_index }
+    patch.leaves_alone(game, patched, bank) or fits.has(bank_index)
   }
 
   claim is_reached(message, patched, map)
-
-  if placed.first_where(each => is_same_but_for_start(each, message)) is some(moved) {
-    faithful_is_reached(moved, patched, map, game.size)
-  }
 }
 
 proof fn faithful_is_reached(message: Message, game: [u8], map: GameMap, game_size: Int) {
