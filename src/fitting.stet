@@ -4,8 +4,13 @@ import ./encoding
 import ./extract { Message }
 import ./game_map { Region, entry_size }
 import ./layout { Layout, Shortage }
+import ./packing { indexes }
 import ./pairing { Joints, find_joints, pair_all }
 import ./pairs { Pairs }
+
+// How many ways of sharing tails may be tried, and how hard each is searched.
+const max_sharings = 64
+const brief_effort = packing.search_effort / max_sharings
 
 // All that's to be written for one bank.
 pub data Fit { layout: Layout, pairs: Pairs }
@@ -43,35 +48,132 @@ fn fresh_pairs(text: [u8], old_pairs: Pairs) -> Pairs {
   Pairs { first: old_pairs.first, entries }
 }
 
-// Keeps the shortage that needs the fewest bytes. It's certain only if they all are.
-fn keep_closest(edit closest: Shortage, take other: Shortage) {
-  is_certain = closest.is_certain and other.is_certain
-  if other.needed < closest.needed { closest = other }
-  closest.is_certain = is_certain
+// Returns every way to give each message a host, with those that share the most first. A tail may
+// lie in any message that ends with it, or apart. Returns none if there are too many ways.
+fn all_sharings(encoded: [List<u8>]) -> List<List<Size>>? {
+  var firsts = Map<List<u8>, Size>()
+  for index, bytes in encoded { _ = firsts.get_or_insert(bytes, index) }
+
+  // All the messages that end with one come just after it in this order.
+  order = firsts.values().sorted_by(index => encoded[index].reversed())
+  var sharings: List<List<Size>> = [indexes(encoded.size)]
+  for rank in reverse 0..order.size {
+    (tail, later) = (order[rank], order[rank..])
+    holders = later[..later.partition_point(index => encoded[index].ends_with(encoded[tail]))]
+    if holders.size == 1 { continue }
+
+    var grown = List<List<Size>>()
+    for hosts in sharings {
+      for holder in holders.filter(index => hosts[index] == index) {
+        if grown.size == max_sharings { return none }
+        grown.push(hosts)
+        grown[grown.size - 1][tail] = holder
+      }
+    }
+
+    sharings = grown
+  }
+
+  sharings
+    .map(hosts => encoded.map(bytes => hosts[firsts[bytes]]))
+    .sorted_by(hosts => Set.of(hosts).size)
 }
 
+// Each message is paired with no regard for the others.
+fn paired_apart(messages: [Message], pairs: Pairs) -> List<Message> {
+  pair_all(messages, find_joints(messages, indexes(messages.size)), pairs)
+}
+
+// Returns false only if the messages wouldn't fit even if their tails cost nothing at all.
+fn might_fit(messages: [Message], hosts: [Size], pairs: Pairs, rooms: [Region]) -> Bool {
+  whole = layout.own_hosts(hosts).map(index => messages[index])
+  _ = layout.place(paired_apart(whole, pairs), rooms, brief_effort) catch shortage {
+    return not shortage.is_certain
+  }
+
+  true
+}
+
+// Messages that haven't changed keep the bytes that they had, which fitted.
+fn paired_as_before(messages: [Message], pairs: Pairs) -> List<Message> {
+  var paired = paired_apart(messages, pairs)
+  for index, message in messages {
+    if pairs.spell_out(message.paired) == message.tokens { paired[index].paired = message.paired }
+  }
+
+  paired
+}
+
+// Keeps the shortage that needs the fewest bytes. It's certain only if they all are.
+fn try_placing(
+  paired: [Message],
+  rooms: [Region],
+  effort: Size,
+  edit closest: Shortage?,
+) -> Layout? {
+  layout.place(paired, rooms, effort) catch shortage {
+    earlier = closest.take() else shortage
+    is_certain = earlier.is_certain and shortage.is_certain
+    closest = Shortage {
+      ..(if shortage.needed < earlier.needed { shortage } else { earlier }),
+      is_certain,
+    }
+
+    none
+  }
+}
+
+// The start of a tail may split a pair in one host and not in another, or make its host too long
+// for a room. So if the usual hosts won't do, there's more to try before a bank is called short.
+fn place_with_old_pairs(
+  messages: [Message],
+  hosts: [Size],
+  pairs: Pairs,
+  rooms: [Region],
+  edit closest: Shortage?,
+) -> Layout? {
+  usual = pair_all(messages, find_joints(messages, hosts), pairs)
+  if try_placing(usual, rooms, packing.search_effort, edit closest) is some(placed) {
+    return placed
+  }
+
+  if might_fit(messages, hosts, pairs, rooms) {
+    if all_sharings(plain_bytes(messages)) is some(sharings) {
+      for other_hosts in sharings {
+        paired = pair_all(messages, find_joints(messages, other_hosts), pairs)
+        if try_placing(paired, rooms, brief_effort, edit closest) is some(placed) { return placed }
+      }
+    } else if edit closest is some(shortage) {
+      shortage.is_certain = false
+    }
+  }
+
+  try_placing(paired_as_before(messages, pairs), rooms, brief_effort, edit closest)
+}
+
+fn plain_bytes(messages: [Message]) -> List<List<u8>> {
+  messages.map(message => encoding.encode(message.tokens))
+}
+
+// The messages say what they should, but still have the place and the bytes that they had.
 pub fn fit(messages: [Message], old_pairs: Pairs, rooms: [Region]) -> Fit {
   if old_pairs.entries.is_empty() {
     plain = messages.map(message => Message { ..message, paired: message.tokens })
     return Fit { layout: layout.place(plain, rooms), pairs: old_pairs }
   }
 
-  hosts = layout.find_hosts(messages.map(message => encoding.encode(message.tokens)))
+  hosts = layout.find_hosts(plain_bytes(messages))
   joints = find_joints(messages, hosts)
 
   // No message is longer with these than with no pairs, so that needn't be tried.
   fresh = fresh_pairs(pairable_text(messages, hosts, joints), old_pairs)
-  var shortage = {
-    placed = layout.place(pair_all(messages, joints, fresh), rooms)
+  var closest: Shortage? = none
+  if try_placing(pair_all(messages, joints, fresh), rooms, packing.search_effort, edit closest)
+      is some(placed) {
     return Fit { pairs: pairing.keep_unused(old_pairs, fresh, placed.messages), layout: placed }
-  } catch e {
-    e
   }
 
-  placed = layout.place(pair_all(messages, joints, old_pairs), rooms) catch e {
-    keep_closest(edit shortage, e)
-    fail shortage
-  }
-
+  placed = place_with_old_pairs(messages, hosts, old_pairs, rooms, edit closest)
+    else fail closest else panic("each attempt leaves a shortage")
   Fit { layout: placed, pairs: old_pairs }
 }

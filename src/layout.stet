@@ -59,7 +59,7 @@ pub fn find_hosts(encoded: [List<u8>]) -> List<Size> {
   hosts
 }
 
-fn own_hosts(hosts: [Size]) -> List<Size> {
+pub fn own_hosts(hosts: [Size]) -> List<Size> {
   claim result.all_distinct(index => index)
   claim every index in result { index < hosts.size }
   claim every index, host in hosts {
@@ -124,7 +124,7 @@ fn find_ends(
 }
 
 // Gives each message a new start.
-pub fn place(messages: [Message], rooms: [Region]) -> Layout {
+pub fn place(messages: [Message], rooms: [Region], effort: Size = packing.search_effort) -> Layout {
   proved require are_apart(rooms)
   proved require every message in messages {
     any room in rooms { room.has(message.start) }
@@ -163,7 +163,7 @@ pub fn place(messages: [Message], rooms: [Region]) -> Layout {
   })
 
   (needed, available) = (items.sum(item => Int(item.size)), rooms.sum(room => Int(room.size())))
-  chosen_rooms = packing.pack(items, rooms.map(room => room.size())) catch no_fit {
+  chosen_rooms = packing.pack(items, rooms.map(room => room.size()), effort) catch no_fit {
     guests = find_guests(messages, hosts)
     fail Shortage {
       needed,

@@ -3,7 +3,7 @@
 part proofs/packing
 
 // How many times the full search may look at a room before it gives up.
-const search_effort = 100_000_000
+pub const search_effort = 100_000_000
 
 pub data Item {
   size: Size,

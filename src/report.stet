@@ -26,12 +26,12 @@ fn describe_refusal(refusal: Refusal, map: GameMap) -> Set<Text> {
 }
 
 fn describe_shortage(shortage: Shortage) -> Text {
-  cause = if shortage.needed > shortage.available {
-    "so it's {shortage.needed - shortage.available} short"
-  } else if shortage.is_certain {
-    "but a message can't be split between regions"
-  } else {
+  cause = if not shortage.is_certain {
     "but the search gave up before it found an arrangement"
+  } else if shortage.needed > shortage.available {
+    "so it's {shortage.needed - shortage.available} short"
+  } else {
+    "but a message can't be split between regions"
   }
 
   "needs {shortage.needed} bytes and has {shortage.available}, {cause}"

@@ -9,6 +9,10 @@ test "a search that gave up isn't reported as a lack of room" {
   shortage = Shortage { needed: 30, available: 30, left_out: [left_out], is_certain: false }
   expect describe_shortage(shortage)
     == "needs 30 bytes and has 30, but the search gave up before it found an arrangement"
+
+  // Another way of pairing might have needed fewer bytes.
+  expect describe_shortage(Shortage { ..shortage, needed: 31 })
+    == "needs 31 bytes and has 30, but the search gave up before it found an arrangement"
 }
 
 // Short texts of two letters often equal or end one another.
