@@ -149,3 +149,70 @@ fn fits_by_hand(texts: [List<u8>]) -> Bool {
 
   false
 }
+
+// As `two_banks`, but each bank's three pairs lie between the other's rooms.
+const with_pairs =
+  two_banks.replace("text 20..36", "text 20..36\npairs 0x30 90 3") + "\npairs 0x30 42 3"
+
+// Follows a pointer by hand, and spells out its pairs.
+fn follow_with_pairs(game: [u8], index: Int) -> List<u8> {
+  entries = if index < 4 { game[90..96] } else { game[42..48] }
+  follow(game, index).flat_map(byte => if byte is '0'..='2' {
+    copy entries[2 * (byte - '0')..][..2]
+  } else {
+    [byte]
+  })
+}
+
+test "whatever happens to the pairs, each message says what it should" (seed: u32) {
+  var rng = random.new(seed), game = rng.bytes(120)
+  for start in [20, 28, 68, 76] {
+    for at in start..start + 7 { game[at] = "ab01"[rng.below(4)] }
+    game[start + 7] = 0
+  }
+
+  // The third entries are left as noise.
+  for start in [42, 90] { game[start..start + 4].copy_from(random_word(edit rng, 4)) }
+  for index in 0..8 {
+    game[2 * index..2 * index + 2].copy_from([u8(4 + rng.below(16)), 1])
+  }
+
+  translations: List<Text?> = List.filled_by(8, index => match rng.below(6) {
+    0 => random_word(edit rng, 1 + rng.below(12))
+    1 => follow_with_pairs(game, index).utf8_lossy()
+    else => none
+  })
+
+  map = map_file.parse(with_pairs, game.size)
+  patched = insert(game, map, extract.messages(game, map), translations).bytes catch Shortfalls(_) {
+    return
+  }
+
+  var allowed = List<(Int, Int)>()
+  for (first, table_start, rooms) in [
+    (0, 90, [(20, 40), (52, 64)]),
+    (4, 42, [(68, 88), (100, 112)]),
+  ] {
+    var is_changed = false
+    for index in first..first + 4 {
+      original = follow_with_pairs(game, index)
+      wanted = if translations[index] is some(text) { copy text.bytes } else { copy original }
+      expect follow_with_pairs(patched, index) == wanted
+      if wanted != original { is_changed = true }
+    }
+
+    if not is_changed { continue }
+    allowed.extend([(2 * first, 2 * first + 8), rooms[0], rooms[1]])
+    for index in first..first + 4 {
+      for byte in follow(patched, index).filter(byte => byte is '0'..='2') {
+        at = table_start + 2 * Int(byte - '0')
+        allowed.push((at, at + 2))
+      }
+    }
+  }
+
+  // Only changed banks, and the entries that they use, are touched.
+  for at, byte in game {
+    expect patched[at] == byte or allowed.any(((start, end)) => start <= at < end)
+  }
+}
