@@ -86,10 +86,9 @@ fn paired_apart(messages: [Message], pairs: Pairs) -> List<Message> {
 
 // Returns false only if the messages wouldn't fit even if their tails cost nothing at all.
 fn might_fit(messages: [Message], hosts: [Size], pairs: Pairs, rooms: [Region]) -> Bool {
-  whole = layout.own_hosts(hosts).map(index => messages[index])
-  _ = layout.place(paired_apart(whole, pairs), rooms, brief_effort) catch shortage {
-    return not shortage.is_certain
-  }
+  whole = paired_apart(layout.own_hosts(hosts).map(index => messages[index]), pairs)
+  if layout.bytes_needed(whole) > rooms.sum(room => Int(room.size())) { return false }
+  _ = layout.place(whole, rooms, brief_effort) catch shortage { return not shortage.is_certain }
 
   true
 }
@@ -111,6 +110,12 @@ fn try_placing(
   effort: Size,
   edit closest: Shortage?,
 ) -> Layout? {
+  // Finding what to leave out is slow, and wasted if an earlier attempt came closer.
+  if closest is some(earlier)
+      and layout.bytes_needed(paired) > max(earlier.needed, earlier.available) {
+    return none
+  }
+
   layout.place(paired, rooms, effort) catch shortage {
     earlier = closest.take() else shortage
     is_certain = earlier.is_certain and shortage.is_certain

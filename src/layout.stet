@@ -123,6 +123,14 @@ fn find_ends(
   ends
 }
 
+// What `place` would say that they need, without its search.
+pub fn bytes_needed(messages: [Message]) -> Int {
+  claim never panics except [prelude.Slice.sum]
+
+  encoded = messages.map(message => encoding.encode(message.paired))
+  own_hosts(find_hosts(encoded)).sum(index => Int(encoded[index].size))
+}
+
 // Gives each message a new start.
 pub fn place(messages: [Message], rooms: [Region], effort: Size = packing.search_effort) -> Layout {
   proved require are_apart(rooms)
