@@ -31,8 +31,9 @@ fn find_gaps(text: [u8]) -> (List<[u8; 2]>, List<Gap>) {
 
 // Returns how many more bytes would be saved by each candidate.
 fn find_savings(gaps: [Gap], candidate_count: Size) -> List<Int> {
-  proved require every gap in gaps { gap.candidate < candidate_count }
+  proved require candidate_count > 0, every gap in gaps { gap.candidate < candidate_count }
   claim result.size == candidate_count
+  claim never panics
 
   var savings = List.filled(candidate_count, 0), previous = no_pair, was_after_odd = false
   for gap in gaps {
@@ -53,6 +54,12 @@ fn find_savings(gaps: [Gap], candidate_count: Size) -> List<Int> {
 }
 
 fn close_gaps(edit gaps: List<Gap>, chosen: Size) {
+  claim every gap in gaps {
+    any earlier in old gaps { earlier.candidate == gap.candidate }
+  }
+
+  claim never panics
+
   var kept = 0, is_odd = false
   for at in 0..gaps.size {
     gap = gaps[at]
@@ -71,6 +78,7 @@ fn close_gaps(edit gaps: List<Gap>, chosen: Size) {
 // Returns up to `count` pairs of letters and spaces. No pair takes in a byte below the space's.
 pub fn choose(text: [u8], count: Size) -> List<[u8; 2]> {
   claim result.size <= count
+  claim never panics
 
   (candidates, open) = find_gaps(text)
   var gaps = open, chosen = List<[u8; 2]>()

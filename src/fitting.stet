@@ -1,12 +1,14 @@
 // Finds a way to store a bank's messages that fits its rooms.
+part proofs/fitting
+
 import ./choosing
 import ./encoding
 import ./extract { Message }
-import ./game_map { Region, entry_size }
-import ./layout { Layout, Shortage }
+import ./game_map { Region, are_apart, entry_size }
+import ./layout { Layout, Shortage, can_coexist, is_placement, lies_in }
 import ./packing { indexes }
-import ./pairing { Joints, find_joints, pair_all }
-import ./pairs { Pairs }
+import ./pairing { Joints, are_joints_of, are_plain, find_joints, is_pairing, pair_all }
+import ./pairs { Pairs, spelled_out }
 
 // How many ways of sharing tails may be tried, and how hard each is searched.
 const max_sharings = 64
@@ -15,8 +17,27 @@ const brief_effort = packing.search_effort / max_sharings
 // All that's to be written for one bank.
 pub data Fit { layout: Layout, pairs: Pairs }
 
+// Each message has a place in one room, where it damages no other. What's stored there shows just
+// what the message says, with these pairs.
+pub spec fn is_fit(placed: [Message], messages: [Message], pairs: Pairs, rooms: [Region]) -> Bool {
+  placed.size == messages.size
+    and (every at, moved in placed {
+      moved == Message { ..messages[at], start: moved.start, paired: moved.paired }
+    })
+    and (every moved in placed {
+      lies_in(moved, rooms)
+        and spelled_out(moved.paired, pairs.first, pairs.entries) == moved.tokens
+    })
+    and every one in placed {
+      every other in placed { can_coexist(one, other) }
+    }
+}
+
 // The bytes that take up room, with a zero wherever no pair may go.
 fn pairable_text(messages: [Message], hosts: [Size], joints: [Joints]) -> List<u8> {
+  proved require hosts.size == messages.size, are_joints_of(joints, messages)
+  claim never panics
+
   var text = List<u8>()
   for index, message in messages {
     if hosts[index] != index { continue }
@@ -39,6 +60,7 @@ fn pairable_text(messages: [Message], hosts: [Size], joints: [Joints]) -> List<u
 // Returns a table like the old one. The entries that are left over hold zeros, so none is used.
 fn fresh_pairs(text: [u8], old_pairs: Pairs) -> Pairs {
   claim result.first == old_pairs.first and result.entries.size == old_pairs.entries.size
+  claim never panics
 
   chosen = choosing.choose(text, old_pairs.entries.size / entry_size)
   entries = List.filled_by(old_pairs.entries.size, at => {
@@ -51,23 +73,42 @@ fn fresh_pairs(text: [u8], old_pairs: Pairs) -> Pairs {
 // Returns every way to give each message a host, with those that share the most first. A tail may
 // lie in any message that ends with it, or apart. Returns none if there are too many ways.
 fn all_sharings(encoded: [List<u8>]) -> List<List<Size>>? {
+  claim if result is some(found) {
+    every hosts in found { are_hosts(hosts, encoded.size) }
+  }
+
+  claim never panics
+
   var firsts = Map<List<u8>, Size>()
-  for index, bytes in encoded { _ = firsts.get_or_insert(bytes, index) }
+  for index, bytes in encoded {
+    invariant every done in encoded[..index] { firsts.has(done) }
+    invariant every _, first in firsts { first < encoded.size }
+
+    if not firsts.has(bytes) { firsts[bytes] = index }
+  }
 
   // All the messages that end with one come just after it in this order.
   order = firsts.values().sorted_by(index => encoded[index].reversed())
+  prove every index in order { index < encoded.size }
   var sharings: List<List<Size>> = [indexes(encoded.size)]
   for rank in reverse 0..order.size {
+    invariant every hosts in sharings { are_hosts(hosts, encoded.size) }
+
     (tail, later) = (order[rank], order[rank..])
     holders = later[..later.partition_point(index => encoded[index].ends_with(encoded[tail]))]
     if holders.size == 1 { continue }
 
     var grown = List<List<Size>>()
     for hosts in sharings {
+      invariant every each in grown { are_hosts(each, encoded.size) }
+
       for holder in holders.filter(index => hosts[index] == index) {
+        invariant every each in grown { are_hosts(each, encoded.size) }
+
         if grown.size == max_sharings { return none }
-        grown.push(hosts)
-        grown[grown.size - 1][tail] = holder
+        var chosen = copy hosts
+        chosen[tail] = holder
+        grown.push(chosen)
       }
     }
 
@@ -81,11 +122,18 @@ fn all_sharings(encoded: [List<u8>]) -> List<List<Size>>? {
 
 // Each message is paired with no regard for the others.
 fn paired_apart(messages: [Message], pairs: Pairs) -> List<Message> {
+  proved require are_plain(messages, pairs)
+  claim is_pairing(result, messages, pairs)
+  claim never panics
+
   pair_all(messages, find_joints(messages, indexes(messages.size)), pairs)
 }
 
 // Returns false only if the messages wouldn't fit even if their tails cost nothing at all.
 fn might_fit(messages: [Message], hosts: [Size], pairs: Pairs, rooms: [Region]) -> Bool {
+  proved require can_be_fitted(messages, pairs, rooms), are_hosts(hosts, messages.size)
+  claim never panics except [prelude.Slice.sum]
+
   whole = paired_apart(layout.own_hosts(hosts).map(index => messages[index]), pairs)
   if layout.bytes_needed(whole) > rooms.sum(room => Int(room.size())) { return false }
   _ = layout.place(whole, rooms, brief_effort) catch shortage { return not shortage.is_certain }
@@ -95,6 +143,10 @@ fn might_fit(messages: [Message], hosts: [Size], pairs: Pairs, rooms: [Region]) 
 
 // Messages that haven't changed keep the bytes that they had, which fitted.
 fn paired_as_before(messages: [Message], pairs: Pairs) -> List<Message> {
+  proved require are_plain(messages, pairs)
+  claim is_pairing(result, messages, pairs)
+  claim never panics
+
   var paired = paired_apart(messages, pairs)
   for index, message in messages {
     if pairs.spell_out(message.paired) == message.tokens { paired[index].paired = message.paired }
@@ -110,6 +162,16 @@ fn try_placing(
   effort: Size,
   edit closest: Shortage?,
 ) -> Layout? {
+  proved require can_be_placed(paired, rooms)
+  claim if result is some(placed) {
+    is_placement(placed.messages, paired, rooms)
+  } else {
+    closest is not none
+  }
+
+  claim if names_a_message(old closest) { names_a_message(closest) }
+  claim never panics except [prelude.Slice.sum]
+
   // Finding what to leave out is slow, and wasted if an earlier attempt came closer.
   if closest is some(earlier)
       and layout.bytes_needed(paired) > max(earlier.needed, earlier.available) {
@@ -137,6 +199,16 @@ fn place_with_old_pairs(
   rooms: [Region],
   edit closest: Shortage?,
 ) -> Layout? {
+  proved require can_be_fitted(messages, pairs, rooms), are_hosts(hosts, messages.size)
+  claim if result is some(placed) {
+    is_fit(placed.messages, messages, pairs, rooms)
+  } else {
+    closest is not none
+  }
+
+  claim if names_a_message(old closest) { names_a_message(closest) }
+  claim never panics except [prelude.Slice.sum]
+
   usual = pair_all(messages, find_joints(messages, hosts), pairs)
   if try_placing(usual, rooms, packing.search_effort, edit closest) is some(placed) {
     return placed
@@ -162,6 +234,28 @@ fn plain_bytes(messages: [Message]) -> List<List<u8>> {
 
 // The messages say what they should, but still have the place and the bytes that they had.
 pub fn fit(messages: [Message], old_pairs: Pairs, rooms: [Region]) -> Fit {
+  proved require can_be_fitted(messages, old_pairs, rooms)
+
+  // Pairs never change what a message says or where it breaks, whatever happens to the table.
+  claim if succeeds {
+    is_fit(result.layout.messages, messages, result.pairs, rooms)
+  }
+
+  claim if succeeds {
+    result.pairs.first == old_pairs.first and result.pairs.entries.size == old_pairs.entries.size
+  }
+
+  // An entry that no message uses keeps its old bytes.
+  claim if succeeds {
+    pairing.changes_only_used(old_pairs, result.pairs, result.layout.messages)
+  }
+
+  // A shortage always names a message to shorten.
+  claim if fails Shortage { left_out, .. } { not left_out.is_empty() }
+
+  // A total would have to pass 2^63 bytes to overflow.
+  claim never panics except [prelude.Slice.sum]
+
   if old_pairs.entries.is_empty() {
     plain = messages.map(message => Message { ..message, paired: message.tokens })
     return Fit { layout: layout.place(plain, rooms), pairs: old_pairs }

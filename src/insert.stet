@@ -4,7 +4,8 @@ part proofs/insert
 import ./encoding { Token, stored }
 import ./extract { Message, have_own_pointers, is_dialogue }
 import ./fitting { Fit }
-import ./game_map { GameMap }
+import ./font { Font }
+import ./game_map { Bank, GameMap }
 import ./layout { Shortage }
 import ./notation
 import ./pairs { Pairs }
@@ -49,6 +50,7 @@ pub spec fn has_every_pointer_right(
             and any said: List<Token> {
               says(patched, bank, message.slot, said)
                 and is_wording(said, message.tokens, translations[at], map)
+                and map.font.draws_all(said)
             }
         }
       }
@@ -59,6 +61,7 @@ pub spec fn has_every_pointer_right(
 // What the patched game should say.
 fn wording(message: Message, translation: Text?, map: GameMap) -> List<Token> {
   claim if succeeds { is_wording(result, message.tokens, translation, map) }
+  claim if succeeds and map.font.draws_all(message.tokens) { map.font.draws_all(result) }
 
   text = translation else return message.tokens
   translate.translate(message.tokens, text, map.font, map.box)
@@ -87,6 +90,8 @@ pub fn insert(game: [u8], map: GameMap, messages: [Message], translations: [Text
           and is_wording(each.tokens, messages[i].tokens, translations[i], map)
       }
     }
+
+    invariant every each in reworded { map.font.draws_all(each.tokens) }
 
     tokens = wording(message, translations[at], map) catch refusal {
       shortfalls.push(:refused(message.id, refusal))
@@ -157,7 +162,10 @@ fn fit_changed_banks(
   edit shortfalls: List<Shortfall>,
 ) -> Map<Size, Fit> {
   proved require map.is_sound(game.size),
-    every message in reworded { starts_in_its_bank(message, map) }
+    every message in reworded {
+      starts_in_its_bank(message, map) and map.font.draws_all(message.tokens)
+    }
+
   claim shortfalls.size >= old shortfalls.size
   claim if have_own_pointers(reworded) { can_all_be_written(result, map) }
   claim if shortfalls.is_empty() {
@@ -200,12 +208,24 @@ fn fit_changed_banks(
       continue
     }
 
-    fit = fitting.fit(messages, Pairs.read(game, bank), bank.rooms()) catch shortage {
+    old_pairs = Pairs.read(game, bank)
+    prove every message in messages { old_pairs.is_plain(message.tokens) } by {
+      drawable_is_plain(message.tokens, old_pairs, bank, map.font)
+    }
+
+    fit = fitting.fit(messages, old_pairs, bank.rooms()) catch shortage {
       shortfalls.push(:no_room(bank.name, shortage))
       continue
     }
 
+    prove every message in fit.layout.messages { message.belongs_in(bank) }
     prove if have_own_pointers(reworded) { can_be_written(fit, bank) }
+    prove every message in messages {
+      any moved in fit.layout.messages {
+        moved.slot == message.slot and moved.tokens == message.tokens
+      }
+    }
+
     fits[bank_index] = fit
     prove every message in messages { is_provided_for(message, fits, game, map) }
   }

@@ -33,6 +33,16 @@ pub spec fn can_coexist(one: Message, other: Message) -> Bool {
   }
 }
 
+// Every message is placed, and only its start changes. It lies in one room, and damages no other.
+pub spec fn is_placement(placed: [Message], messages: [Message], rooms: [Region]) -> Bool {
+  placed.size == messages.size
+    and (every at, moved in placed { moved == Message { ..messages[at], start: moved.start } })
+    and (every moved in placed { lies_in(moved, rooms) })
+    and every one in placed {
+      every other in placed { can_coexist(one, other) }
+    }
+}
+
 // Returns each message's host, which is a message that ends with all of its bytes. Only those that
 // are their own hosts take up room. Sorting by reversed bytes puts a tail just before such a
 // message.
@@ -138,22 +148,7 @@ pub fn place(messages: [Message], rooms: [Region], effort: Size = packing.search
     any room in rooms { room.has(message.start) }
   }
 
-  // Every message is placed, and only its start changes.
-  claim if succeeds {
-    result.messages.size == messages.size and every at, moved in result.messages {
-      moved == Message { ..messages[at], start: moved.start }
-    }
-  }
-
-  claim if succeeds {
-    every moved in result.messages { lies_in(moved, rooms) }
-  }
-
-  claim if succeeds {
-    every one in result.messages {
-      every other in result.messages { can_coexist(one, other) }
-    }
-  }
+  claim if succeeds { is_placement(result.messages, messages, rooms) }
 
   // A shortage always names a message to shorten.
   claim if fails Shortage { left_out, .. } { not left_out.is_empty() }

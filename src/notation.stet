@@ -19,6 +19,10 @@ pub Mistake is Shown {
 // One thing that was written. What can't be read stands for no token.
 pub type Item = token(Token) | mistake(Mistake)
 
+pub spec fn is_drawable(item: Item, font: Font) -> Bool {
+  if item is :token(token) { font.can_draw(token) }
+}
+
 pub fn tokens_in(items: [Item]) -> List<Token> {
   items.filter_map(item => if item is :token(token) { token } else { none })
 }
@@ -60,6 +64,8 @@ fn parse_code(code: Str) -> Token? {
 }
 
 fn scan_code(code: Str, font: Font) -> Item {
+  claim is_drawable(result, font)
+
   token = parse_code(code) else return :mistake(:unknown_code(code))
   if token is :name(player) and not font.can_draw(token) {
     return :mistake(:unknown_player(player))
@@ -81,12 +87,16 @@ fn spelling(grapheme: Str, font: Font) -> Text? {
 // Spells one character as a person sees it. If the font can't, its parts are taken one at a time,
 // so that only those which it lacks are blamed.
 fn spell(grapheme: Str, font: Font) -> List<Item> {
+  claim every item in result { is_drawable(item, font) }
+
   chars = spelling(grapheme, font)
     else unicode.nfc(grapheme).chars.map(part => spelling("{part}", font) else "{part}").join("")
   chars.chars.map(char => scan_char(char, font))
 }
 
 fn scan_char(char: Char, font: Font) -> Item {
+  claim is_drawable(result, font)
+
   letter = font.letter(char) else return :mistake(:not_in_font(char))
   :token(:letter(letter))
 }
@@ -95,6 +105,8 @@ const ends_letters = ascii_set(" \t\{")
 
 // Reads on past each mistake, except a { that's never closed.
 pub fn scan(text: Str, font: Font) -> List<Item> {
+  claim every item in result { is_drawable(item, font) }
+
   var items = List<Item>(), rest = text
   while not rest.is_empty() {
     if rest[0] is ' ' | '\t' {

@@ -7,9 +7,27 @@ import ./pairs { Pairs, drawn, spelled_out }
 // For each of a message's tokens, whether it may make a pair with the next.
 pub type Joints = List<Bool>
 
+pub spec fn are_joints_of(joints: [Joints], messages: [Message]) -> Bool {
+  joints.size == messages.size
+    and every at, message in messages { joints[at].size == message.tokens.size }
+}
+
+// Only how each message is stored has changed, and with these pairs that shows just what it says.
+pub spec fn is_pairing(paired: [Message], messages: [Message], pairs: Pairs) -> Bool {
+  paired.size == messages.size and every at, message in paired {
+    message == Message { ..messages[at], paired: message.paired }
+      and spelled_out(message.paired, pairs.first, pairs.entries) == message.tokens
+  }
+}
+
+pub spec fn are_plain(messages: [Message], pairs: Pairs) -> Bool {
+  every message in messages { pairs.is_plain(message.tokens) }
+}
+
 // Returns how many bytes come after each token, without pairs, and then how many there are in all.
 fn bytes_after(tokens: [Token]) -> (List<Int>, Int) {
   claim result.0.size == tokens.size
+  claim never panics
 
   var after = List.filled(tokens.size, 0), total = 0
   for at, token in reverse tokens {
@@ -25,7 +43,8 @@ fn bytes_after(tokens: [Token]) -> (List<Int>, Int) {
 // to one of the others.
 pub fn find_joints(messages: [Message], hosts: [Size]) -> List<Joints> {
   proved require hosts.size == messages.size, every host in hosts { host < messages.size }
-  claim result.size == messages.size
+  claim are_joints_of(result, messages)
+  claim never panics
 
   // A cut is known by how many bytes come after it.
   var cuts = List.filled(messages.size, Set<Int>())
@@ -44,9 +63,24 @@ pub fn find_joints(messages: [Message], hosts: [Size]) -> List<Joints> {
 }
 
 // Taking each pair as soon as it's met gives the fewest bytes.
-fn pair_up(tokens: [Token], joints: Joints, bytes: Map<(Token, Token), Letter>) -> List<Token> {
+fn pair_up(
+  tokens: [Token],
+  joints: Joints,
+  pairs: Pairs,
+  bytes: Map<(Token, Token), Letter>,
+) -> List<Token> {
+  proved require joints.size == tokens.size, pairs.is_plain(tokens)
+  proved require every (left, right), byte in bytes {
+    drawn(:letter(byte), pairs.first, pairs.entries) == [left, right]
+  }
+
+  claim spelled_out(result, pairs.first, pairs.entries) == tokens
+
   var paired = List<Token>(), at = 0
   while at < tokens.size {
+    invariant 0 <= at <= tokens.size
+      and spelled_out(paired, pairs.first, pairs.entries) == tokens[..at]
+
     if at + 1 < tokens.size
         and joints[at]
         and bytes.get((tokens[at], tokens[at + 1])) is some(byte) {
@@ -62,25 +96,65 @@ fn pair_up(tokens: [Token], joints: Joints, bytes: Map<(Token, Token), Letter>) 
 }
 
 pub fn pair_all(messages: [Message], joints: [Joints], pairs: Pairs) -> List<Message> {
+  proved require are_joints_of(joints, messages), are_plain(messages, pairs)
+  claim is_pairing(result, messages, pairs)
+  claim never panics
+
   bytes = pairs.bytes_by_halves()
   List.filled_by(messages.size, index => Message {
     ..messages[index],
-    paired: pair_up(messages[index].tokens, joints[index], bytes),
+    paired: pair_up(messages[index].tokens, joints[index], pairs, bytes),
   })
+}
+
+pub spec fn changes_only_used(old_pairs: Pairs, pairs: Pairs, messages: [Message]) -> Bool {
+  every at, byte in pairs.entries {
+    old_pairs.entries.get(at) == byte or is_stored_in(pairs.first + at / 2, messages)
+  }
+}
+
+spec fn is_stored_in(byte: Int, messages: [Message]) -> Bool {
+  any message in messages {
+    any token in message.paired { token is :letter(stored) and stored == byte }
+  }
+}
+
+// The bytes of the letters and pairs that are stored.
+fn stored_bytes(messages: [Message]) -> [Bool; 256] {
+  claim every byte in 0..256 { result[byte] == is_stored_in(byte, messages) }
+
+  var is_used = [false; 256]
+  for index, message in messages {
+    invariant every byte in 0..256 { is_used[byte] == is_stored_in(byte, messages[..index]) }
+
+    spec before = is_used
+    for at, token in message.paired {
+      invariant every byte in 0..256 {
+        is_used[byte]
+          == (before[byte]
+            or any each in message.paired[..at] { each is :letter(stored) and stored == byte })
+      }
+
+      if token is :letter(byte) { is_used[byte] = true }
+    }
+  }
+
+  is_used
 }
 
 // Returns the fresh entries that the messages use, and the old ones in place of the others.
 pub fn keep_unused(old_pairs: Pairs, fresh: Pairs, messages: [Message]) -> Pairs {
   proved require fresh.first == old_pairs.first, fresh.entries.size == old_pairs.entries.size
   claim result.first == fresh.first and result.entries.size == fresh.entries.size
-
-  var is_used = [false; 256]
-  for message in messages {
-    for token in message.paired {
-      if token is :letter(byte) { is_used[byte] = true }
-    }
+  claim every message in messages {
+    spelled_out(message.paired, result.first, result.entries)
+      == spelled_out(message.paired, fresh.first, fresh.entries)
   }
 
+  claim changes_only_used(old_pairs, result, messages)
+  claim never panics
+
+  is_used = stored_bytes(messages)
   entries = List.filled_by(fresh.entries.size, at => {
     if is_used.get(Int(fresh.first) + at / entry_size) == true {
       fresh.entries[at]
@@ -88,6 +162,19 @@ pub fn keep_unused(old_pairs: Pairs, fresh: Pairs, messages: [Message]) -> Pairs
       old_pairs.entries[at]
     }
   })
+
+  prove every message in messages {
+    spelled_out(message.paired, fresh.first, entries)
+      == spelled_out(message.paired, fresh.first, fresh.entries)
+  } by {
+    prove every token in message.paired {
+      if token is :letter(byte) { is_used[byte] }
+    }
+
+    prove every token in message.paired {
+      drawn(token, fresh.first, entries) == drawn(token, fresh.first, fresh.entries)
+    }
+  }
 
   Pairs { first: fresh.first, entries }
 }

@@ -39,6 +39,13 @@ pub spec fn as_shown(paired: [Token], game: [u8], bank: Bank) -> List<Token> {
   spelled_out(paired, first_pair(bank), entries_in(game, bank))
 }
 
+// None of the tokens would be taken for a pair.
+pub spec fn Pairs.is_plain(self, tokens: [Token]) -> Bool {
+  every token in tokens {
+    if token is :letter(byte) { not (@first <= byte < @first + @entries.size / 2) }
+  }
+}
+
 // They'd exactly fill the bank's table.
 pub spec fn Pairs.is_for(self, bank: Bank) -> Bool {
   @first == first_pair(bank)

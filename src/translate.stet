@@ -96,6 +96,7 @@ fn find_faults(original: [Token], items: [Item], font: Font, box: TextBox) -> Li
 
 pub fn translate(original: [Token], text: Str, font: Font, box: TextBox) -> List<Token> {
   claim if succeeds { keeps_codes(original, result) }
+  claim if succeeds { font.draws_all(result) }
   claim if succeeds {
     scanned = notation.scan(text, font)
     (every item in scanned { item is :token(_) })
@@ -119,5 +120,6 @@ pub fn translate(original: [Token], text: Str, font: Font, box: TextBox) -> List
   items = notation.scan(text, font)
   faults = find_faults(original, items, font, box)
   if not faults.is_empty() { fail Refusal { faults } }
+  prove font.draws_all(notation.tokens_in(items))
   wrap.wrap(notation.tokens_in(items), font, box)
 }

@@ -26,7 +26,12 @@ proof fn unchanged_if_reached(original: Message, message: Message, game: [u8], m
   claim is_faithful_if_reached(message, game, map)
 
   if is_reached(message, game, map) {
-    encoding.reads_one_way(game[original.start..], original.tokens, message.tokens)
+    bank = map.banks[message.bank]
+    prove every paired: List<Token> {
+      if patch.reaches(game, bank, message.slot, stored(paired)) { paired == original.paired }
+    } by {
+      encoding.reads_one_way(game[original.start..], original.paired, paired)
+    }
   }
 }
 
@@ -60,6 +65,17 @@ proof fn reached_after_writing(
   }
 
   claim is_reached(message, patched, map)
+
+  if fits.get(message.bank) is some(fit) {
+    if fit.layout.messages.first_where(
+      each => each.slot == message.slot and each.tokens == message.tokens
+    ) is some(moved) {
+      faithful_is_reached(Message { ..moved, bank: message.bank }, patched, map, game.size)
+    }
+  } else {
+    patch.stays_shown(message, game, patched, map.banks[message.bank])
+    faithful_is_reached(message, patched, map, game.size)
+  }
 }
 
 proof fn faithful_is_reached(message: Message, game: [u8], map: GameMap, game_size: Int) {
@@ -68,5 +84,12 @@ proof fn faithful_is_reached(message: Message, game: [u8], map: GameMap, game_si
 
   bank = map.banks[message.bank]
   prove bank.has_text_at(message.start)
-    and bank.has_text_at(message.start + stored(message.tokens).size - 1)
+    and bank.has_text_at(message.start + stored(message.paired).size - 1)
+  prove patch.reaches(game, bank, message.slot, stored(message.paired))
+}
+
+// No letter of the font has a pair's byte.
+proof fn drawable_is_plain(tokens: [Token], pairs: Pairs, bank: Bank, font: Font) {
+  require font.draws_all(tokens), bank.suits(font), pairs.is_for(bank)
+  claim pairs.is_plain(tokens)
 }
