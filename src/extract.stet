@@ -208,7 +208,6 @@ pub fn messages(game: [u8], map: GameMap) -> List<Message> {
   proof game_map.each_byte_has_one_use(map, game.size)
   var found = List<Message>()
   for bank_index, bank in map.banks {
-    invariant every done in 0..bank_index { has_tables(found, done, map.banks[done].tables) }
     invariant every message in found {
       is_faithful(message, game, map)
         and map.font.draws_all(message.tokens)

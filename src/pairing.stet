@@ -78,6 +78,7 @@ fn pair_up(
 
   var paired = List<Token>(), at = 0
   while at < tokens.size {
+    // What's stored so far shows just the tokens that have been passed.
     invariant 0 <= at <= tokens.size
       and spelled_out(paired, pairs.first, pairs.entries) == tokens[..at]
 
@@ -124,9 +125,7 @@ fn stored_bytes(messages: [Message]) -> [Bool; 256] {
   claim every byte in 0..256 { result[byte] == is_stored_in(byte, messages) }
 
   var is_used = [false; 256]
-  for index, message in messages {
-    invariant every byte in 0..256 { is_used[byte] == is_stored_in(byte, messages[..index]) }
-
+  for message in messages {
     spec before = is_used
     for at, token in message.paired {
       invariant every byte in 0..256 {
@@ -167,10 +166,6 @@ pub fn keep_unused(old_pairs: Pairs, fresh: Pairs, messages: [Message]) -> Pairs
     spelled_out(message.paired, fresh.first, entries)
       == spelled_out(message.paired, fresh.first, fresh.entries)
   } by {
-    prove every token in message.paired {
-      if token is :letter(byte) { is_used[byte] }
-    }
-
     prove every token in message.paired {
       drawn(token, fresh.first, entries) == drawn(token, fresh.first, fresh.entries)
     }

@@ -118,11 +118,7 @@ fn write_messages(edit game: List<u8>, bank: Bank, messages: [Message]) {
 
   (rooms, tables) = (bank.rooms(), bank.tables.map(pointers => pointers.region))
   for at, message in messages {
-    invariant game.size == old game.size
-    invariant every offset in 0..game.size {
-      game[offset] == (old game)[offset] or bank.has_text_at(offset) or bank.has_table_at(offset)
-    }
-
+    // No write undoes an earlier one.
     invariant every done in messages[..at] { done.is_stored(game, bank) }
 
     spec before = game
@@ -151,6 +147,8 @@ fn write_bank(edit game: List<u8>, bank: Bank, fit: Fit) {
   }
 
   write_messages(edit game, bank, fit.layout.messages)
+
+  // Messages and pointers are never written in the table of pairs.
   prove entries_in(game, bank) == fit.pairs.entries
 }
 
@@ -170,14 +168,9 @@ pub fn apply(game: [u8], map: GameMap, fits: Map<Size, Fit>) -> List<u8> {
   proof game_map.each_byte_has_one_use(map, game.size)
   var patched = copy game
   for bank_index, fit in fits {
-    invariant changes_only_declared(game, patched, map)
     invariant every index, done in fits {
       _rest.has(index)
         or every message in done.layout.messages { message.is_shown(patched, map.banks[index]) }
-    }
-
-    invariant every index, bank in map.banks {
-      leaves_alone(game, patched, bank) or fits.has(index)
     }
 
     spec before = patched

@@ -74,7 +74,6 @@ proof fn reached_after_writing(
     }
   } else {
     patch.stays_shown(message, game, patched, map.banks[message.bank])
-    faithful_is_reached(message, patched, map, game.size)
   }
 }
 
@@ -85,7 +84,6 @@ proof fn faithful_is_reached(message: Message, game: [u8], map: GameMap, game_si
   bank = map.banks[message.bank]
   prove bank.has_text_at(message.start)
     and bank.has_text_at(message.start + stored(message.paired).size - 1)
-  prove patch.reaches(game, bank, message.slot, stored(message.paired))
 }
 
 // No letter of the font has a pair's byte.

@@ -41,6 +41,4 @@ proof fn survives_writing(
 pub proof fn stays_shown(message: Message, game: [u8], patched: [u8], bank: Bank) {
   require message.belongs_in(bank), message.is_shown(game, bank), leaves_alone(game, patched, bank)
   claim message.is_shown(patched, bank)
-
-  prove entries_in(patched, bank) == entries_in(game, bank)
 }
