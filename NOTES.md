@@ -41,6 +41,9 @@
   there's no room for them, the shortfall names them all.
 - Sharing a tail can split a pair, and so make the longer message too big for its region. If the bank
   then fits with the old entries only when that tail is stored apart, it is, since rule 11 comes first.
+- If new entries don't fit and a bank has more than 64 ways to share its tails, the old entries are
+  tried with the usual sharing, and then with each unchanged message stored as it was. If another way
+  might still fit, the shortfall says that the search gave up, even if it needs more than the bank has.
 - A bank's shortfall gives the sizes of whichever pairing needed the fewest bytes, with the new entries
   or the old ones.
 - New entries fill the table from its start. An entry may move, even if its letters stay the same.

@@ -11,8 +11,9 @@ the boxes by letter width, moves messages into their bank's spare room and repai
     ./reinsert export demo/basque.bin demo/game.map
 
 The sample's basque.txt is a script that's already filled in, and the last command shows how it was
-wrapped. Always insert into the original game. If anything doesn't fit, `insert` writes no file, and
-lists the shortfalls, with every fault of each translation that's refused:
+wrapped. Always insert into the original game. For each bank that it rewrote, `insert` prints a line
+such as `bank village: uses 210 of 384 bytes` to standard error. If anything doesn't fit, it writes no
+file, and lists the shortfalls, with every fault of each translation that's refused:
 
     elder.0: {nme 0} isn't a control code
     elder.0: the translation loses {name 0}, {pause 30}
@@ -62,17 +63,41 @@ are in pixels. START and END are offsets in the file, and END isn't included.
 | `letters FIRST_BYTE WIDTH CHARACTERS` | letters of one width, with consecutive bytes |
 | `bank NAME START..END FIRST_POINTER` | a bank, and the pointer that reaches its first byte |
 | `table NAME START COUNT` | 16-bit little-endian pointers into the bank above. They may be anywhere in the file |
+| `pairs FIRST_BYTE START COUNT` | two-byte entries for the bank above, with consecutive bytes. They may be anywhere in the file |
 | `text START..END` | dialogue in the bank above |
 | `spare START..END` | unused room in the bank above |
 
 Text and spare regions may be overwritten, so list every table that points into them.
+
+## Letter pairs
+
+Many games keep a table of pairs, so that one byte draws two letters. A bank may have one:
+
+    bank inn 0..57 0
+      table inn 0 3
+      pairs 0x30 6 2
+      text 16..54
+
+If the four bytes at 6 are `the `, then in this bank `30` draws `th` and `31` draws `e `, so
+`30 31 63 61 74 00` says `the cat`. A pair's byte is from `21` to `FF`, and can't be a letter's too.
+Each entry that a message uses has to hold two letters of the font or spaces, or the game is refused.
+
+Scripts show plain letters. Translations are checked and wrapped first, and only then paired. In a
+bank that changes, `insert` chooses new entries and stores every message with them, translated or not.
+With 64 entries, ordinary Basque shrinks by a little over a third. If only the old entries fit, they're
+kept, and an entry that no message uses keeps its old bytes. The sizes in reports count bytes after
+pairing, and leave out the table, where no message is ever placed.
+
+**Text that the map doesn't list will be garbled if it uses a table that was refilled.** That goes for
+menus, item names and any other text that the game draws with the same pairs.
 
 ## What's proved, and what's tested
 
 Proved of the bytes that `insert` saves, for the game, map and script on its command line:
 - The game keeps its size, and bytes outside the declared regions don't change.
 - Every pointer in the map reaches a complete message within its bank. That's its own translation,
-  wrapped as below, or else just what it said before.
+  wrapped as below, or else just what it said before. It's read with the pairs that the saved game
+  has, and uses no bad entry.
 - Each translation has all of its original's pauses and names.
 - They come from a run with no shortfall, and nothing else ever replaces a file. They replace one
   only after the system has said that it's none of the three inputs.
@@ -83,8 +108,10 @@ Proved of the bytes that `insert` saves, for the game, map and script on its com
 
 Proved of the steps on the way:
 - In a map that's accepted, banks and tables are inside the file, regions are inside their bank, and
-  16-bit pointers reach the whole of each bank. No two banks overlap, nor any two tables or regions.
-- In a game that's accepted, each pointer gives just one message, which is read exactly.
+  16-bit pointers reach the whole of each bank. No two banks overlap, nor any two tables, pair tables
+  or regions, and no byte is both a pair's and a letter's.
+- In a game that's accepted, each pointer gives just one message, which is read exactly, with its
+  bank's pairs, and holds only what the font can draw.
 - Wrapped text stays inside its box, and keeps every letter, pause and name in order. No words are
   joined or split. Each forced break stays where it was written, though a `{line}` on a box's last
   line becomes a `{box}`, and a new break only takes the place of a space.
@@ -93,8 +120,10 @@ Proved of the steps on the way:
   too wide has the width given, which is more than the box's.
 - Each placed message lies in its bank's text and spare regions, and damages no other. A bank that's
   short of room names at least one message that was left out.
-- Following pointers, and placing and writing messages, can't panic, unless a bank's messages add up
-  to 2^63 bytes. Each write is still checked and each pointer read back, and those checks can't fail.
+- In the table that's chosen for a bank, an entry that no message uses has its old bytes.
+- Following pointers, and pairing, placing and writing messages, can't panic, unless a bank's messages
+  add up to 2^63 bytes. Each write is still checked and each pointer read back, and those checks can't
+  fail.
 
 The proofs take Stet's libraries on trust, and don't cover running out of memory or time. They start
 from the map and the translations as they were parsed, and stop at the call that saves the file.
@@ -110,7 +139,10 @@ Only tested:
 - That good maps and games are accepted, text in the font's letters can be read, lines are as full as
   they can be, and messages that can fit do. In a very tight bank the search can give up, and the
   shortfall then says so.
-- That the messages which a bank's shortfall doesn't name would fit.
-- That copies and tails share their bytes, and that an unchanged bank isn't touched.
-- The text of exported scripts and of shortfalls, the exit codes, and that the other steps don't panic.
+- That what would fit with no pairs, or with the old entries, still fits. If that turns on where tails
+  lie, and there are more than 64 ways to share them, the search can give up, and says so.
+- That each new entry saves the most that one more could. The table as a whole may not be the best.
+- That in a bank with no pairs, the messages which its shortfall doesn't name would fit.
+- That copies and tails share their bytes, and that an unchanged bank isn't touched, nor its pairs.
+- The text of exported scripts, shortfalls and banks' sizes, the exit codes, and that the other steps don't panic.
 - That a crash or a power cut leaves no half-written file.
