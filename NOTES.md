@@ -1,8 +1,9 @@
 # Notes
 
 ## Open questions
-- Should the error for an unknown map line list `pairs` among the keywords? It doesn't, because a map
-  with no `pairs` line has to give the same answers as before.
+- Should a bank that doesn't change ever be stored again, to free the entries of a table that it
+  shares? It isn't, since it mustn't be touched. So one untranslated bank can hold most of the table,
+  and leave the translated ones short.
 
 ## Rules that must always hold
 1. Bytes outside the declared text, pointer, spare and pair regions never change.
@@ -21,7 +22,8 @@
 10. Pairs never change what a message says or where it breaks, translated or not, whatever happens to
     the table.
 11. What would fit with no pairs, or with the old entries, still fits, unless the search gives up and
-    says so.
+    says so. That goes for each bank, whatever the others that share its table need.
+12. A map is refused if any tables or regions overlap, unless they're the very same pair table.
 
 ## Other rules
 - Every pause and player name is required, with the same number and at least as often as in the
@@ -45,10 +47,15 @@
   tried with the usual sharing, and then with each unchanged message stored as it was. If another way
   might still fit, the shortfall says that the search gave up, even if it needs more than the bank has.
 - A bank's shortfall gives the sizes of whichever pairing needed the fewest bytes, with the new entries
-  or the old ones.
-- New entries fill the table from its start. An entry may move, even if its letters stay the same.
-- A bank whose messages are all unchanged isn't touched. In other banks any message may move, and
-  bytes that no message needs keep their old values.
+  or the old ones. If entries were chosen twice, the new ones are the last that were tried.
+- New entries fill the table's free places from its start. An entry that isn't kept for a bank may
+  move, even if its letters stay the same.
+- A bank whose messages are all unchanged isn't touched, nor is any entry that it uses. In other banks
+  any message may move, and bytes that no message needs keep their old values.
+- A shared table's entries are chosen to save the most bytes in all of its changed banks together. A
+  tight bank counts for no more than a roomy one.
+- A bank that fits only with the old entries keeps those that it uses, and the rest are chosen again
+  for the other banks. If one of those then needs old entries that were replaced, the whole table is kept.
 - A message with no translation isn't rewrapped.
 - A run of spaces becomes one, and spaces at the ends of a line are dropped. A `{line}` on a box's
   last line starts a new box. Words are never hyphenated.
@@ -59,9 +66,10 @@
   Of a letter with several accents, only the parts that can't be drawn are listed as faults.
 - A translation may add pauses, and the names of any players that the map declares.
 - A refused translation isn't counted in its bank's bytes, so mending it can reveal a lack of room.
+  Its bank is going to change, so it doesn't keep entries as an unchanged bank does.
 - A script's `<` lines may be left out, but one that differs from the game stops the insertion, as
   does an unknown or repeated heading.
-- A map is refused if banks overlap, or if any tables, pair tables or regions do.
+- A map is refused if banks overlap, or if one bank has two `pairs` lines, even the same one twice.
 - A game is refused if a pointer doesn't lead to a whole message, in the map's font, inside its bank's
   text and spare regions. To skip a null pointer, declare a table on each side of it.
 - An input that isn't a plain file counts as piped in. An output is judged by what it leads to, so
