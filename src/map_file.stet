@@ -139,7 +139,7 @@ table usage(keyword: Str) -> Str {
   "pairs"   => "pairs FIRST_BYTE START COUNT"
   "text"    => "text START..END"
   "spare"   => "spare START..END"
-  else      => "box, space, names, letters, bank, table, text or spare"
+  else      => "box, space, names, letters, bank, table, pairs, text or spare"
 }
 
 fn Draft.add_line(edit self, words: [Str]) {

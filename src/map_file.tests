@@ -50,7 +50,10 @@ test "a line that's wrong is refused" {
     ("space 2", "line 11: space is declared twice"),
     ("names 2 9", "line 11: names is declared twice"),
     ("bank town 0x50..0x60 0", "line 11: bank town is declared twice"),
-    ("spar 1..2", "line 11: expected box, space, names, letters, bank, table, text or spare"),
+    (
+      "spar 1..2",
+      "line 11: expected box, space, names, letters, bank, table, pairs, text or spare",
+    ),
     ("table inn 0x50 1", "line 11: table inn is declared twice"),
     ("table shop 0x50", "line 11: expected table NAME START COUNT"),
     ("table shop 0xFE 2", "line 11: this runs past the end of the game, at 0x0100"),
