@@ -11,11 +11,17 @@ data Gap {
 
 const no_pair = 0
 
-// Returns each candidate's two bytes, and the gap after each byte of the text.
-fn find_gaps(text: [u8]) -> (List<[u8; 2]>, List<Gap>) {
+// Returns each candidate's two bytes, and the gap after each byte of the text. The given pairs are
+// the candidates from 1 on.
+fn find_gaps(text: [u8], given: [[u8; 2]]) -> (List<[u8; 2]>, List<Gap>) {
   claim result.0.size > 0 and every gap in result.1 { gap.candidate < result.0.size }
 
   var candidates: List<[u8; 2]> = [[0, 0]], numbers = Map<[u8; 2], Size>(), gaps = List<Gap>()
+  for pair in given {
+    numbers[pair] = candidates.size
+    candidates.push(pair)
+  }
+
   for at, byte in text {
     var candidate: Size = no_pair
     if byte >= ' ' and text.get(at + 1) is some(next) and next >= ' ' {
@@ -53,7 +59,8 @@ fn find_savings(gaps: [Gap], candidate_count: Size) -> List<Int> {
   savings
 }
 
-fn close_gaps(edit gaps: List<Gap>, chosen: Size) {
+// Chooses the candidates from `first` to `last`.
+fn close_gaps(edit gaps: List<Gap>, first: Size, last: Size) {
   claim every gap in gaps {
     any earlier in old gaps { earlier.candidate == gap.candidate }
   }
@@ -64,7 +71,7 @@ fn close_gaps(edit gaps: List<Gap>, chosen: Size) {
   for at in 0..gaps.size {
     gap = gaps[at]
     is_odd = is_odd != gap.is_after_odd
-    if gap.candidate == chosen {
+    if first <= gap.candidate <= last {
       is_odd = not is_odd
     } else {
       gaps[kept] = Gap { candidate: gap.candidate, is_after_odd: is_odd }
@@ -75,19 +82,21 @@ fn close_gaps(edit gaps: List<Gap>, chosen: Size) {
   gaps.truncate(kept)
 }
 
-// Returns up to `count` pairs of letters and spaces. No pair takes in a byte below the space's.
-pub fn choose(text: [u8], count: Size) -> List<[u8; 2]> {
+// Returns up to `count` pairs of letters and spaces, to go with the given ones. No pair takes in a
+// byte below the space's.
+pub fn choose(text: [u8], given: [[u8; 2]], count: Size) -> List<[u8; 2]> {
   claim result.size <= count
   claim never panics
 
-  (candidates, open) = find_gaps(text)
+  (candidates, open) = find_gaps(text, given)
   var gaps = open, chosen = List<[u8; 2]>()
+  close_gaps(edit gaps, 1, given.size)
   while chosen.size < count {
     savings = find_savings(gaps, candidates.size)
     best = savings.find_max_by(bytes => bytes) else break
     if savings[best] == 0 { break }
     chosen.push(candidates[best])
-    close_gaps(edit gaps, best)
+    close_gaps(edit gaps, best, best)
   }
 
   chosen

@@ -62,7 +62,7 @@ fn fresh_pairs(text: [u8], old_pairs: Pairs) -> Pairs {
   claim result.first == old_pairs.first and result.entries.size == old_pairs.entries.size
   claim never panics
 
-  chosen = choosing.choose(text, old_pairs.entries.size / entry_size)
+  chosen = choosing.choose(text, [], old_pairs.entries.size / entry_size)
   entries = List.filled_by(old_pairs.entries.size, at => {
     if chosen.get(at / entry_size) is some(pair) { pair[at % entry_size] } else { u8(0) }
   })
