@@ -7,7 +7,10 @@ import ./extract { Message }
 import ./game_map { Region, are_apart, entry_size }
 import ./layout { Layout, Shortage, can_coexist, is_placement, lies_in }
 import ./packing { indexes }
-import ./pairing { Joints, are_joints_of, are_plain, find_joints, is_pairing, pair_all }
+import ./pairing {
+  ByteSet, Joints, add_stored, no_bytes, with_entries_of, are_joints_of, are_plain, find_joints,
+  is_pairing, pair_all,
+}
 import ./pairs { Pairs, spelled_out }
 
 // How many ways of sharing tails may be tried, and how hard each is searched.
@@ -57,17 +60,28 @@ fn pairable_text(messages: [Message], hosts: [Size], joints: [Joints]) -> List<u
   text
 }
 
-// Returns a table like the old one. The entries that are left over hold zeros, so none is used.
-fn fresh_pairs(text: [u8], old_pairs: Pairs) -> Pairs {
+// Returns a table like the old one, with the kept entries in their places. Those that are left over
+// hold zeros, so none is used.
+fn fresh_pairs(text: [u8], old_pairs: Pairs, is_kept: ByteSet) -> Pairs {
   claim result.first == old_pairs.first and result.entries.size == old_pairs.entries.size
   claim never panics
 
-  chosen = choosing.choose(text, [], old_pairs.entries.size / entry_size)
-  entries = List.filled_by(old_pairs.entries.size, at => {
-    if chosen.get(at / entry_size) is some(pair) { pair[at % entry_size] } else { u8(0) }
-  })
+  var given = List<[u8; 2]>(), free = List<Size>()
+  for entry in 0..old_pairs.entries.size / entry_size {
+    at = entry * entry_size
+    if is_kept.get(Int(old_pairs.first) + entry) == true {
+      given.push([old_pairs.entries[at], old_pairs.entries[at + 1]])
+    } else {
+      free.push(at)
+    }
+  }
 
-  Pairs { first: old_pairs.first, entries }
+  var entries = List.filled(old_pairs.entries.size, u8(0))
+  for rank, pair in choosing.choose(text, given, free.size) {
+    entries[free[rank]..free[rank] + entry_size].copy_from(pair)
+  }
+
+  with_entries_of(Pairs { first: old_pairs.first, entries }, old_pairs, is_kept)
 }
 
 // Returns every way to give each message a host, with those that share the most first. A tail may
@@ -232,8 +246,9 @@ fn plain_bytes(messages: [Message]) -> List<List<u8>> {
   messages.map(message => encoding.encode(message.tokens))
 }
 
-// The messages say what they should, but still have the place and the bytes that they had.
-pub fn fit(messages: [Message], old_pairs: Pairs, rooms: [Region]) -> Fit {
+// The messages say what they should, but still have the place and the bytes that they had. The
+// held entries are in use elsewhere, so they stay as they are.
+pub fn fit(messages: [Message], old_pairs: Pairs, is_held: ByteSet, rooms: [Region]) -> Fit {
   proved require can_be_fitted(messages, old_pairs, rooms)
 
   // Pairs never change what a message says or where it breaks, whatever happens to the table.
@@ -247,7 +262,10 @@ pub fn fit(messages: [Message], old_pairs: Pairs, rooms: [Region]) -> Fit {
 
   // An entry that no message uses keeps its old bytes.
   claim if succeeds {
-    pairing.changes_only_used(old_pairs, result.pairs, result.layout.messages)
+    every at, byte in result.pairs.entries {
+      old_pairs.entries.get(at) == byte
+        or pairing.is_stored_in(old_pairs.first + at / 2, result.layout.messages)
+    }
   }
 
   // A shortage always names a message to shorten.
@@ -265,11 +283,13 @@ pub fn fit(messages: [Message], old_pairs: Pairs, rooms: [Region]) -> Fit {
   joints = find_joints(messages, hosts)
 
   // No message is longer with these than with no pairs, so that needn't be tried.
-  fresh = fresh_pairs(pairable_text(messages, hosts, joints), old_pairs)
+  fresh = fresh_pairs(pairable_text(messages, hosts, joints), old_pairs, is_held)
   var closest: Shortage? = none
   if try_placing(pair_all(messages, joints, fresh), rooms, packing.search_effort, edit closest)
       is some(placed) {
-    return Fit { pairs: pairing.keep_unused(old_pairs, fresh, placed.messages), layout: placed }
+    var is_used = no_bytes
+    add_stored(edit is_used, placed.messages)
+    return Fit { pairs: with_entries_of(old_pairs, fresh, is_used), layout: placed }
   }
 
   placed = place_with_old_pairs(messages, hosts, old_pairs, rooms, edit closest)

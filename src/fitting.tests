@@ -8,10 +8,16 @@ fn rooms_of(sizes: [Size]) -> List<Region> {
   List.filled_by(sizes.size, at => Region { start: 100 * at, end: 100 * at + sizes[at] })
 }
 
+fn set_of(bytes: [u8]) -> ByteSet {
+  var found = no_bytes
+  for byte in bytes { found[byte] = true }
+  found
+}
+
 // Pairs have the bytes of the digits.
-fn fitted(texts: [Str], entries: Str, room_sizes: [Size]) -> Fit {
+fn fitted(texts: [Str], entries: Str, room_sizes: [Size], held: Str = "") -> Fit {
   messages = unplaced(texts.map(text => notation.parse(text, small_font())))
-  fit(messages, Pairs { first: '0', entries: entries.bytes }, rooms_of(room_sizes))
+  fit(messages, Pairs { first: '0', entries: entries.bytes }, set_of(held), rooms_of(room_sizes))
 }
 
 test "new entries are chosen even if the old ones would do" {
@@ -30,6 +36,16 @@ test "an entry that no message uses keeps its old bytes" {
 test "so does one that was chosen, and then lost its places to later ones" {
   expect fitted(["iama", "mammmm"], "??", [99]).pairs.entries == "am"
   expect fitted(["iama", "mammmm"], "????????", [99]).pairs.entries == "??mmmaia"
+}
+
+test "a held entry stays in its place, and new ones go around it" {
+  expect fitted(["amam", "ii"], "mimimi", [99], held: "1").pairs.entries == "ammiii"
+  expect fitted(["amam", "ii"], "mimimi", [99], held: "012").pairs.entries == "mimimi"
+}
+
+test "a held entry is used, and isn't chosen again" {
+  found = fitted(["amamam", "ii"], "mmam", [99], held: "1")
+  expect found.pairs.entries == "iiam" and found.layout.needed == 6
 }
 
 test "the old entries are kept if only they fit" {
@@ -89,7 +105,7 @@ test "messages that haven't changed fit as they did, however many tails there ar
   was_stored = indexes(20).flat_map(number => texts.map(text => text + [:pause(u8(number))]))
   messages = unplaced(was_stored)
     .map(message => Message { ..message, tokens: pairs.spell_out(message.paired) })
-  expect fit(messages, pairs, rooms_of([20 * 17])).layout.needed == 20 * 17
+  expect fit(messages, pairs, no_bytes, rooms_of([20 * 17])).layout.needed == 20 * 17
 }
 
 // Every way to store the text with these entries, or without them.

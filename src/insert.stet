@@ -8,6 +8,7 @@ import ./font { Font }
 import ./game_map { Bank, GameMap }
 import ./layout { Shortage }
 import ./notation
+import ./pairing
 import ./pairs { Pairs }
 import ./patch { can_all_be_written, can_be_written, changes_only_declared, says }
 import ./translate { Refusal, keeps_codes }
@@ -213,7 +214,7 @@ fn fit_changed_banks(
       drawable_is_plain(message.tokens, old_pairs, bank, map.font)
     }
 
-    fit = fitting.fit(messages, old_pairs, bank.rooms()) catch shortage {
+    fit = fitting.fit(messages, old_pairs, pairing.no_bytes, bank.rooms()) catch shortage {
       shortfalls.push(:no_room(bank.name, shortage))
       continue
     }

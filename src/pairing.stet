@@ -108,23 +108,25 @@ pub fn pair_all(messages: [Message], joints: [Joints], pairs: Pairs) -> List<Mes
   })
 }
 
-pub spec fn changes_only_used(old_pairs: Pairs, pairs: Pairs, messages: [Message]) -> Bool {
-  every at, byte in pairs.entries {
-    old_pairs.entries.get(at) == byte or is_stored_in(pairs.first + at / 2, messages)
-  }
-}
+// Whether each byte is in the set. A pair's byte stands for its entry.
+pub type ByteSet = [Bool; 256]
 
-spec fn is_stored_in(byte: Int, messages: [Message]) -> Bool {
+pub const no_bytes: ByteSet = [false; 256]
+
+pub spec fn is_stored_in(byte: Int, messages: [Message]) -> Bool {
   any message in messages {
     any token in message.paired { token is :letter(stored) and stored == byte }
   }
 }
 
-// The bytes of the letters and pairs that are stored.
-fn stored_bytes(messages: [Message]) -> [Bool; 256] {
-  claim every byte in 0..256 { result[byte] == is_stored_in(byte, messages) }
+// Adds the bytes of the letters and pairs that are stored.
+pub fn add_stored(edit is_used: ByteSet, messages: [Message]) {
+  claim every byte in 0..256 {
+    is_used[byte] == ((old is_used)[byte] or is_stored_in(byte, messages))
+  }
 
-  var is_used = [false; 256]
+  claim never panics
+
   for message in messages {
     spec before = is_used
     for at, token in message.paired {
@@ -137,39 +139,21 @@ fn stored_bytes(messages: [Message]) -> [Bool; 256] {
       if token is :letter(byte) { is_used[byte] = true }
     }
   }
-
-  is_used
 }
 
-// Returns the fresh entries that the messages use, and the old ones in place of the others.
-pub fn keep_unused(old_pairs: Pairs, fresh: Pairs, messages: [Message]) -> Pairs {
-  proved require fresh.first == old_pairs.first, fresh.entries.size == old_pairs.entries.size
-  claim result.first == fresh.first and result.entries.size == fresh.entries.size
-  claim every message in messages {
-    spelled_out(message.paired, result.first, result.entries)
-      == spelled_out(message.paired, fresh.first, fresh.entries)
-  }
-
-  claim changes_only_used(old_pairs, result, messages)
+// Returns the table with these bytes' entries taken from the other.
+pub fn with_entries_of(pairs: Pairs, other: Pairs, bytes: ByteSet) -> Pairs {
+  proved require other.first == pairs.first, other.entries.size == pairs.entries.size
+  claim result.first == pairs.first and result.entries.size == pairs.entries.size
   claim never panics
 
-  is_used = stored_bytes(messages)
-  entries = List.filled_by(fresh.entries.size, at => {
-    if is_used.get(Int(fresh.first) + at / entry_size) == true {
-      fresh.entries[at]
+  entries = List.filled_by(pairs.entries.size, at => {
+    if bytes.get(Int(pairs.first) + at / entry_size) == true {
+      other.entries[at]
     } else {
-      old_pairs.entries[at]
+      pairs.entries[at]
     }
   })
 
-  prove every message in messages {
-    spelled_out(message.paired, fresh.first, entries)
-      == spelled_out(message.paired, fresh.first, fresh.entries)
-  } by {
-    prove every token in message.paired {
-      drawn(token, fresh.first, entries) == drawn(token, fresh.first, fresh.entries)
-    }
-  }
-
-  Pairs { first: fresh.first, entries }
+  Pairs { first: pairs.first, entries }
 }
