@@ -1,4 +1,5 @@
-// Finds a way to store a bank's messages that fits its rooms.
+// Finds a way to store the messages of the banks that have one table, so that each bank's fit its
+// rooms.
 part proofs/fitting
 
 import ./choosing
@@ -8,8 +9,8 @@ import ./game_map { Region, are_apart, entry_size }
 import ./layout { Layout, Shortage, can_coexist, is_placement, lies_in }
 import ./packing { indexes }
 import ./pairing {
-  ByteSet, Joints, add_stored, no_bytes, with_entries_of, are_joints_of, are_plain, find_joints,
-  is_pairing, pair_all,
+  ByteSet, Joints, add_stored, all_bytes, no_bytes, with_entries_of, are_joints_of, are_plain,
+  find_joints, is_pairing, pair_all,
 }
 import ./pairs { Pairs, spelled_out }
 
@@ -19,6 +20,19 @@ const brief_effort = packing.search_effort / max_sharings
 
 // All that's to be written for one bank.
 pub data Fit { layout: Layout, pairs: Pairs }
+
+// A bank that changes. Its messages say what they should, but still have the place and the bytes
+// that they had.
+pub data Contents { messages: [Message], rooms: List<Region> }
+
+// Where a bank's messages go, and which entries they were paired with.
+pub type Outcome = with_new(Layout) | with_old(Layout) | short(Shortage)
+
+// What a table is to hold, and the outcome for each of its banks.
+pub data Refill { pairs: Pairs, outcomes: List<Outcome> }
+
+// How a bank's copies and tails usually share their bytes.
+data Sharing { hosts: List<Size>, joints: List<Joints> }
 
 // Each message has a place in one room, where it damages no other. What's stored there shows just
 // what the message says, with these pairs.
@@ -246,53 +260,128 @@ fn plain_bytes(messages: [Message]) -> List<List<u8>> {
   messages.map(message => encoding.encode(message.tokens))
 }
 
-// The messages say what they should, but still have the place and the bytes that they had. The
-// held entries are in use elsewhere, so they stay as they are.
-pub fn fit(messages: [Message], old_pairs: Pairs, is_held: ByteSet, rooms: [Region]) -> Fit {
-  proved require can_be_fitted(messages, old_pairs, rooms)
+fn usual_sharing(messages: [Message]) -> Sharing {
+  hosts = layout.find_hosts(plain_bytes(messages))
+  Sharing { joints: find_joints(messages, hosts), hosts }
+}
 
-  // Pairs never change what a message says or where it breaks, whatever happens to the table.
-  claim if succeeds {
-    is_fit(result.layout.messages, messages, result.pairs, rooms)
+fn place_plain(bank: Contents) -> Outcome {
+  plain = bank.messages.map(message => Message { ..message, paired: message.tokens })
+  :with_old(layout.place(plain, bank.rooms) catch shortage { return :short(shortage) })
+}
+
+// No message is longer with the fresh entries than with no pairs, so that needn't be tried.
+fn place_paired(bank: Contents, sharing: Sharing, fresh: Pairs, old_pairs: Pairs) -> Outcome {
+  var closest: Shortage? = none
+  paired = pair_all(bank.messages, sharing.joints, fresh)
+  if try_placing(paired, bank.rooms, packing.search_effort, edit closest) is some(placed) {
+    return :with_new(placed)
   }
 
-  claim if succeeds {
-    result.pairs.first == old_pairs.first and result.pairs.entries.size == old_pairs.entries.size
-  }
+  placed = place_with_old_pairs(bank.messages, sharing.hosts, old_pairs, bank.rooms, edit closest)
+    else return :short(closest else panic("each attempt leaves a shortage"))
+  :with_old(placed)
+}
 
-  // An entry that no message uses keeps its old bytes.
-  claim if succeeds {
-    every at, byte in result.pairs.entries {
-      old_pairs.entries.get(at) == byte
-        or pairing.is_stored_in(old_pairs.first + at / 2, result.layout.messages)
+// Chooses the entries that aren't kept, and tries each bank with them. A bank that needed the old
+// entries in an earlier try stays as it was placed then, and has no say in the choice.
+fn try_refilling(
+  banks: [Contents],
+  sharings: [Sharing],
+  old_pairs: Pairs,
+  is_kept: ByteSet,
+  earlier: [Outcome],
+) -> Refill {
+  var text = List<u8>()
+  for at, bank in banks {
+    if earlier.get(at) is not some(:with_old(_)) {
+      text.append(pairable_text(bank.messages, sharings[at].hosts, sharings[at].joints))
     }
   }
 
-  // A shortage always names a message to shorten.
-  claim if fails Shortage { left_out, .. } { not left_out.is_empty() }
+  fresh = fresh_pairs(text, old_pairs, is_kept)
+  var outcomes = List<Outcome>()
+  for at, bank in banks {
+    outcomes.push(
+      if earlier.get(at) is some(:with_old(placed)) {
+        :with_old(placed)
+      } else {
+        place_paired(bank, sharings[at], fresh, old_pairs)
+      }
+    )
+  }
+
+  Refill { pairs: fresh, outcomes }
+}
+
+// The held entries, and those that are used by the banks that needed the old ones.
+fn bytes_to_keep(outcomes: [Outcome], is_held: ByteSet) -> ByteSet {
+  var is_kept = is_held
+  for outcome in outcomes {
+    if outcome is :with_old(placed) { add_stored(edit is_kept, placed.messages) }
+  }
+
+  is_kept
+}
+
+fn Refill.replaces_any(self, old_pairs: Pairs, bytes: ByteSet) -> Bool {
+  with_entries_of(@pairs, old_pairs, bytes) != @pairs
+}
+
+// Gives each entry that no placed message uses its old bytes back.
+fn keep_unused(take refill: Refill, old_pairs: Pairs) -> Refill {
+  var is_used = no_bytes
+  for outcome in refill.outcomes {
+    if outcome is :with_new(placed) { add_stored(edit is_used, placed.messages) }
+  }
+
+  Refill { pairs: with_entries_of(old_pairs, refill.pairs, is_used), outcomes: refill.outcomes }
+}
+
+// Refills one table for all of these banks. The held entries are in use elsewhere, so they stay as
+// they are. A bank is short only if it doesn't fit with the old entries either.
+pub fn fit(banks: [Contents], old_pairs: Pairs, is_held: ByteSet) -> Refill {
+  proved require every bank in banks { can_be_fitted(bank.messages, old_pairs, bank.rooms) }
+
+  // Pairs never change what a message says or where it breaks, whatever happens to the table. A
+  // shortage always names a message to shorten.
+  claim result.outcomes.size == banks.size and every at, outcome in result.outcomes {
+    match outcome {
+      :with_new(placed) | :with_old(placed) =>
+        is_fit(placed.messages, banks[at].messages, result.pairs, banks[at].rooms)
+      :short(shortage) => not shortage.left_out.is_empty()
+    }
+  }
+
+  claim result.pairs.first == old_pairs.first
+    and result.pairs.entries.size == old_pairs.entries.size
+
+  // An entry that no message uses keeps its old bytes.
+  claim every at, byte in result.pairs.entries {
+    old_pairs.entries.get(at) == byte or any outcome in result.outcomes {
+      outcome is :with_new(placed)
+        and pairing.is_stored_in(old_pairs.first + at / 2, placed.messages)
+    }
+  }
 
   // A total would have to pass 2^63 bytes to overflow.
   claim never panics except [prelude.Slice.sum]
 
   if old_pairs.entries.is_empty() {
-    plain = messages.map(message => Message { ..message, paired: message.tokens })
-    return Fit { layout: layout.place(plain, rooms), pairs: old_pairs }
+    return Refill { pairs: old_pairs, outcomes: banks.map(place_plain) }
   }
 
-  hosts = layout.find_hosts(plain_bytes(messages))
-  joints = find_joints(messages, hosts)
-
-  // No message is longer with these than with no pairs, so that needn't be tried.
-  fresh = fresh_pairs(pairable_text(messages, hosts, joints), old_pairs, is_held)
-  var closest: Shortage? = none
-  if try_placing(pair_all(messages, joints, fresh), rooms, packing.search_effort, edit closest)
-      is some(placed) {
-    var is_used = no_bytes
-    add_stored(edit is_used, placed.messages)
-    return Fit { pairs: with_entries_of(old_pairs, fresh, is_used), layout: placed }
+  sharings = banks.map(bank => usual_sharing(bank.messages))
+  var refill = try_refilling(banks, sharings, old_pairs, is_held, [])
+  is_kept = bytes_to_keep(refill.outcomes, is_held)
+  if refill.replaces_any(old_pairs, is_kept) {
+    refill = try_refilling(banks, sharings, old_pairs, is_kept, refill.outcomes)
   }
 
-  placed = place_with_old_pairs(messages, hosts, old_pairs, rooms, edit closest)
-    else fail closest else panic("each attempt leaves a shortage")
-  Fit { layout: placed, pairs: old_pairs }
+  // Each new choice could send one more bank back to the old entries, so this try is the last.
+  if refill.replaces_any(old_pairs, bytes_to_keep(refill.outcomes, is_held)) {
+    refill = try_refilling(banks, sharings, old_pairs, all_bytes, refill.outcomes)
+  }
+
+  keep_unused(refill, old_pairs)
 }

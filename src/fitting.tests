@@ -14,10 +14,22 @@ fn set_of(bytes: [u8]) -> ByteSet {
   found
 }
 
+fn messages_of(texts: [Str]) -> List<Message> {
+  unplaced(texts.map(text => notation.parse(text, small_font())))
+}
+
+fn fit_alone(messages: [Message], pairs: Pairs, is_held: ByteSet, rooms: [Region]) -> Fit {
+  refill = fit([Contents { messages, rooms }], pairs, is_held)
+  match refill.outcomes[0] {
+    :with_new(placed) | :with_old(placed) => Fit { layout: placed, pairs: refill.pairs }
+    :short(shortage) => fail shortage
+  }
+}
+
 // Pairs have the bytes of the digits.
 fn fitted(texts: [Str], entries: Str, room_sizes: [Size], held: Str = "") -> Fit {
-  messages = unplaced(texts.map(text => notation.parse(text, small_font())))
-  fit(messages, Pairs { first: '0', entries: entries.bytes }, set_of(held), rooms_of(room_sizes))
+  pairs = Pairs { first: '0', entries: entries.bytes }
+  fit_alone(messages_of(texts), pairs, set_of(held), rooms_of(room_sizes))
 }
 
 test "new entries are chosen even if the old ones would do" {
@@ -105,7 +117,7 @@ test "messages that haven't changed fit as they did, however many tails there ar
   was_stored = indexes(20).flat_map(number => texts.map(text => text + [:pause(u8(number))]))
   messages = unplaced(was_stored)
     .map(message => Message { ..message, tokens: pairs.spell_out(message.paired) })
-  expect fit(messages, pairs, no_bytes, rooms_of([20 * 17])).layout.needed == 20 * 17
+  expect fit_alone(messages, pairs, no_bytes, rooms_of([20 * 17])).layout.needed == 20 * 17
 }
 
 // Every way to store the text with these entries, or without them.
@@ -171,4 +183,46 @@ test "what would fit with no pairs or the old ones fits, and says the same" (see
   }
 
   panic("four texts of up to six letters fit in 28 bytes")
+}
+
+// Each bank has one message and one room. Returns the table, and what each bank needs.
+fn fitted_together(banks: [(Str, Int)], entries: Str) -> Text {
+  messages = banks.map(((text, _)) => messages_of([text]))
+  contents = indexes(banks.size)
+    .map(at => Contents { messages: messages[at], rooms: rooms_of([Size(banks[at].1)]) })
+  refill = fit(contents, Pairs { first: '0', entries: entries.bytes }, no_bytes)
+  needs = refill.outcomes.map(outcome => match outcome {
+    :with_new(placed) => "new {placed.needed}"
+    :with_old(placed) => "old {placed.needed}"
+    :short(shortage) => "short {shortage.needed}"
+  })
+
+  "{refill.pairs.entries.utf8_lossy()}: {needs.join(", ")}"
+}
+
+test "entries are chosen for the banks together, though neither would choose them alone" {
+  expect fitted_together([("aaaaaa mi mi", 99), ("iiiiii mi mi", 99)], "??") == " m: new 11, new 11"
+}
+
+test "no pair is counted across two banks, and banks share no tails" {
+  expect fitted_together([("a", 99), ("m", 99)], "??") == "??: new 2, new 2"
+  expect fitted_together([("iiii", 99), ("am", 99), ("am", 99), ("am", 99)], "??")
+    == "am: new 5, new 2, new 2, new 2"
+}
+
+test "a bank that needs old entries keeps them, and the others get the rest" {
+  expect fitted_together([("iiiiii aaaa", 9), ("mm", 2)], "mm??") == "mmii: new 9, old 2"
+}
+
+test "the whole table is kept if the second choice doesn't suit a bank either" {
+  expect fitted_together([("iiiiiiii", 9), ("amam", 3), ("mm", 2)], "mmam")
+    == "mmam: new 9, old 3, old 2"
+}
+
+test "a bank that fits with the old entries isn't the one that's short" {
+  expect fitted_together([("iiiiii", 4), ("am", 2)], "am") == "am: short 7, old 2"
+}
+
+test "a bank that's short leaves the others their new entries" {
+  expect fitted_together([("iiiiii", 3), ("amam", 3)], "mmmm") == "mmam: short 4, new 3"
 }

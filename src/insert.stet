@@ -3,7 +3,7 @@ part proofs/insert
 
 import ./encoding { Token, stored }
 import ./extract { Message, have_own_pointers, is_dialogue }
-import ./fitting { Fit }
+import ./fitting { Contents, Fit }
 import ./font { Font }
 import ./game_map { Bank, GameMap }
 import ./layout { Shortage }
@@ -214,9 +214,13 @@ fn fit_changed_banks(
       drawable_is_plain(message.tokens, old_pairs, bank, map.font)
     }
 
-    fit = fitting.fit(messages, old_pairs, pairing.no_bytes, bank.rooms()) catch shortage {
-      shortfalls.push(:no_room(bank.name, shortage))
-      continue
+    refill = fitting.fit([Contents { messages, rooms: bank.rooms() }], old_pairs, pairing.no_bytes)
+    fit = match refill.outcomes[0] {
+      :with_new(placed) | :with_old(placed) => Fit { layout: placed, pairs: refill.pairs }
+      :short(shortage) => {
+        shortfalls.push(:no_room(bank.name, shortage))
+        continue
+      }
     }
 
     prove every message in fit.layout.messages { message.belongs_in(bank) }

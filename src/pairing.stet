@@ -112,6 +112,7 @@ pub fn pair_all(messages: [Message], joints: [Joints], pairs: Pairs) -> List<Mes
 pub type ByteSet = [Bool; 256]
 
 pub const no_bytes: ByteSet = [false; 256]
+pub const all_bytes: ByteSet = [true; 256]
 
 pub spec fn is_stored_in(byte: Int, messages: [Message]) -> Bool {
   any message in messages {
