@@ -35,7 +35,7 @@ pub fn hex(number: Int) -> Text { "0x{number.hex(4).upper_ascii()}" }
 pub data Table { name: Text, region: Region }
 
 // Entries of two letters each, anywhere in the file. In its bank's messages, the byte `first` draws
-// the first entry, the next byte the second, and so on.
+// the first entry, the next byte the second, and so on. Several banks may name the same table.
 pub data PairTable { first: Letter, region: Region }
 
 pub fn PairTable.has(self, byte: u8) -> Bool {
@@ -51,9 +51,16 @@ pub data Bank {
   pairs: PairTable? = none,
 }
 
-// Its text, spare, pointer and pair regions.
-pub spec fn Bank.declared(self) -> List<Region> {
-  @regions + @tables.map(each => each.region) + @pair_regions()
+// Its text, spare and pointer regions.
+pub spec fn Bank.own_regions(self) -> List<Region> { @regions + @tables.map(each => each.region) }
+
+// The banks' text, spare, pointer and pair regions. A table of pairs is listed for the first bank
+// that names it.
+pub spec fn declared(banks: [Bank]) -> List<Region> {
+  last = banks.last() else return []
+  earlier = banks[..banks.size - 1]
+  is_repeat = any bank in earlier { bank.pairs == last.pairs }
+  declared(earlier) + last.own_regions() + if is_repeat { [] } else { last.pair_regions() }
 }
 
 pub fn Bank.pair_regions(self) -> List<Region> {
@@ -86,11 +93,16 @@ pub spec fn Bank.has_no_overlaps(self) -> Bool {
     }
 }
 
-pub spec fn share_no_bytes(banks: [Bank]) -> Bool {
+// Any byte that both own is in a table of pairs that both name.
+pub spec fn Bank.shares_only_pairs(self, other: Bank) -> Bool {
+  every offset: Int {
+    if @owns(offset) and other.owns(offset) { @pairs == other.pairs and @has_pairs_at(offset) }
+  }
+}
+
+pub spec fn share_only_pairs(banks: [Bank]) -> Bool {
   every i, one in banks {
-    every j, other in banks {
-      i == j or every offset: Int { not (one.owns(offset) and other.owns(offset)) }
-    }
+    every j, other in banks { i == j or one.shares_only_pairs(other) }
   }
 }
 
@@ -131,11 +143,11 @@ pub spec fn Bank.suits(self, font: Font) -> Bool {
 }
 
 // Each bank is sound, no byte is both a pair's and a letter's, no two banks overlap, and nor do any
-// two tables or regions.
+// two tables or regions, unless they're the very same table of pairs.
 pub spec fn GameMap.is_sound(self, game_size: Int) -> Bool {
   (every bank in @banks { bank.is_sound(game_size) and bank.suits(@font) })
     and are_apart(@banks.map(bank => bank.span))
-    and are_apart(@banks.flat_map(bank => bank.declared()))
+    and are_apart(declared(@banks))
 }
 
 pub spec fn are_in_order(rooms: [Region]) -> Bool {

@@ -3,7 +3,7 @@ part proofs/insert
 
 import ./encoding { Token, stored }
 import ./extract { Message, have_own_pointers, is_dialogue }
-import ./fitting { Contents, Fit }
+import ./fitting { Contents, Fit, Refill }
 import ./font { Font }
 import ./game_map { Bank, GameMap }
 import ./layout { Shortage }
@@ -83,7 +83,7 @@ pub fn insert(game: [u8], map: GameMap, messages: [Message], translations: [Text
 
   claim if fails Shortfalls { list } { not list.is_empty() }
 
-  var shortfalls = List<Shortfall>(), reworded = List<Message>()
+  var shortfalls = List<Shortfall>(), reworded = List<Message>(), refused_banks = Set<Size>()
   for at, message in messages {
     invariant if shortfalls.is_empty() {
       reworded.size == at and every i, each in reworded {
@@ -96,13 +96,14 @@ pub fn insert(game: [u8], map: GameMap, messages: [Message], translations: [Text
 
     tokens = wording(message, translations[at], map) catch refusal {
       shortfalls.push(:refused(message.id, refusal))
+      refused_banks.add(message.bank)
       continue
     }
 
     reworded.push(Message { ..message, tokens })
   }
 
-  fits = fit_changed_banks(game, map, reworded, edit shortfalls)
+  fits = fit_changed_banks(game, map, reworded, refused_banks, edit shortfalls)
   if not shortfalls.is_empty() { fail Shortfalls { list: shortfalls } }
 
   prove every at, message in reworded { is_faithful_if_reached(message, game, map) } by {
@@ -113,10 +114,10 @@ pub fn insert(game: [u8], map: GameMap, messages: [Message], translations: [Text
     faithful_is_reached(message, game, map, game.size)
   }
 
-  usages = fits.map((bank_index, fit) => Usage {
+  usages = fits.keys().sorted().map(bank_index => Usage {
     bank: map.banks[bank_index].name,
-    needed: fit.layout.needed,
-    available: fit.layout.available,
+    needed: fits[bank_index].layout.needed,
+    available: fits[bank_index].layout.available,
   })
 
   Patched { bytes: write_and_read_back(game, map, reworded, fits), usages }
@@ -155,11 +156,13 @@ fn write_and_read_back(
   patched
 }
 
-// A bank that already says what it should is left exactly as it is.
+// Lists the banks that are short in the map's order, though those with one table are fitted
+// together.
 fn fit_changed_banks(
   game: [u8],
   map: GameMap,
   reworded: [Message],
+  refused_banks: Set<Size>,
   edit shortfalls: List<Shortfall>,
 ) -> Map<Size, Fit> {
   proved require map.is_sound(game.size),
@@ -176,64 +179,48 @@ fn fit_changed_banks(
   // A total would have to pass 2^63 bytes to overflow.
   claim never panics except [prelude.Slice.sum]
 
-  proof game_map.each_byte_has_one_use(map, game.size)
-  var fits = Map<Size, Fit>()
-  groups = reworded.group_by(message => message.bank)
-  for bank_index, messages in groups {
-    invariant shortfalls.size >= old shortfalls.size
-    invariant every index, _ in fits { not _rest.has(index) }
-    invariant if have_own_pointers(reworded) { can_all_be_written(fits, map) }
-    invariant if shortfalls.is_empty() {
-      every message in reworded {
-        _rest.has(message.bank) or is_provided_for(message, fits, game, map)
-      }
-    }
+  var fits = Map<Size, Fit>(), shortages = Map<Size, Shortage>()
+  by_bank = reworded.group_by(message => message.bank)
+  for _, members in by_bank.keys().group_by(index => map.banks[index].pairs) {
+    fit_table(game, map, by_bank, members, refused_banks, edit fits, edit shortages)
+  }
 
-    prove reworded.has(messages[0]) and messages[0].bank == bank_index
-    prove every message in messages {
-      message.bank == bank_index and starts_in_its_bank(message, map)
-    }
-
-    prove if have_own_pointers(reworded) { have_own_pointers(messages) } by {
-      bank_has_own_pointers(reworded, bank_index)
-    }
-
-    prove every message in reworded {
-      if message.bank == bank_index { messages.has(message) }
-    }
-
-    bank = map.banks[bank_index]
-    if messages.all(message => patch.is_in_game(message, game, bank)) {
-      prove every message in messages { is_reached(message, game, map) }
-      prove every message in messages { is_provided_for(message, fits, game, map) }
-      continue
-    }
-
-    old_pairs = Pairs.read(game, bank)
-    prove every message in messages { old_pairs.is_plain(message.tokens) } by {
-      drawable_is_plain(message.tokens, old_pairs, bank, map.font)
-    }
-
-    refill = fitting.fit([Contents { messages, rooms: bank.rooms() }], old_pairs, pairing.no_bytes)
-    fit = match refill.outcomes[0] {
-      :with_new(placed) | :with_old(placed) => Fit { layout: placed, pairs: refill.pairs }
-      :short(shortage) => {
-        shortfalls.push(:no_room(bank.name, shortage))
-        continue
-      }
-    }
-
-    prove every message in fit.layout.messages { message.belongs_in(bank) }
-    prove if have_own_pointers(reworded) { can_be_written(fit, bank) }
-    prove every message in messages {
-      any moved in fit.layout.messages {
-        moved.slot == message.slot and moved.tokens == message.tokens
-      }
-    }
-
-    fits[bank_index] = fit
-    prove every message in messages { is_provided_for(message, fits, game, map) }
+  for index, bank in map.banks {
+    if shortages.get(index) is some(shortage) { shortfalls.push(:no_room(bank.name, shortage)) }
   }
 
   fits
+}
+
+// The members are all the banks that name one table of pairs, or all that name none. One that
+// already says what it should is left exactly as it is, and so are the entries that it uses.
+fn fit_table(
+  game: [u8],
+  map: GameMap,
+  by_bank: Map<Size, List<Message>>,
+  members: [Size],
+  refused_banks: Set<Size>,
+  edit fits: Map<Size, Fit>,
+  edit shortages: Map<Size, Shortage>,
+) {
+  var changed = List<Size>(), is_held = pairing.no_bytes
+  for index in members {
+    if not by_bank[index].all(message => patch.is_in_game(message, game, map.banks[index])) {
+      changed.push(index)
+    } else if not refused_banks.has(index) {
+      // A bank with a refused translation will change once that's mended, and free its entries.
+      pairing.add_stored(edit is_held, by_bank[index])
+    }
+  }
+
+  first = changed.first() else return
+  banks =
+    changed.map(index => Contents { messages: by_bank[index], rooms: map.banks[index].rooms() })
+  Refill { pairs, outcomes } = fitting.fit(banks, Pairs.read(game, map.banks[first]), is_held)
+  for at, outcome in take outcomes {
+    match take outcome {
+      :with_new(placed) | :with_old(placed) => fits[changed[at]] = Fit { layout: placed, pairs }
+      :short(shortage) => shortages[changed[at]] = shortage
+    }
+  }
 }

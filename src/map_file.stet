@@ -201,6 +201,18 @@ fn refuse_pairs_in_font(bank: Bank, font: Font) {
   }
 }
 
+fn declared_regions(banks: [Bank]) -> List<Region> {
+  claim result == game_map.declared(banks)
+
+  var regions = List<Region>(), named = Set<PairTable?>()
+  for bank in banks {
+    regions += bank.regions + bank.tables.map(each => each.region)
+    if named.add(bank.pairs) { regions += bank.pair_regions() }
+  }
+
+  regions
+}
+
 pub fn parse(text: Str, game_size: Size) -> GameMap {
   claim if succeeds { result.is_sound(game_size) }
 
@@ -214,11 +226,6 @@ pub fn parse(text: Str, game_size: Size) -> GameMap {
   if draft.banks.is_empty() { refuse("there's no bank") }
   for bank in draft.banks { refuse_pairs_in_font(bank, draft.font) }
   refuse_overlaps("banks", draft.banks.map(bank => bank.span))
-  refuse_overlaps(
-    "regions",
-    draft.banks.flat_map(
-      bank => bank.regions + bank.tables.map(each => each.region) + bank.pair_regions()
-    ),
-  )
+  refuse_overlaps("regions", declared_regions(draft.banks))
   GameMap { box, font: draft.font, banks: draft.banks }
 }

@@ -225,3 +225,34 @@ test "pairs that are wrong are refused" {
   expect complaint(small_map + lines) == expected
   expect complaint("pairs 0x90 0 1") == "line 1: pairs have to come after their bank"
 }
+
+// The town's pairs, and then two more banks with these lines.
+fn with_more_banks(cave: Str, dock: Str) -> Text {
+  small_map + "pairs 0x90 0x50 2\nbank cave 0x60..0x70 0\n{cave}\nbank dock 0x70..0x80 0\n{dock}"
+}
+
+test "banks may name the same pairs, wherever they are and however it's written" {
+  cave = each("", "pairs 0x90 0x50 2", "pairs 0x90 0x54 2")
+  map = parse(with_more_banks(cave, "pairs 144 80 0x02"), 0x100)
+  expect map.banks[0].pairs is not none and map.banks[2].pairs == map.banks[0].pairs
+}
+
+test "a table that's named twice may overlap nothing else" {
+  (line, other) = each(
+    ("pairs 0x91 0x50 2", "0x0050..0x0054"),
+    ("pairs 0x90 0x50 1", "0x0050..0x0052"),
+    ("pairs 0x90 0x50 3", "0x0050..0x0056"),
+    ("pairs 0x90 0x51 2", "0x0051..0x0055"),
+    ("pairs 0x91 0x52 1", "0x0052..0x0054"),
+    ("table dock 0x50 2", "0x0050..0x0054"),
+    ("pairs 0x90 0x50 2\ntable dock 0x50 2", "0x0050..0x0054"),
+    ("bank well 0x50..0x60 0\npairs 0x90 0x50 2\nspare 0x50..0x54", "0x0050..0x0054"),
+  )
+  expect complaint(with_more_banks("pairs 0x90 0x50 2", line))
+    == "the regions 0x0050..0x0054 and {other} overlap"
+}
+
+test "one bank can't name its pairs twice" {
+  expect complaint(small_map + "pairs 0x90 0x50 2\npairs 0x90 0x50 2")
+    == "line 12: bank town has pairs already"
+}

@@ -9,37 +9,26 @@ proof fn halves_are_apart(front: [Region], back: [Region]) {
   }
 }
 
-proof fn declared_is_owned(bank: Bank) {
-  claim every offset: Int {
-    if bank.owns(offset) {
-      any region in bank.declared() { region.has(offset) }
-    }
+proof fn owned_is_declared(banks: [Bank]) {
+  claim every bank in banks {
+    every region in bank.own_regions() + bank.pair_regions() { declared(banks).has(region) }
   }
+
+  if banks.size > 0 { owned_is_declared(banks[..banks.size - 1]) }
 }
 
 proof fn banks_are_apart(banks: [Bank]) {
-  require are_apart(banks.flat_map(bank => bank.declared()))
+  require are_apart(declared(banks))
   claim every bank in banks { bank.has_no_overlaps() }
-  claim share_no_bytes(banks)
+  claim share_only_pairs(banks)
 
-  if banks.last() is some(last) {
-    earlier = banks[..banks.size - 1]
-    prove banks == earlier + [last]
-    halves_are_apart(earlier.flat_map(bank => bank.declared()), last.declared())
-    banks_are_apart(earlier)
-    declared_is_owned(last)
-    prove every bank in earlier {
-      every offset: Int { not (bank.owns(offset) and last.owns(offset)) }
-    } by {
-      declared_is_owned(bank)
-    }
-  }
+  if banks.size > 0 { banks_are_apart(banks[..banks.size - 1]) }
 }
 
 pub proof fn each_byte_has_one_use(map: GameMap, game_size: Int) {
   require map.is_sound(game_size)
   claim every bank in map.banks { bank.has_no_overlaps() }
-  claim share_no_bytes(map.banks)
+  claim share_only_pairs(map.banks)
 
   banks_are_apart(map.banks)
 }
