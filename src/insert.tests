@@ -216,3 +216,97 @@ test "whatever happens to the pairs, each message says what it should" (seed: u3
     expect patched[at] == byte or allowed.any(((start, end)) => start <= at < end)
   }
 }
+
+// Where each bank finds its three pairs. Two tables are shared, by banks that aren't
+// neighbors, and the last bank has its own.
+const table_starts = [0, 6, 0, 6, 0, 12]
+const bank_count = 6
+
+// A bank takes 32 bytes: two pointers, and then its text.
+fn bank_start(bank: Int) -> Int { 32 * (bank + 1) }
+
+fn stored_at(game: [u8], bank: Int, index: Int) -> [u8] {
+  game[bank_start(bank) + game[bank_start(bank) + 2 * index]..].cut(0).0
+}
+
+fn said_at(game: [u8], bank: Int, index: Int) -> List<u8> {
+  stored_at(game, bank, index).flat_map(byte => if byte is '0'..='2' {
+    copy game[table_starts[bank] + 2 * (byte - '0')..][..2]
+  } else {
+    [byte]
+  })
+}
+
+fn drawn_from(edit rng: random.Rng, bytes: [u8], size: Size) -> List<u8> {
+  List.filled_by(size, _ => bytes[rng.below(bytes.size)])
+}
+
+// The bytes that a text needs with its bank's old pairs, and no tail shared.
+fn size_with_old_pairs(game: [u8], bank: Int, text: [u8]) -> Int {
+  entries = game[table_starts[bank]..][..6].chunks(2).list()
+  var size = 1, at = 0
+  while at < text.size {
+    at += if entries.any(entry => text[at..].starts_with(entry)) { 2 } else { 1 }
+    size += 1
+  }
+
+  size
+}
+
+test "banks that share tables each say what they should, or are short" (seed: u32) {
+  var rng = random.new(seed), game = rng.bytes(bank_start(bank_count))
+  game[..18].copy_from(drawn_from(edit rng, "abc", 18))
+  var map_text = "box 999 1\nspace 1\nletters 0x61 1 abc\n"
+  var translations = List<Text?>(), wanted = List<List<u8>>(), rooms = List<Int>()
+  var changed = List<Int>(), fit_before = List<Int>()
+  for bank in 0..bank_count {
+    (start, is_translated) = (bank_start(bank), rng.chance(0.7))
+    game[start..start + 4].copy_from([4, 0, u8(4 + rng.below(5)), 0])
+    game[start + 4..start + 9].copy_from(concat([drawn_from(edit rng, "abc012", 4), "\0"]))
+    var old_size = 0
+    for index in 0..2 {
+      original = said_at(game, bank, index)
+      is_new = is_translated and rng.chance(0.7)
+      text = if is_new { drawn_from(edit rng, "abc", 1 + rng.below(10)) } else { copy original }
+      if text != original { changed.push_unique(bank) }
+      old_size += size_with_old_pairs(game, bank, text)
+      translations.push(if is_new { text.utf8_lossy() } else { none })
+      wanted.push(text)
+    }
+
+    // Many banks only just fit with the old pairs, or only just don't.
+    room = max(5, old_size + [-1, 0, 0, 1, 3][rng.below(5)])
+    rooms.push(room)
+    if room >= old_size { fit_before.push(bank) }
+    map_text.add("bank {bank} {start}..{start + 32} 0\ntable {bank} {start} 2\n")
+    map_text.add("pairs 0x30 {table_starts[bank]} 3\ntext {start + 4}..{start + 4 + room}\n")
+  }
+
+  map = map_file.parse(map_text, game.size)
+  patched = insert(game, map, extract.messages(game, map), translations) catch Shortfalls(found) {
+    may_be_short = changed.filter(bank => not fit_before.has(bank)).map(bank => "{bank}")
+    short = found.list.map(each => if each is :no_room(name, _) { copy name } else { "refused" })
+    expect short == may_be_short.filter(name => short.has(name))
+    return
+  }
+
+  expect patched.usages.map(usage => usage.bank) == changed.map(bank => "{bank}")
+  var may_change = Set<Int>(), held = Set<Int>()
+  for bank in 0..bank_count {
+    if changed.has(bank) {
+      for at in 0..4 + rooms[bank] { may_change.add(bank_start(bank) + at) }
+    }
+
+    for index in 0..2 {
+      expect said_at(patched.bytes, bank, index) == wanted[2 * bank + index]
+      for byte in stored_at(patched.bytes, bank, index).filter(byte => byte is '0'..='2') {
+        at = table_starts[bank] + 2 * Int(byte - '0')
+        if changed.has(bank) { may_change.extend([at, at + 1]) } else { held.extend([at, at + 1]) }
+      }
+    }
+  }
+
+  for at, byte in game {
+    expect patched.bytes[at] == byte or (may_change.has(at) and not held.has(at))
+  }
+}
