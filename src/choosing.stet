@@ -10,18 +10,16 @@ data Gap {
 }
 
 const no_pair = 0
+const given_pair = 1  // One candidate stands for all the pairs that were given.
 
-// Returns each candidate's two bytes, and the gap after each byte of the text. The given pairs are
-// the candidates from 1 on.
+// Returns each candidate's two bytes, and the gap after each byte of the text.
 fn find_gaps(text: [u8], given: [[u8; 2]]) -> (List<[u8; 2]>, List<Gap>) {
   claim result.0.size > 0 and every gap in result.1 { gap.candidate < result.0.size }
 
-  var candidates: List<[u8; 2]> = [[0, 0]], numbers = Map<[u8; 2], Size>(), gaps = List<Gap>()
-  for pair in given {
-    numbers[pair] = candidates.size
-    candidates.push(pair)
-  }
-
+  var candidates: List<[u8; 2]> = [[0, 0], [0, 0]]
+  var numbers = Map<[u8; 2], Size>()
+  var gaps = List<Gap>()
+  for pair in given { numbers[pair] = given_pair }
   for at, byte in text {
     var candidate: Size = no_pair
     if byte >= ' ' and text.get(at + 1) is some(next) and next >= ' ' {
@@ -59,8 +57,7 @@ fn find_savings(gaps: [Gap], candidate_count: Size) -> List<Int> {
   savings
 }
 
-// Chooses the candidates from `first` to `last`.
-fn close_gaps(edit gaps: List<Gap>, first: Size, last: Size) {
+fn close_gaps(edit gaps: List<Gap>, chosen: Size) {
   claim every gap in gaps {
     any earlier in old gaps { earlier.candidate == gap.candidate }
   }
@@ -71,7 +68,7 @@ fn close_gaps(edit gaps: List<Gap>, first: Size, last: Size) {
   for at in 0..gaps.size {
     gap = gaps[at]
     is_odd = is_odd != gap.is_after_odd
-    if first <= gap.candidate <= last {
+    if gap.candidate == chosen {
       is_odd = not is_odd
     } else {
       gaps[kept] = Gap { candidate: gap.candidate, is_after_odd: is_odd }
@@ -90,13 +87,13 @@ pub fn choose(text: [u8], given: [[u8; 2]], count: Size) -> List<[u8; 2]> {
 
   (candidates, open) = find_gaps(text, given)
   var gaps = open, chosen = List<[u8; 2]>()
-  close_gaps(edit gaps, 1, given.size)
+  close_gaps(edit gaps, given_pair)
   while chosen.size < count {
     savings = find_savings(gaps, candidates.size)
     best = savings.find_max_by(bytes => bytes) else break
     if savings[best] == 0 { break }
     chosen.push(candidates[best])
-    close_gaps(edit gaps, best, best)
+    close_gaps(edit gaps, best)
   }
 
   chosen
