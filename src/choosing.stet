@@ -3,9 +3,10 @@
 // A chosen pair that overlaps others makes a chain with them, in which every other one can be used.
 // So a new pair saves a byte just where the chains on both sides of it have even lengths.
 
-// The place between two bytes, if no chosen pair spans it.
+// The place between two bytes, if no chosen pair spans it. A shared table's text has millions, and
+// choosing takes about as long as reading them from memory.
 data Gap {
-  candidate: Size,     // the pair that would span it, or `no_pair`
+  candidate: u16,      // the pair that would span it, or `no_pair`
   is_after_odd: Bool,  // whether an odd number of chosen pairs lie between it and the gap before
 }
 
@@ -17,13 +18,13 @@ fn find_gaps(text: [u8], given: [[u8; 2]]) -> (List<[u8; 2]>, List<Gap>) {
   claim result.0.size > 0 and every gap in result.1 { gap.candidate < result.0.size }
 
   var candidates: List<[u8; 2]> = [[0, 0], [0, 0]]
-  var numbers = Map<[u8; 2], Size>()
+  var numbers = Map<[u8; 2], u16>()
   var gaps = List<Gap>()
   for pair in given { numbers[pair] = given_pair }
   for at, byte in text {
-    var candidate: Size = no_pair
+    var candidate: u16 = no_pair
     if byte >= ' ' and text.get(at + 1) is some(next) and next >= ' ' {
-      candidate = numbers.get_or_insert([byte, next], candidates.size)
+      candidate = numbers.get_or_insert([byte, next], u16(candidates.size))
       if candidate == candidates.size { candidates.push([byte, next]) }
     }
 
@@ -39,7 +40,7 @@ fn find_savings(gaps: [Gap], candidate_count: Size) -> List<Int> {
   claim result.size == candidate_count
   claim never panics
 
-  var savings = List.filled(candidate_count, 0), previous = no_pair, was_after_odd = false
+  var savings = List.filled(candidate_count, 0), previous: u16 = no_pair, was_after_odd = false
   for gap in gaps {
     savings[previous] += if was_after_odd or gap.is_after_odd { 0 } else { 1 }
 
