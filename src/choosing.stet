@@ -22,6 +22,22 @@ fn find_gaps(text: [u8], given: [[u8; 2]]) -> (List<[u8; 2]>, List<Gap>) {
   var gaps = List<Gap>()
   for pair in given { numbers[pair] = given_pair }
   for at, byte in text {
+    invariant candidates.size >= 2 and every number in 2..candidates.size {
+      numbers.get(candidates[number]) is some(found)
+        and found == number
+        and candidates[number][0] >= ' '
+        and candidates[number][1] >= ' '
+    }
+
+    invariant every _, number in numbers { number < candidates.size }
+
+    // There are only 224 bytes from the space's on, so each pair of them has a 16-bit number.
+    proof pigeonhole_in_range(
+      candidates[2..],
+      pair => 224 * (pair[0] - 32) + pair[1] - 32,
+      0,
+      224 * 224,
+    )
     var candidate: u16 = no_pair
     if byte >= ' ' and text.get(at + 1) is some(next) and next >= ' ' {
       candidate = numbers.get_or_insert([byte, next], u16(candidates.size))

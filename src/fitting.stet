@@ -9,8 +9,8 @@ import ./game_map { Region, are_apart, entry_size }
 import ./layout { Layout, Shortage, can_coexist, is_placement, lies_in }
 import ./packing { indexes }
 import ./pairing {
-  ByteSet, Joints, add_stored, all_bytes, no_bytes, with_entries_of, are_joints_of, are_plain,
-  find_joints, is_pairing, pair_all,
+  ByteSet, Joints, add_stored, agree_on, all_bytes, no_bytes, with_entries_of, are_joints_of,
+  are_plain, find_joints, is_pairing, pair_all,
 }
 import ./pairs { Pairs, spelled_out }
 
@@ -50,6 +50,26 @@ pub spec fn is_fit(placed: [Message], messages: [Message], pairs: Pairs, rooms: 
     }
 }
 
+// A bank is fitted with the entries that it was paired with, or its shortage names a message to
+// shorten.
+spec fn is_outcome(outcome: Outcome, bank: Contents, fresh: Pairs, old_pairs: Pairs) -> Bool {
+  match outcome {
+    :with_new(placed) => is_fit(placed.messages, bank.messages, fresh, bank.rooms)
+    :with_old(placed) => is_fit(placed.messages, bank.messages, old_pairs, bank.rooms)
+    :short(shortage) => not shortage.left_out.is_empty()
+  }
+}
+
+spec fn are_outcomes(
+  outcomes: [Outcome],
+  banks: [Contents],
+  fresh: Pairs,
+  old_pairs: Pairs,
+) -> Bool {
+  outcomes.size == banks.size
+    and every at, outcome in outcomes { is_outcome(outcome, banks[at], fresh, old_pairs) }
+}
+
 // The bytes that take up room, with a zero wherever no pair may go.
 fn pairable_text(messages: [Message], hosts: [Size], joints: [Joints]) -> List<u8> {
   proved require hosts.size == messages.size, are_joints_of(joints, messages)
@@ -77,7 +97,7 @@ fn pairable_text(messages: [Message], hosts: [Size], joints: [Joints]) -> List<u
 // Returns a table like the old one, with the kept entries in their places. Those that are left over
 // hold zeros, so none is used.
 fn fresh_pairs(text: [u8], old_pairs: Pairs, is_kept: ByteSet) -> Pairs {
-  claim result.first == old_pairs.first and result.entries.size == old_pairs.entries.size
+  claim agree_on(result, old_pairs, is_kept)
   claim never panics
 
   var given = List<[u8; 2]>(), free = List<Size>()
@@ -261,17 +281,32 @@ fn plain_bytes(messages: [Message]) -> List<List<u8>> {
 }
 
 fn usual_sharing(messages: [Message]) -> Sharing {
+  claim result.is_for(messages)
+  claim never panics
+
   hosts = layout.find_hosts(plain_bytes(messages))
   Sharing { joints: find_joints(messages, hosts), hosts }
 }
 
 fn place_plain(bank: Contents) -> Outcome {
+  proved require can_be_placed(bank.messages, bank.rooms)
+  claim every pairs: Pairs {
+    if pairs.entries.is_empty() { is_outcome(result, bank, pairs, pairs) }
+  }
+
+  claim never panics except [prelude.Slice.sum]
+
   plain = bank.messages.map(message => Message { ..message, paired: message.tokens })
   :with_old(layout.place(plain, bank.rooms) catch shortage { return :short(shortage) })
 }
 
 // No message is longer with the fresh entries than with no pairs, so that needn't be tried.
 fn place_paired(bank: Contents, sharing: Sharing, fresh: Pairs, old_pairs: Pairs) -> Outcome {
+  proved require can_be_fitted(bank.messages, old_pairs, bank.rooms), sharing.is_for(bank.messages)
+  proved require fresh.first == old_pairs.first, fresh.entries.size == old_pairs.entries.size
+  claim is_outcome(result, bank, fresh, old_pairs)
+  claim never panics except [prelude.Slice.sum]
+
   var closest: Shortage? = none
   paired = pair_all(bank.messages, sharing.joints, fresh)
   if try_placing(paired, bank.rooms, packing.search_effort, edit closest) is some(placed) {
@@ -292,6 +327,18 @@ fn try_refilling(
   is_kept: ByteSet,
   earlier: [Outcome],
 ) -> Refill {
+  proved require can_all_be_fitted(banks, old_pairs), sharings.size == banks.size
+  proved require every at, bank in banks {
+    sharings[at].is_for(bank.messages)
+      and if earlier.get(at) is some(:with_old(placed)) {
+        is_fit(placed.messages, bank.messages, old_pairs, bank.rooms)
+      }
+  }
+
+  claim agree_on(result.pairs, old_pairs, is_kept)
+  claim are_outcomes(result.outcomes, banks, result.pairs, old_pairs)
+  claim never panics except [prelude.Slice.sum]
+
   var text = List<u8>()
   for at, bank in banks {
     if earlier.get(at) is not some(:with_old(_)) {
@@ -302,13 +349,13 @@ fn try_refilling(
   fresh = fresh_pairs(text, old_pairs, is_kept)
   var outcomes = List<Outcome>()
   for at, bank in banks {
-    outcomes.push(
-      if earlier.get(at) is some(:with_old(placed)) {
-        :with_old(placed)
-      } else {
-        place_paired(bank, sharings[at], fresh, old_pairs)
-      }
-    )
+    invariant are_outcomes(outcomes, banks[..at], fresh, old_pairs)
+
+    if earlier.get(at) is some(:with_old(placed)) {
+      outcomes.push(:with_old(placed))
+    } else {
+      outcomes.push(place_paired(bank, sharings[at], fresh, old_pairs))
+    }
   }
 
   Refill { pairs: fresh, outcomes }
@@ -316,6 +363,13 @@ fn try_refilling(
 
 // The held entries, and those that are used by the banks that needed the old ones.
 fn bytes_to_keep(outcomes: [Outcome], is_held: ByteSet) -> ByteSet {
+  claim pairing.has_all(result, is_held)
+  claim every outcome in outcomes {
+    if outcome is :with_old(placed) { pairing.has_stored(result, placed.messages) }
+  }
+
+  claim never panics
+
   var is_kept = is_held
   for outcome in outcomes {
     if outcome is :with_old(placed) { add_stored(edit is_kept, placed.messages) }
@@ -325,43 +379,59 @@ fn bytes_to_keep(outcomes: [Outcome], is_held: ByteSet) -> ByteSet {
 }
 
 fn Refill.replaces_any(self, old_pairs: Pairs, bytes: ByteSet) -> Bool {
+  proved require @pairs.first == old_pairs.first, @pairs.entries.size == old_pairs.entries.size
+  claim result or agree_on(@pairs, old_pairs, bytes)
+  claim never panics
+
   with_entries_of(@pairs, old_pairs, bytes) != @pairs
 }
 
 // Gives each entry that no placed message uses its old bytes back.
-fn keep_unused(take refill: Refill, old_pairs: Pairs) -> Refill {
+fn keep_unused(old_pairs: Pairs, fresh: Pairs, outcomes: [Outcome]) -> Pairs {
+  proved require fresh.first == old_pairs.first, fresh.entries.size == old_pairs.entries.size
+  claim result.first == fresh.first and result.entries.size == fresh.entries.size
+  claim every at, byte in result.entries {
+    byte == old_pairs.entries[at]
+      or (byte == fresh.entries[at] and is_used_anew(fresh.first + at / 2, outcomes))
+  }
+
+  claim every outcome in outcomes {
+    if outcome is :with_new(placed) { pairing.show_alike(placed.messages, result, fresh) }
+  }
+
+  claim never panics
+
   var is_used = no_bytes
-  for outcome in refill.outcomes {
+  for at, outcome in outcomes {
+    invariant every byte in 0..256 { is_used[byte] == is_used_anew(byte, outcomes[..at]) }
+
     if outcome is :with_new(placed) { add_stored(edit is_used, placed.messages) }
   }
 
-  Refill { pairs: with_entries_of(old_pairs, refill.pairs, is_used), outcomes: refill.outcomes }
+  pairs = with_entries_of(old_pairs, fresh, is_used)
+  prove every outcome in outcomes {
+    if outcome is :with_new(placed) { pairing.show_alike(placed.messages, pairs, fresh) }
+  } by {
+    if outcome is :with_new(placed) {
+      pairing.only_used_entries_matter(placed.messages, pairs, fresh, is_used)
+    }
+  }
+
+  pairs
 }
 
 // Refills one table for all of these banks. The held entries are in use elsewhere, so they stay as
 // they are. A bank is short only if it doesn't fit with the old entries either.
 pub fn fit(banks: [Contents], old_pairs: Pairs, is_held: ByteSet) -> Refill {
-  proved require every bank in banks { can_be_fitted(bank.messages, old_pairs, bank.rooms) }
+  proved require can_all_be_fitted(banks, old_pairs)
 
-  // Pairs never change what a message says or where it breaks, whatever happens to the table. A
-  // shortage always names a message to shorten.
-  claim result.outcomes.size == banks.size and every at, outcome in result.outcomes {
-    match outcome {
-      :with_new(placed) | :with_old(placed) =>
-        is_fit(placed.messages, banks[at].messages, result.pairs, banks[at].rooms)
-      :short(shortage) => not shortage.left_out.is_empty()
-    }
-  }
-
-  claim result.pairs.first == old_pairs.first
-    and result.pairs.entries.size == old_pairs.entries.size
+  // Pairs never change what a message says or where it breaks, whatever happens to the table.
+  claim are_outcomes(result.outcomes, banks, result.pairs, result.pairs)
+  claim agree_on(result.pairs, old_pairs, is_held)
 
   // An entry that no message uses keeps its old bytes.
   claim every at, byte in result.pairs.entries {
-    old_pairs.entries.get(at) == byte or any outcome in result.outcomes {
-      outcome is :with_new(placed)
-        and pairing.is_stored_in(old_pairs.first + at / 2, placed.messages)
-    }
+    old_pairs.entries.get(at) == byte or is_used_anew(old_pairs.first + at / 2, result.outcomes)
   }
 
   // A total would have to pass 2^63 bytes to overflow.
@@ -383,5 +453,9 @@ pub fn fit(banks: [Contents], old_pairs: Pairs, is_held: ByteSet) -> Refill {
     refill = try_refilling(banks, sharings, old_pairs, all_bytes, refill.outcomes)
   }
 
-  keep_unused(refill, old_pairs)
+  pairs = keep_unused(old_pairs, refill.pairs, refill.outcomes)
+  spec is_needed = bytes_to_keep(refill.outcomes, is_held)
+  prove agree_on(refill.pairs, old_pairs, is_needed)
+  proof one_table_suits_all(refill, banks, old_pairs, pairs, is_needed)
+  Refill { pairs, outcomes: refill.outcomes }
 }

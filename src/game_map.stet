@@ -131,6 +131,11 @@ pub data TextBox { width: Width, lines: LineCount }
 
 pub data GameMap { box: TextBox, font: Font, banks: List<Bank> }
 
+// The banks at these places name the same table of pairs, or neither names any.
+pub spec fn GameMap.have_one_table(self, one: Int, other: Int) -> Bool {
+  @banks.get(one) is some(bank) and @banks.get(other) is some(theirs) and bank.pairs == theirs.pairs
+}
+
 pub spec fn Bank.is_pair_byte(self, byte: u8) -> Bool {
   @pairs is some(pairs)
     and pairs.first <= byte < pairs.first + (pairs.region.end - pairs.region.start) / 2

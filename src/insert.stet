@@ -5,11 +5,11 @@ import ./encoding { Token, stored }
 import ./extract { Message, have_own_pointers, is_dialogue }
 import ./fitting { Contents, Fit, Refill }
 import ./font { Font }
-import ./game_map { Bank, GameMap }
+import ./game_map { Bank, GameMap, PairTable, Region }
 import ./layout { Shortage }
 import ./notation
-import ./pairing
-import ./pairs { Pairs }
+import ./pairing { ByteSet }
+import ./pairs { Pairs, as_shown, spelled_out }
 import ./patch { can_all_be_written, can_be_written, changes_only_declared, says }
 import ./translate { Refusal, keeps_codes }
 import ./wrap { is_wrapping }
@@ -92,6 +92,7 @@ pub fn insert(game: [u8], map: GameMap, messages: [Message], translations: [Text
       }
     }
 
+    invariant refused_banks.is_empty() or not shortfalls.is_empty()
     invariant every each in reworded { map.font.draws_all(each.tokens) }
 
     tokens = wording(message, translations[at], map) catch refusal {
@@ -172,7 +173,7 @@ fn fit_changed_banks(
 
   claim shortfalls.size >= old shortfalls.size
   claim if have_own_pointers(reworded) { can_all_be_written(result, map) }
-  claim if shortfalls.is_empty() {
+  claim if shortfalls.is_empty() and refused_banks.is_empty() {
     every message in reworded { is_provided_for(message, result, game, map) }
   }
 
@@ -181,15 +182,87 @@ fn fit_changed_banks(
 
   var fits = Map<Size, Fit>(), shortages = Map<Size, Shortage>()
   by_bank = reworded.group_by(message => message.bank)
-  for _, members in by_bank.keys().group_by(index => map.banks[index].pairs) {
-    fit_table(game, map, by_bank, members, refused_banks, edit fits, edit shortages)
+  prove every index, messages in by_bank { reworded.has(messages[0]) and messages[0].bank == index }
+  prove are_by_bank(by_bank, map)
+  prove every index, messages in by_bank {
+    if have_own_pointers(reworded) { have_own_pointers(messages) }
+  } by {
+    bank_has_own_pointers(reworded, index)
   }
 
-  for index, bank in map.banks {
-    if shortages.get(index) is some(shortage) { shortfalls.push(:no_room(bank.name, shortage)) }
+  prove every message in reworded {
+    by_bank.has(message.bank) and by_bank[message.bank].has(message)
+  }
+
+  by_table = group_by_table(by_bank.keys(), map)
+  for pairs, members in by_table {
+    invariant every index, _ in shortages { index < map.banks.size }
+    invariant every index, _ in fits {
+      index < map.banks.size and not _rest.has(map.banks[index].pairs)
+    }
+
+    invariant if have_own_pointers(reworded) { can_all_be_written(fits, map) }
+    invariant if shortages.is_empty() and refused_banks.is_empty() {
+      every message in reworded {
+        _rest.has(map.banks[message.bank].pairs) or is_provided_for(message, fits, game, map)
+      }
+    }
+
+    prove every index in members { by_bank.has(index) and map.banks[index].pairs == pairs }
+    prove every message in reworded {
+      if map.banks[message.bank].pairs == pairs { members.has(message.bank) }
+    }
+
+    more = fit_table(game, map, by_bank, members, refused_banks, edit shortages)
+    prove if shortages.is_empty() and refused_banks.is_empty() {
+      every message in reworded {
+        if map.banks[message.bank].pairs == pairs { is_provided_for(message, more, game, map) }
+      }
+    }
+
+    spec (before, added) = (fits, more)
+    add_all(edit fits, more)
+    proof tables_combine(before, added, fits, pairs, reworded, game, map)
+  }
+
+  for at, index in shortages.keys().sorted() {
+    invariant shortfalls.size == old shortfalls.size + at
+
+    shortfalls.push(:no_room(map.banks[index].name, shortages[index]))
   }
 
   fits
+}
+
+fn group_by_table(indexes: [Size], map: GameMap) -> Map<PairTable?, List<Size>> {
+  proved require every index in indexes { index < map.banks.size }
+  claim every index in indexes {
+    result.get(map.banks[index].pairs) is some(members) and members.has(index)
+  }
+
+  claim every pairs, members in result {
+    every index in members { indexes.has(index) and map.banks[index].pairs == pairs }
+  }
+
+  claim never panics
+
+  var groups = Map<PairTable?, List<Size>>()
+  for index in indexes { groups.get_or_insert(map.banks[index].pairs, []).push(index) }
+  groups
+}
+
+fn add_all(edit fits: Map<Size, Fit>, take more: Map<Size, Fit>) {
+  claim is_union(fits, old fits, old more)
+  claim never panics
+
+  entries = more.into_list()
+  spec listed = entries
+  for at, (index, fit) in take entries {
+    invariant every (key, done) in listed[..at] { fits.get(key) == done }
+    invariant every key: Size { (old more).has(key) or fits.get(key) == (old fits).get(key) }
+
+    fits[index] = fit
+  }
 }
 
 // The members are all the banks that name one table of pairs, or all that name none. One that
@@ -200,11 +273,36 @@ fn fit_table(
   by_bank: Map<Size, List<Message>>,
   members: [Size],
   refused_banks: Set<Size>,
-  edit fits: Map<Size, Fit>,
   edit shortages: Map<Size, Shortage>,
-) {
+) -> Map<Size, Fit> {
+  proved require map.is_sound(game.size), are_by_bank(by_bank, map)
+  proved require every index in members {
+    by_bank.has(index) and map.have_one_table(index, members[0])
+  }
+
+  claim shortages.size >= old shortages.size
+  claim every index, _ in shortages { (old shortages).has(index) or members.has(index) }
+  claim every index, _ in result { members.has(index) }
+  claim if all_have_own_pointers(by_bank) { can_all_be_written(result, map) }
+  claim if shortages.is_empty() and refused_banks.is_empty() {
+    every index in members {
+      every message in by_bank[index] { is_provided_for(message, result, game, map) }
+    }
+  }
+
+  claim never panics except [prelude.Slice.sum]
+
+  proof game_map.each_byte_has_one_use(map, game.size)
   var changed = List<Size>(), is_held = pairing.no_bytes
-  for index in members {
+  for at, index in members {
+    invariant every each in changed { members.has(each) }
+    invariant every done in members[..at] {
+      changed.has(done)
+        or refused_banks.has(done)
+        or (pairing.has_stored(is_held, by_bank[done])
+          and every message in by_bank[done] { is_reached(message, game, map) })
+    }
+
     if not by_bank[index].all(message => patch.is_in_game(message, game, map.banks[index])) {
       changed.push(index)
     } else if not refused_banks.has(index) {
@@ -213,14 +311,81 @@ fn fit_table(
     }
   }
 
-  first = changed.first() else return
+  first = changed.first() else return Map()
+  old_pairs = Pairs.read(game, map.banks[first])
+  fits = fit_together(map, by_bank, changed, old_pairs, is_held, edit shortages)
+  prove every index in members {
+    every _, fit in fits {
+      if pairing.has_stored(is_held, by_bank[index]) {
+        pairing.show_alike(by_bank[index], fit.pairs, old_pairs)
+      }
+    }
+  } by {
+    pairing.only_used_entries_matter(by_bank[index], fit.pairs, old_pairs, is_held)
+  }
+
+  fits
+}
+
+// Returns a fit for each of the changed banks that isn't short. They all have the same entries.
+fn fit_together(
+  map: GameMap,
+  by_bank: Map<Size, List<Message>>,
+  changed: [Size],
+  old_pairs: Pairs,
+  is_held: ByteSet,
+  edit shortages: Map<Size, Shortage>,
+) -> Map<Size, Fit> {
+  proved require are_by_bank(by_bank, map)
+  proved require every index in changed {
+    by_bank.has(index)
+      and old_pairs.is_for(map.banks[index])
+      and map.banks[index].suits(map.font)
+      and game_map.are_apart(map.banks[index].regions)
+      and every region in map.banks[index].regions { region.start < region.end }
+  }
+
+  claim shortages.size >= old shortages.size
+  claim every index, _ in shortages { (old shortages).has(index) or changed.has(index) }
+  claim every index in changed { result.has(index) or shortages.has(index) }
+  claim every index, fit in result {
+    changed.has(index)
+      and places_all(fit, by_bank[index])
+      and pairing.agree_on(fit.pairs, old_pairs, is_held)
+  }
+
+  claim if all_have_own_pointers(by_bank) { can_all_be_written(result, map) }
+  claim never panics except [prelude.Slice.sum]
+
   banks =
     changed.map(index => Contents { messages: by_bank[index], rooms: map.banks[index].rooms() })
-  Refill { pairs, outcomes } = fitting.fit(banks, Pairs.read(game, map.banks[first]), is_held)
+  prove every index in changed { pairing.are_plain(by_bank[index], old_pairs) } by {
+    bank_is_plain(by_bank[index], old_pairs, map.banks[index], map.font)
+  }
+
+  Refill { pairs, outcomes } = fitting.fit(banks, old_pairs, is_held)
+  var fits = Map<Size, Fit>()
   for at, outcome in take outcomes {
+    invariant shortages.size >= old shortages.size
+    invariant every index, _ in shortages { (old shortages).has(index) or changed.has(index) }
+    invariant every index in changed[..at] { fits.has(index) or shortages.has(index) }
+    invariant every index, fit in fits {
+      changed.has(index)
+        and fit.pairs == pairs
+        and places_all(fit, by_bank[index])
+        and if all_have_own_pointers(by_bank) { can_be_written(fit, map.banks[index]) }
+    }
+
+    index = changed[at]
     match take outcome {
-      :with_new(placed) | :with_old(placed) => fits[changed[at]] = Fit { layout: placed, pairs }
-      :short(shortage) => shortages[changed[at]] = shortage
+      :with_new(placed) | :with_old(placed) => {
+        fit = Fit { layout: placed, pairs }
+        proof fit_can_be_written(fit, by_bank[index], map.banks[index], banks[at].rooms)
+        fits[index] = fit
+      }
+      :short(shortage) => shortages[index] = shortage
     }
   }
+
+  fits
 }

@@ -205,7 +205,12 @@ fn declared_regions(banks: [Bank]) -> List<Region> {
   claim result == game_map.declared(banks)
 
   var regions = List<Region>(), named = Set<PairTable?>()
-  for bank in banks {
+  for at, bank in banks {
+    invariant regions == game_map.declared(banks[..at])
+    invariant every pairs: PairTable? {
+      named.has(pairs) == any earlier in banks[..at] { earlier.pairs == pairs }
+    }
+
     regions += bank.regions + bank.tables.map(each => each.region)
     if named.add(bank.pairs) { regions += bank.pair_regions() }
   }

@@ -142,10 +142,58 @@ pub fn add_stored(edit is_used: ByteSet, messages: [Message]) {
   }
 }
 
+pub spec fn has_stored(bytes: ByteSet, messages: [Message]) -> Bool {
+  every byte in 0..256 { bytes[byte] or not is_stored_in(byte, messages) }
+}
+
+pub spec fn has_all(bytes: ByteSet, others: ByteSet) -> Bool {
+  every byte in 0..256 { bytes[byte] or not others[byte] }
+}
+
+// The two are fillings of one table, and these bytes have the same entries in both.
+pub spec fn agree_on(one: Pairs, other: Pairs, bytes: ByteSet) -> Bool {
+  one.first == other.first
+    and one.entries.size == other.entries.size
+    and every at, byte in one.entries {
+      other.entries[at] == byte or bytes.get(one.first + at / 2) != true
+    }
+}
+
+pub spec fn show_alike(messages: [Message], one: Pairs, other: Pairs) -> Bool {
+  every message in messages {
+    spelled_out(message.paired, one.first, one.entries)
+      == spelled_out(message.paired, other.first, other.entries)
+  }
+}
+
+pub proof fn only_used_entries_matter(
+  messages: [Message],
+  one: Pairs,
+  other: Pairs,
+  bytes: ByteSet,
+) {
+  require has_stored(bytes, messages), agree_on(one, other, bytes)
+  claim show_alike(messages, one, other)
+
+  prove every message in messages {
+    spelled_out(message.paired, one.first, one.entries)
+      == spelled_out(message.paired, one.first, other.entries)
+  } by {
+    prove every token in message.paired {
+      drawn(token, one.first, one.entries) == drawn(token, one.first, other.entries)
+    }
+  }
+}
+
 // Returns the table with these bytes' entries taken from the other.
 pub fn with_entries_of(pairs: Pairs, other: Pairs, bytes: ByteSet) -> Pairs {
   proved require other.first == pairs.first, other.entries.size == pairs.entries.size
   claim result.first == pairs.first and result.entries.size == pairs.entries.size
+  claim every at, byte in result.entries {
+    byte
+      == if bytes.get(pairs.first + at / 2) == true { other.entries[at] } else { pairs.entries[at] }
+  }
+
   claim never panics
 
   entries = List.filled_by(pairs.entries.size, at => {

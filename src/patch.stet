@@ -90,15 +90,37 @@ pub spec fn can_be_written(fit: Fit, bank: Bank) -> Bool {
     }
 }
 
+// Banks that name one table would all fill it alike.
 pub spec fn can_all_be_written(fits: Map<Size, Fit>, map: GameMap) -> Bool {
-  every bank_index, fit in fits {
+  (every bank_index, fit in fits {
     map.banks.get(bank_index) is some(bank) and can_be_written(fit, bank)
+  })
+    and every i, one in fits {
+      every j, other in fits {
+        if map.have_one_table(i, j) { one.pairs.entries == other.pairs.entries }
+      }
+    }
+}
+
+// The bank's text and pointers are as they were.
+pub spec fn leaves_alone(game: [u8], patched: [u8], bank: Bank) -> Bool {
+  patched.size == game.size and every offset in 0..game.size {
+    patched[offset] == game[offset] or not (bank.has_text_at(offset) or bank.has_table_at(offset))
   }
 }
 
-pub spec fn leaves_alone(game: [u8], patched: [u8], bank: Bank) -> Bool {
-  patched.size == game.size
-    and every offset in 0..game.size { patched[offset] == game[offset] or not bank.owns(offset) }
+// Each table holds what it did, or what was chosen for a bank that names it.
+pub spec fn has_chosen_entries(
+  game: [u8],
+  patched: [u8],
+  fits: Map<Size, Fit>,
+  map: GameMap,
+) -> Bool {
+  every bank_index, bank in map.banks {
+    entries_in(patched, bank) == entries_in(game, bank) or any index, fit in fits {
+      map.have_one_table(index, bank_index) and entries_in(patched, bank) == fit.pairs.entries
+    }
+  }
 }
 
 fn write_messages(edit game: List<u8>, bank: Bank, messages: [Message]) {
@@ -140,16 +162,16 @@ fn write_bank(edit game: List<u8>, bank: Bank, fit: Fit) {
   claim never panics
   claim game.size == old game.size
   claim every offset in 0..game.size { game[offset] == (old game)[offset] or bank.owns(offset) }
-  claim every message in fit.layout.messages { message.is_shown(game, bank) }
+  claim every message in fit.layout.messages { message.is_stored(game, bank) }
+
+  // Messages and pointers are never written in the table of pairs.
+  claim entries_in(game, bank) == fit.pairs.entries
 
   if bank.pairs is some(pairs) {
     write_within(edit game, [pairs.region], pairs.region.start, fit.pairs.entries)
   }
 
   write_messages(edit game, bank, fit.layout.messages)
-
-  // Messages and pointers are never written in the table of pairs.
-  prove entries_in(game, bank) == fit.pairs.entries
 }
 
 // Each fit is listed by its bank's place in the map.
@@ -165,13 +187,20 @@ pub fn apply(game: [u8], map: GameMap, fits: Map<Size, Fit>) -> List<u8> {
     leaves_alone(game, result, bank) or fits.has(bank_index)
   }
 
+  claim has_chosen_entries(game, result, fits, map)
+
   proof game_map.each_byte_has_one_use(map, game.size)
   var patched = copy game
   for bank_index, fit in fits {
     invariant every index, done in fits {
       _rest.has(index)
-        or every message in done.layout.messages { message.is_shown(patched, map.banks[index]) }
+        or (entries_in(patched, map.banks[index]) == done.pairs.entries
+          and every message in done.layout.messages {
+            message.is_stored(patched, map.banks[index])
+          })
     }
+
+    invariant has_chosen_entries(game, patched, fits, map)
 
     spec before = patched
     write_bank(edit patched, map.banks[bank_index], fit)
@@ -179,14 +208,23 @@ pub fn apply(game: [u8], map: GameMap, fits: Map<Size, Fit>) -> List<u8> {
       index == bank_index or leaves_alone(before, patched, bank)
     }
 
+    prove every index, bank in map.banks {
+      entries_in(patched, bank)
+        == if map.have_one_table(bank_index, index) {
+          fit.pairs.entries
+        } else {
+          entries_in(before, bank)
+        }
+    }
+
     prove every index, done in fits {
       every message in done.layout.messages {
-        if index != bank_index and message.is_shown(before, map.banks[index]) {
-          message.is_shown(patched, map.banks[index])
+        if index != bank_index and message.is_stored(before, map.banks[index]) {
+          message.is_stored(patched, map.banks[index])
         }
       }
     } by {
-      stays_shown(message, before, patched, map.banks[index])
+      stays_stored(message, before, patched, map.banks[index])
     }
   }
 

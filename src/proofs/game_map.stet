@@ -11,7 +11,11 @@ proof fn halves_are_apart(front: [Region], back: [Region]) {
 
 proof fn owned_is_declared(banks: [Bank]) {
   claim every bank in banks {
-    every region in bank.own_regions() + bank.pair_regions() { declared(banks).has(region) }
+    every offset: Int {
+      if bank.owns(offset) {
+        any region in declared(banks) { region.has(offset) }
+      }
+    }
   }
 
   if banks.size > 0 { owned_is_declared(banks[..banks.size - 1]) }
@@ -22,7 +26,38 @@ proof fn banks_are_apart(banks: [Bank]) {
   claim every bank in banks { bank.has_no_overlaps() }
   claim share_only_pairs(banks)
 
-  if banks.size > 0 { banks_are_apart(banks[..banks.size - 1]) }
+  if banks.last() is some(last) {
+    earlier = banks[..banks.size - 1]
+    is_repeat = any bank in earlier { bank.pairs == last.pairs }
+    added = last.own_regions() + if is_repeat { [] } else { last.pair_regions() }
+    prove banks == earlier + [last]
+    prove declared(banks) == declared(earlier) + added
+    halves_are_apart(declared(earlier), added)
+    halves_are_apart(last.own_regions(), if is_repeat { [] } else { last.pair_regions() })
+    halves_are_apart(last.regions, last.tables.map(each => each.region))
+    banks_are_apart(earlier)
+    owned_is_declared(earlier)
+    prove every offset: Int {
+      if last.has_text_at(offset)
+          or last.has_table_at(offset)
+          or (last.has_pairs_at(offset) and not is_repeat) {
+        any region in added { region.has(offset) }
+      }
+    }
+
+    prove every bank in earlier {
+      every offset: Int {
+        if bank.owns(offset) and last.owns(offset) {
+          is_repeat and not last.has_text_at(offset) and not last.has_table_at(offset)
+        }
+      }
+    }
+
+    prove last.has_no_overlaps()
+    prove every bank in earlier {
+      bank.shares_only_pairs(last) and last.shares_only_pairs(bank)
+    }
+  }
 }
 
 pub proof fn each_byte_has_one_use(map: GameMap, game_size: Int) {

@@ -7,12 +7,40 @@ spec fn starts_in_its_bank(message: Message, map: GameMap) -> Bool {
     and message.has_pointer_in(bank)
 }
 
-// The message has a new place, or else it's in the game already and nothing in its bank moves.
+// The message has a new place, or else it's in the game already, nothing in its bank moves, and no
+// other bank's new entries change what it shows.
 spec fn is_provided_for(message: Message, fits: Map<Size, Fit>, game: [u8], map: GameMap) -> Bool {
-  fit = fits.get(message.bank) else return is_reached(message, game, map)
+  fit = fits.get(message.bank)
+    else return is_reached(message, game, map) and every index, other in fits {
+      if map.have_one_table(index, message.bank) {
+        shows_as_before(message, other.pairs, game, map)
+      }
+    }
+
   any moved in fit.layout.messages {
     moved.slot == message.slot and moved.tokens == message.tokens
   }
+}
+
+spec fn shows_as_before(message: Message, pairs: Pairs, game: [u8], map: GameMap) -> Bool {
+  map.banks.get(message.bank) is some(bank)
+    and spelled_out(message.paired, pairs.first, pairs.entries)
+      == as_shown(message.paired, game, bank)
+}
+
+// Each bank's messages are listed under its place in the map.
+spec fn are_by_bank(by_bank: Map<Size, List<Message>>, map: GameMap) -> Bool {
+  every index, messages in by_bank {
+    index < map.banks.size and every message in messages {
+      message.bank == index
+        and starts_in_its_bank(message, map)
+        and map.font.draws_all(message.tokens)
+    }
+  }
+}
+
+spec fn all_have_own_pointers(by_bank: Map<Size, List<Message>>) -> Bool {
+  every _, messages in by_bank { have_own_pointers(messages) }
 }
 
 spec fn is_faithful_if_reached(message: Message, game: [u8], map: GameMap) -> Bool {
@@ -64,6 +92,7 @@ proof fn reached_after_writing(
     patch.leaves_alone(game, patched, bank) or fits.has(bank_index)
   }
 
+  require patch.has_chosen_entries(game, patched, fits, map)
   claim is_reached(message, patched, map)
 
   if fits.get(message.bank) is some(fit) {
@@ -73,7 +102,10 @@ proof fn reached_after_writing(
       faithful_is_reached(Message { ..moved, bank: message.bank }, patched, map, game.size)
     }
   } else {
-    patch.stays_shown(message, game, patched, map.banks[message.bank])
+    bank = map.banks[message.bank]
+    patch.stays_stored(message, game, patched, bank)
+    prove as_shown(message.paired, patched, bank) == as_shown(message.paired, game, bank)
+    faithful_is_reached(message, patched, map, game.size)
   }
 }
 
@@ -90,4 +122,71 @@ proof fn faithful_is_reached(message: Message, game: [u8], map: GameMap, game_si
 proof fn drawable_is_plain(tokens: [Token], pairs: Pairs, bank: Bank, font: Font) {
   require font.draws_all(tokens), bank.suits(font), pairs.is_for(bank)
   claim pairs.is_plain(tokens)
+}
+
+proof fn bank_is_plain(messages: [Message], pairs: Pairs, bank: Bank, font: Font) {
+  require bank.suits(font), pairs.is_for(bank)
+  require every message in messages { font.draws_all(message.tokens) }
+  claim pairing.are_plain(messages, pairs)
+
+  prove every message in messages { pairs.is_plain(message.tokens) } by {
+    drawable_is_plain(message.tokens, pairs, bank, font)
+  }
+}
+
+spec fn places_all(fit: Fit, messages: [Message]) -> Bool {
+  every message in messages {
+    any moved in fit.layout.messages {
+      moved.slot == message.slot and moved.tokens == message.tokens
+    }
+  }
+}
+
+proof fn fit_can_be_written(fit: Fit, messages: [Message], bank: Bank, rooms: [Region]) {
+  require fitting.is_fit(fit.layout.messages, messages, fit.pairs, rooms), fit.pairs.is_for(bank)
+  require every message in messages { message.has_pointer_in(bank) }
+  require every room in rooms {
+    every offset in room.start..room.end { bank.has_text_at(offset) }
+  }
+
+  claim if have_own_pointers(messages) { can_be_written(fit, bank) }
+  claim places_all(fit, messages)
+
+  prove every message in fit.layout.messages { message.belongs_in(bank) }
+}
+
+spec fn is_union(all: Map<Size, Fit>, earlier: Map<Size, Fit>, more: Map<Size, Fit>) -> Bool {
+  every index: Size {
+    all.get(index) == if more.has(index) { more.get(index) } else { earlier.get(index) }
+  }
+}
+
+// What's chosen for one table's banks has no bearing on another's.
+proof fn tables_combine(
+  earlier: Map<Size, Fit>,
+  more: Map<Size, Fit>,
+  all: Map<Size, Fit>,
+  pairs: PairTable?,
+  messages: [Message],
+  game: [u8],
+  map: GameMap,
+) {
+  require is_union(all, earlier, more), every message in messages { message.bank < map.banks.size }
+  require every index, _ in earlier { index < map.banks.size and map.banks[index].pairs != pairs }
+  require every index, _ in more { index < map.banks.size and map.banks[index].pairs == pairs }
+  claim every index, _ in all { earlier.has(index) or more.has(index) }
+  claim if can_all_be_written(earlier, map) and can_all_be_written(more, map) {
+    can_all_be_written(all, map)
+  }
+
+  claim every message in messages {
+    if is_provided_for(
+      message,
+      if map.banks[message.bank].pairs == pairs { more } else { earlier },
+      game,
+      map,
+    ) {
+      is_provided_for(message, all, game, map)
+    }
+  }
 }

@@ -38,7 +38,7 @@ proof fn survives_writing(
   prove bank.has_table_at(earlier.slot) and bank.has_table_at(earlier.slot + 1)
 }
 
-pub proof fn stays_shown(message: Message, game: [u8], patched: [u8], bank: Bank) {
-  require message.belongs_in(bank), message.is_shown(game, bank), leaves_alone(game, patched, bank)
-  claim message.is_shown(patched, bank)
+pub proof fn stays_stored(message: Message, game: [u8], patched: [u8], bank: Bank) {
+  require message.belongs_in(bank), message.is_stored(game, bank), leaves_alone(game, patched, bank)
+  claim message.is_stored(patched, bank)
 }
