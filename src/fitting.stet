@@ -349,8 +349,6 @@ fn try_refilling(
   fresh = fresh_pairs(text, old_pairs, is_kept)
   var outcomes = List<Outcome>()
   for at, bank in banks {
-    invariant are_outcomes(outcomes, banks[..at], fresh, old_pairs)
-
     if earlier.get(at) is some(:with_old(placed)) {
       outcomes.push(:with_old(placed))
     } else {

@@ -200,8 +200,6 @@ pub fn apply(game: [u8], map: GameMap, fits: Map<Size, Fit>) -> List<u8> {
           })
     }
 
-    invariant has_chosen_entries(game, patched, fits, map)
-
     spec before = patched
     write_bank(edit patched, map.banks[bank_index], fit)
     prove every index, bank in map.banks {

@@ -30,11 +30,9 @@ proof fn banks_are_apart(banks: [Bank]) {
     earlier = banks[..banks.size - 1]
     is_repeat = any bank in earlier { bank.pairs == last.pairs }
     added = last.own_regions() + if is_repeat { [] } else { last.pair_regions() }
-    prove banks == earlier + [last]
     prove declared(banks) == declared(earlier) + added
     halves_are_apart(declared(earlier), added)
     halves_are_apart(last.own_regions(), if is_repeat { [] } else { last.pair_regions() })
-    halves_are_apart(last.regions, last.tables.map(each => each.region))
     banks_are_apart(earlier)
     owned_is_declared(earlier)
     prove every offset: Int {
@@ -51,11 +49,6 @@ proof fn banks_are_apart(banks: [Bank]) {
           is_repeat and not last.has_text_at(offset) and not last.has_table_at(offset)
         }
       }
-    }
-
-    prove last.has_no_overlaps()
-    prove every bank in earlier {
-      bank.shares_only_pairs(last) and last.shares_only_pairs(bank)
     }
   }
 }

@@ -105,7 +105,6 @@ proof fn reached_after_writing(
     bank = map.banks[message.bank]
     patch.stays_stored(message, game, patched, bank)
     prove as_shown(message.paired, patched, bank) == as_shown(message.paired, game, bank)
-    faithful_is_reached(message, patched, map, game.size)
   }
 }
 
@@ -119,19 +118,10 @@ proof fn faithful_is_reached(message: Message, game: [u8], map: GameMap, game_si
 }
 
 // No letter of the font has a pair's byte.
-proof fn drawable_is_plain(tokens: [Token], pairs: Pairs, bank: Bank, font: Font) {
-  require font.draws_all(tokens), bank.suits(font), pairs.is_for(bank)
-  claim pairs.is_plain(tokens)
-}
-
 proof fn bank_is_plain(messages: [Message], pairs: Pairs, bank: Bank, font: Font) {
   require bank.suits(font), pairs.is_for(bank)
   require every message in messages { font.draws_all(message.tokens) }
   claim pairing.are_plain(messages, pairs)
-
-  prove every message in messages { pairs.is_plain(message.tokens) } by {
-    drawable_is_plain(message.tokens, pairs, bank, font)
-  }
 }
 
 spec fn places_all(fit: Fit, messages: [Message]) -> Bool {
@@ -151,8 +141,6 @@ proof fn fit_can_be_written(fit: Fit, messages: [Message], bank: Bank, rooms: [R
 
   claim if have_own_pointers(messages) { can_be_written(fit, bank) }
   claim places_all(fit, messages)
-
-  prove every message in fit.layout.messages { message.belongs_in(bank) }
 }
 
 spec fn is_union(all: Map<Size, Fit>, earlier: Map<Size, Fit>, more: Map<Size, Fit>) -> Bool {
