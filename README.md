@@ -63,7 +63,7 @@ are in pixels. START and END are offsets in the file, and END isn't included.
 | `letters FIRST_BYTE WIDTH CHARACTERS` | letters of one width, with consecutive bytes |
 | `bank NAME START..END FIRST_POINTER` | a bank, and the pointer that reaches its first byte |
 | `table NAME START COUNT` | 16-bit little-endian pointers into the bank above. They may be anywhere in the file |
-| `pairs FIRST_BYTE START COUNT` | two-byte entries for the bank above, with consecutive bytes. They may be anywhere in the file |
+| `pairs FIRST_BYTE START COUNT` | two-byte entries for the bank above, with consecutive bytes. They may be anywhere in the file, and other banks may name them too |
 | `text START..END` | dialogue in the bank above |
 | `spare START..END` | unused room in the bank above |
 
@@ -88,6 +88,25 @@ With 64 entries, ordinary Basque shrinks by a little over a third. If only the o
 kept, and an entry that no message uses keeps its old bytes. The sizes in reports count bytes after
 pairing, and leave out the table, where no message is ever placed.
 
+Many games keep one table for all of their dialogue. Repeat the line under each bank that uses it:
+
+    bank inn 16..35 0
+      table inn 8 2
+      pairs 0x30 0 4
+      text 16..35
+    bank dock 35..57 0
+      table dock 12 2
+      pairs 0x30 0 4
+      text 35..57
+
+Banks name the same table when FIRST_BYTE, START and COUNT are the same, wherever they are in the map.
+Pair tables that overlap in any other way are refused. The entries are chosen for all the banks that
+change, taken together, but banks share no messages or room, and each has its own line in reports.
+
+A bank that doesn't change isn't touched, so the entries that it uses stay as they are, and only the
+rest are refilled. The same goes for a bank that fits only with the old entries. So a bank that's short
+while others are still untranslated may fit once they're done.
+
 **Text that the map doesn't list will be garbled if it uses a table that was refilled.** That goes for
 menus, item names and any other text that the game draws with the same pairs.
 
@@ -97,7 +116,7 @@ Proved of the bytes that `insert` saves, for the game, map and script on its com
 - The game keeps its size, and bytes outside the declared regions don't change.
 - Every pointer in the map reaches a complete message within its bank. That's its own translation,
   wrapped as below, or else just what it said before. It's read with the pairs that the saved game
-  has, and uses no bad entry.
+  has, even if they were refilled for another bank, and uses no bad entry.
 - Each translation has all of its original's pauses and names.
 - They come from a run with no shortfall, and nothing else ever replaces a file. They replace one
   only after the system has said that it's none of the three inputs.
@@ -109,7 +128,7 @@ Proved of the bytes that `insert` saves, for the game, map and script on its com
 Proved of the steps on the way:
 - In a map that's accepted, banks and tables are inside the file, regions are inside their bank, and
   16-bit pointers reach the whole of each bank. No two banks overlap, nor any two tables, pair tables
-  or regions, and no byte is both a pair's and a letter's.
+  or regions, unless they're the very same pair table. No byte is both a pair's and a letter's.
 - In a game that's accepted, each pointer gives just one message, which is read exactly, with its
   bank's pairs, and holds only what the font can draw.
 - Wrapped text stays inside its box, and keeps every letter, pause and name in order. No words are
@@ -120,7 +139,7 @@ Proved of the steps on the way:
   too wide has the width given, which is more than the box's.
 - Each placed message lies in its bank's text and spare regions, and damages no other. A bank that's
   short of room names at least one message that was left out.
-- In the table that's chosen for a bank, an entry that no message uses has its old bytes.
+- In a table that's refilled, an entry that no rewritten message uses has its old bytes.
 - Following pointers, and pairing, placing and writing messages, can't panic, unless a bank's messages
   add up to 2^63 bytes. Each write is still checked and each pointer read back, and those checks can't
   fail.
@@ -139,10 +158,14 @@ Only tested:
 - That good maps and games are accepted, text in the font's letters can be read, lines are as full as
   they can be, and messages that can fit do. In a very tight bank the search can give up, and the
   shortfall then says so.
-- That what would fit with no pairs, or with the old entries, still fits. If that turns on where tails
-  lie, and there are more than 64 ways to share them, the search can give up, and says so.
-- That each new entry saves the most that one more could. The table as a whole may not be the best.
+- That a bank which would fit with no pairs, or with the old entries, still fits, even if it shares its
+  table. If that turns on where tails lie, and there are more than 64 ways to share them, the search
+  can give up, and says so.
+- That each new entry saves the most that one more could, in the banks that it's chosen for. The table
+  as a whole may not be the best.
 - That in a bank with no pairs, the messages which its shortfall doesn't name would fit.
-- That copies and tails share their bytes, and that an unchanged bank isn't touched, nor its pairs.
-- The text of exported scripts, shortfalls and banks' sizes, the exit codes, and that the other steps don't panic.
+- That copies and tails share their bytes, and that an unchanged bank isn't touched, nor the entries
+  that it uses.
+- The text and order of exported scripts, shortfalls and banks' sizes, the exit codes, and that the
+  other steps don't panic.
 - That a crash or a power cut leaves no half-written file.

@@ -1,5 +1,4 @@
-// Finds a way to store the messages of the banks that have one table, so that each bank's fit its
-// rooms.
+// Finds a way for the banks that have one table of pairs to fit their messages into their rooms.
 part proofs/fitting
 
 import ./choosing
