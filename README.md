@@ -112,20 +112,20 @@ menus, item names and any other text that the game draws with the same pairs.
 
 ## What's proved, and what's tested
 
-Proved of the bytes that `insert` saves, for the game, map and script on its command line:
+Proved of the patched game that `insert` saves, for the game, map and script on its command line:
 - The game keeps its size, and bytes outside the declared regions don't change.
 - Every pointer in the map reaches a complete message within its bank. That's its own translation,
-  wrapped as below, or else just what it said before. It's read with the pairs that the saved game
-  has, even if they were refilled for another bank, and uses no bad entry.
+  wrapped as below, or what it said before if it has none.
+- Each of those messages reads correctly with the saved game's pairs, even if the table was refilled
+  for another bank.
 - Each translation has all of its original's pauses and names.
-- They come from a run with no shortfall, and nothing else ever replaces a file. They replace one
-  only after the system has said that it's none of the three inputs.
-- A file that they replace was empty when it was last looked at, or else had the game's size and
-  differed from each input that was piped in. What another program writes there after that look, which
-  comes just before the save, can still be lost.
-- A run that saves them prints nothing to standard output, so `-o /dev/stdout` gives just the game.
+- It's saved only if there's no shortfall. Nothing else that the command writes ever replaces a file.
+- A file that it replaces is none of the three inputs. That file is either empty, or has the game's
+  size and differs from each input that was piped in. This is checked before the save, so what another
+  program writes there in between can still be lost.
+- A run that saves it prints nothing to standard output, so `-o /dev/stdout` gives just the game.
 
-Proved of the steps on the way:
+Proved of each step on the way, taken by itself:
 - In a map that's accepted, banks and tables are inside the file, regions are inside their bank, and
   16-bit pointers reach the whole of each bank. No two banks overlap, nor any two tables, pair tables
   or regions, unless they're the very same pair table. No byte is both a pair's and a letter's.
@@ -137,9 +137,11 @@ Proved of the steps on the way:
 - A translation is refused only if it can't be read, loses a code or has a word wider than the box.
   A refusal has at least one fault. Each code that it calls lost is lost, and each word that it calls
   too wide has the width given, which is more than the box's.
-- Each placed message lies in its bank's text and spare regions, and damages no other. A bank that's
-  short of room names at least one message that was left out.
-- In a table that's refilled, an entry that no rewritten message uses has its old bytes.
+- Each placed message lies in its bank's text and spare regions, and damages no other.
+- A bank that's called short names at least one message. It isn't proved that the bank really is
+  short, or that the right messages are named.
+- When entries are chosen, one that no rewritten message uses keeps its old bytes. That the saved game
+  has those bytes too is only tested.
 - Following pointers, and pairing, placing and writing messages, can't panic, unless a bank's messages
   add up to 2^63 bytes. Each write is still checked and each pointer read back, and those checks can't
   fail.
@@ -160,9 +162,10 @@ Only tested:
   shortfall then says so.
 - That a bank which would fit with no pairs, or with the old entries, still fits, even if it shares its
   table. If that turns on where tails lie, and there are more than 64 ways to share them, the search
-  can give up, and says so.
+  can give up, and says so. One exception is known, where a pointer lands on a pause's number: see
+  [REVIEWS.md](REVIEWS.md).
 - That each new entry saves the most that one more could, in the banks that it's chosen for. The table
-  as a whole may not be the best.
+  as a whole may not be the best, so a bank can be called short when other entries would have fitted.
 - That in a bank with no pairs, the messages which its shortfall doesn't name would fit.
 - That copies and tails share their bytes, and that an unchanged bank isn't touched, nor the entries
   that it uses.
