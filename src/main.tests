@@ -709,3 +709,29 @@ test "a bank with a refused translation doesn't leave another short of entries" 
       == "inn.0: the font has no 'K' (U+004B)\n"
   })
 }
+
+// Runs a test's commands on a machine that has these files.
+fn with_files(files: [(Str, Text)], scene: fn()) {
+  scenarios.run(main, autostart: false, () => {
+    for (name, contents) in files { write_file(name, contents) }
+    scene()
+  })
+}
+
+const small_letters = "box 200 2\nspace 3\nletters 0x61 5 abcdefghijklmnopqrstuvwxyz\n"
+
+test "a lost heading is noticed, even between two messages that say the same" with scenarios {
+  files = [
+    ("game", "\0\0\0\0no\0............."),
+    ("map", small_letters + "bank shop 4..20 0\ntable shop 0 2\ntext 4..20\n"),
+    ("joined", "[shop.0]\n\n# Too poor to buy.\n< no\n>\n\n< no\n> ez\n"),
+  ]
+  with_files(files, () => {
+    expect run_command("insert game map joined -o new") == CommandResult {
+      exit_code: 2,
+      stderr: "reinsert: joined: line 7: expected a heading before this < line\n",
+    }
+
+    expect read_file_bytes("new") is none
+  })
+}
