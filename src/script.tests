@@ -69,3 +69,44 @@ test "a script means the same whichever line ends it has" (
   for (line, end) in drawn { lines.push((line.written, end)) }
   expect meaning(text_of(lines)) == meaning(lines.map(line => line.0).join("\n"))
 }
+
+// The lines of an entry that follow its heading and its quote.
+table Filling | lines: List<Text>  | translation: Text? {
+  nothing     | []                 | none
+  waiting     | [">"]              | none
+  translated  | ["> a"]            | "a"
+  continued   | ["> a", "", "> m"] | "a m"
+}
+
+// The entry's message says "a" or "ñ". A blank line and a comment may stand before its quote.
+data Entry { has_heading: Bool, says_a: Bool, has_note: Bool, has_quote: Bool, filling: Filling }
+
+test "each translation goes to its own message, or a lost heading is reported" (
+  drawn: List<Entry>,
+) {
+  var messages = List<Message>(), lines = List<Text>(), wanted = List<Text?>()
+  var is_begun = false, orphan: Int? = none
+  for index, entry in drawn {
+    messages.push(inn_message(index, [if entry.says_a { :medium } else { :tilde }]))
+    wanted.push(entry.filling.translation)
+
+    // A heading's loss can show only between a line of one entry and the quote of the next.
+    is_lost = not entry.has_heading and is_begun and entry.has_quote
+    if not is_lost { lines.push("[inn.{index}]") }
+    if entry.has_note { lines.extend(["", "# A note"]) }
+    if entry.has_quote {
+      lines.push(if entry.says_a { "< a" } else { "< ñ" })
+    }
+
+    if is_lost and orphan is none { orphan = lines.size }
+    lines.extend(entry.filling.lines)
+    is_begun = entry.has_quote or entry.filling is not :nothing
+  }
+
+  found = read_translations(lines.join("\n"), messages, small_font()) catch bad {
+    expect bad.line == orphan and bad.reason == "expected a heading before this < line"
+    return
+  }
+
+  expect orphan is none and found == wanted
+}
