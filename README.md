@@ -40,6 +40,11 @@ translation goes on one or more `>` lines. A message with no translation keeps i
 Scripts and maps are UTF-8, and a line that starts with `#` is a comment. LF, CRLF and a bare CR each
 end one line, in any mix, and line numbers in errors count them so.
 
+A `<` line may be left out, but otherwise comes first in its entry. One that follows a `<` or `>` line,
+even an empty one, stops `insert` with `line N: expected a heading before this < line`. Blank lines and
+comments may stand anywhere. **A lost heading with no `<` line after it can't be noticed,** and its
+translation is joined to the one before.
+
 | In a script | In the game | Meaning |
 |-|-|-|
 | | `00` | the end of the message |

@@ -32,13 +32,17 @@ fn is_quote_of(quote: Str, message: Message, font: Font) -> Bool {
   unicode.nfc(quote.trim()) == unicode.nfc(notation.show(message.tokens, font).trim())
 }
 
+fn add_words(edit translation: Text?, words: Str) {
+  if edit translation is some(earlier) { earlier.add(" {words}") } else { translation = words }
+}
+
 // Returns each message's translation, or none if it has none yet.
 pub fn read_translations(text: Str, messages: [Message], font: Font) -> List<Text?> {
   var places = Map<Text, Size>()
   for place, message in messages { places[message.id] = place }
 
   var translations: List<Text?> = List.filled(messages.size, none)
-  var seen = Set<Size>(), current: Size? = none
+  var seen = Set<Size>(), current: Size? = none, is_after_heading = false
   for index, untrimmed in text_file.lines(text) {
     (line, content) = (index + 1, untrimmed.trim())
     if content.is_empty() or content.starts_with("#") { continue }
@@ -47,25 +51,26 @@ pub fn read_translations(text: Str, messages: [Message], font: Font) -> List<Tex
       place = places.get(id) else fail BadScript { line, reason: "the map has no message {id}" }
       if seen.has(place) { fail BadScript { line, reason: "{id} is here twice" } }
       seen.add(place)
-      current = place
+      (current, is_after_heading) = (place, true)
       continue
     }
 
     place = current else fail BadScript { line, reason: "expected a heading, such as [shop.0]" }
     if content.strip_prefix("<") is some(quote) {
+      if not is_after_heading {
+        fail BadScript { line, reason: "expected a heading before this < line" }
+      }
+
       if not is_quote_of(quote, messages[place], font) {
         fail BadScript { line, reason: "this isn't what {messages[place].id} says in this game" }
       }
     } else if content.strip_prefix(">")?.trim() is some(words) {
-      if words.is_empty() { continue }
-      if edit translations[place] is some(earlier) {
-        earlier.add(" {words}")
-      } else {
-        translations[place] = words
-      }
+      if not words.is_empty() { add_words(edit translations[place], words) }
     } else {
       fail BadScript { line, reason: "expected a [heading], or a line that starts with <, > or #" }
     }
+
+    is_after_heading = false
   }
 
   translations
