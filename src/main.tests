@@ -735,3 +735,29 @@ test "a lost heading is noticed, even between two messages that say the same" wi
     expect read_file_bytes("new") is none
   })
 }
+
+test "a menu whose bank has no table keeps the pairs that it uses" with scenarios {
+  map = small_letters + """
+    bank inn 12..20 0
+    table inn 8 1
+    pairs 0x30 0 4
+    text 12..20
+    bank menu 20..25 0
+    pairs 0x30 0 4
+    text 20..25
+
+    """
+  files = [
+    ("game", "the aten\0\0\0\001c2\0...013d\0"),
+    ("check", map + "table menu 10 1"),
+    ("map", map),
+    ("script", "[inn.0]\n> mara mara\n"),
+  ]
+  with_files(files, () => {
+    expect run_command("insert game map script -o new") == CommandResult {
+      stderr: "bank inn: uses 8 of 8 bytes\nWrote new, with 1 of 1 messages translated.\n",
+    }
+
+    expect quotes(run_command("export new check").stdout) == ["mara mara", "the end"]
+  })
+}
