@@ -9,7 +9,7 @@ import ./game_map { Bank, GameMap, PairTable, Region }
 import ./layout { Shortage }
 import ./notation
 import ./pairing { ByteSet }
-import ./pairs { Pairs, as_shown, spelled_out }
+import ./pairs { Pairs, as_shown, entries_in, first_pair, spelled_out }
 import ./patch { can_all_be_written, can_be_written, changes_only_declared, says }
 import ./translate { Refusal, keeps_codes }
 import ./wrap { is_wrapping }
@@ -59,6 +59,20 @@ pub spec fn has_every_pointer_right(
   }
 }
 
+// A bank with no table says the same wherever the game starts to read it. Each byte of its text and
+// spare regions is as it was, and so is that byte's entry, if it has one.
+pub spec fn keeps_banks_with_no_table(game: [u8], patched: [u8], map: GameMap) -> Bool {
+  patched.size == game.size and every bank in map.banks {
+    every offset in 0..game.size {
+      if bank.tables.is_empty() and bank.has_text_at(offset) {
+        patched[offset] == game[offset] and every at, byte in entries_in(game, bank) {
+          if first_pair(bank) + at / 2 == game[offset] { entries_in(patched, bank).get(at) == byte }
+        }
+      }
+    }
+  }
+}
+
 // What the patched game should say.
 fn wording(message: Message, translation: Text?, map: GameMap) -> List<Token> {
   claim if succeeds { is_wording(result, message.tokens, translation, map) }
@@ -81,6 +95,7 @@ pub fn insert(game: [u8], map: GameMap, messages: [Message], translations: [Text
     has_every_pointer_right(game, result.bytes, map, messages, translations)
   }
 
+  claim if succeeds { keeps_banks_with_no_table(game, result.bytes, map) }
   claim if fails Shortfalls { list } { not list.is_empty() }
 
   var shortfalls = List<Shortfall>(), reworded = List<Message>(), refused_banks = Set<Size>()

@@ -310,3 +310,28 @@ test "banks that share tables each say what they should, or are short" (seed: u3
     expect patched.bytes[at] == byte or (may_change.has(at) and not held.has(at))
   }
 }
+
+test "a bank with no table keeps its bytes and its entries, and no others" (seed: u32) {
+  // Two tables of four pairs, then the inn, and then three menus of noise.
+  var rng = random.new(seed), game = drawn_from(edit rng, "ab0\0\u{3}\u{7}z", 100)
+  game[16..20].copy_from([2, 0, 'a', 0])
+  var held = Set<u8>()
+  var banks: List<Text> = ["bank inn 16..40 0\ntable inn 16 1\npairs 0x30 0 4\ntext 18..40\n"]
+  for start in [40, 60, 80] {
+    game[start..start + 8].copy_from(drawn_from(edit rng, "aaa0123\0\u{3}\u{7}", 8))
+    pairs = ["pairs 0x30 0 4", "pairs 0x30 8 4", ""][rng.below(3)]
+    regions = "text {start + 1}..{start + 4}\nspare {start + 5}..{start + 7}"
+    banks.push("bank {start} {start}..{start + 20} 0\n{pairs}\n{regions}\n")
+    if pairs == "pairs 0x30 0 4" { held.extend([1, 2, 3, 5, 6].map(at => game[start + at])) }
+  }
+
+  rng.shuffle(edit banks)
+  map = map_file.parse("box 999 1\nspace 1\nletters 0x61 1 abcdefgh\n" + banks.join(""), game.size)
+  patched = insert(game, map, extract.messages(game, map), ["cd cd ef ef gh gh hc"]).bytes
+  expect patched[8..16] == game[8..16] and patched[40..] == game[40..]
+
+  // No old entry is of any use to the translation, which could use four new ones.
+  for entry in 0..4 {
+    expect (patched[2 * entry..][..2] == game[2 * entry..][..2]) == held.has(u8('0' + entry))
+  }
+}

@@ -4,7 +4,7 @@ import io
 import printf
 import ./extract { Message, is_dialogue }
 import ./game_map { GameMap }
-import ./insert { has_every_pointer_right }
+import ./insert { has_every_pointer_right, keeps_banks_with_no_table }
 import ./map_file
 import ./patch { changes_only_declared }
 import ./report
@@ -40,8 +40,9 @@ claim before save_game(_, contents, _) {
   last insert.insert returned patched and patched.bytes == contents
 }
 
-// What's saved to --out is the named game, with only declared bytes changed, and with every pointer
-// in the named map leading to its wording in the named script.
+// What's saved to --out is the named game, with only declared bytes changed, with every pointer in
+// the named map leading to its wording in the named script, and with the same text in each bank
+// that has no pointers.
 claim before save_game(out, contents, _) {
   last cli.read<Command> returned command
     and command is :insert(game_file, map_source, script_source, options)
@@ -56,6 +57,7 @@ claim before save_game(out, contents, _) {
       game_path == game_file.path()
         and changes_only_declared(game, contents, map)
         and has_every_pointer_right(game, contents, map, messages, translations)
+        and keeps_banks_with_no_table(game, contents, map)
     }
 }
 
