@@ -24,6 +24,7 @@
 11. What would fit with no pairs, or with the old entries, still fits, unless the search gives up and
     says so. That goes for each bank, whatever the others that share its table need.
 12. A map is refused if any tables or regions overlap, unless they're the very same pair table.
+13. A bank with no table still says the same, whatever happens to the pairs that it names.
 
 ## Other rules
 - Every pause and player name is required, with the same number and at least as often as in the

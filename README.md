@@ -113,7 +113,16 @@ rest are refilled. The same goes for a bank that fits only with the old entries.
 while others are still untranslated may fit once they're done.
 
 **Text that the map doesn't list will be garbled if it uses a table that was refilled.** That goes for
-menus, item names and any other text that the game draws with the same pairs.
+menus, item names and any other text that the game draws with the same pairs. To protect such text,
+give it a bank with the same `pairs` line and no `table`:
+
+    bank menu 57..62 0
+      pairs 0x30 0 4
+      text 57..62
+
+Every entry whose byte appears anywhere in that bank's text or spare regions is then kept, whatever it
+holds, and only the rest are refilled. So list just the menu's own bytes, since filler can hold entries
+too. They aren't checked, exported or changed.
 
 ## What's proved, and what's tested
 
@@ -123,6 +132,8 @@ Proved of the patched game that `insert` saves, for the game, map and script on 
   wrapped as below, or what it said before if it has none.
 - Each of those messages reads correctly with the saved game's pairs, even if the table was refilled
   for another bank.
+- A bank with no `table` keeps each byte of its text and spare regions, and each of those bytes keeps
+  its entry in the bank's pairs.
 - Each translation has all of its original's pauses and names.
 - It's saved only if there's no shortfall. Nothing else that the command writes ever replaces a file.
 - A file that it replaces is none of the three inputs. That file is either empty, or has the game's
@@ -173,7 +184,7 @@ Only tested:
   as a whole may not be the best, so a bank can be called short when other entries would have fitted.
 - That in a bank with no pairs, the messages which its shortfall doesn't name would fit.
 - That copies and tails share their bytes, and that an unchanged bank isn't touched, nor the entries
-  that it uses.
+  that it uses. That a bank with no `table` holds no entries but those of its own bytes.
 - The text and order of exported scripts, shortfalls and banks' sizes, the exit codes, and that the
   other steps don't panic.
 - That a crash or a power cut leaves no half-written file.

@@ -59,16 +59,23 @@ pub spec fn has_every_pointer_right(
   }
 }
 
-// A bank with no table says the same wherever the game starts to read it. Each byte of its text and
-// spare regions is as it was, and so is that byte's entry, if it has one.
-pub spec fn keeps_banks_with_no_table(game: [u8], patched: [u8], map: GameMap) -> Bool {
-  patched.size == game.size and every bank in map.banks {
-    every offset in 0..game.size {
-      if bank.tables.is_empty() and bank.has_text_at(offset) {
-        patched[offset] == game[offset] and every at, byte in entries_in(game, bank) {
-          if first_pair(bank) + at / 2 == game[offset] { entries_in(patched, bank).get(at) == byte }
-        }
+// Each byte of the bank's text and spare regions has the entry that it had, if it's a pair's.
+spec fn keeps_entries(entries: [u8], game: [u8], bank: Bank) -> Bool {
+  every offset in 0..game.size {
+    every at, byte in entries_in(game, bank) {
+      if bank.has_text_at(offset) and first_pair(bank) + at / 2 == game[offset] {
+        entries.get(at) == byte
       }
+    }
+  }
+}
+
+// A menu is a bank with no table of pointers. It says the same wherever the game starts to read it.
+pub spec fn keeps_menus(game: [u8], patched: [u8], map: GameMap) -> Bool {
+  every bank in map.banks {
+    if bank.tables.is_empty() {
+      patch.leaves_alone(game, patched, bank)
+        and keeps_entries(entries_in(patched, bank), game, bank)
     }
   }
 }
@@ -95,7 +102,7 @@ pub fn insert(game: [u8], map: GameMap, messages: [Message], translations: [Text
     has_every_pointer_right(game, result.bytes, map, messages, translations)
   }
 
-  claim if succeeds { keeps_banks_with_no_table(game, result.bytes, map) }
+  claim if succeeds { keeps_menus(game, result.bytes, map) }
   claim if fails Shortfalls { list } { not list.is_empty() }
 
   var shortfalls = List<Shortfall>(), reworded = List<Message>(), refused_banks = Set<Size>()
@@ -155,6 +162,10 @@ fn write_and_read_back(
   }
 
   claim changes_only_declared(game, result, map)
+  claim if every index, fit in fits { spares_menus(index, fit, game, map) } {
+    keeps_menus(game, result, map)
+  }
+
   claim every message in reworded { is_reached(message, result, map) }
 
   // The last check never fails, so the claims above don't rest on it.
@@ -188,6 +199,7 @@ fn fit_changed_banks(
 
   claim shortfalls.size >= old shortfalls.size
   claim if have_own_pointers(reworded) { can_all_be_written(result, map) }
+  claim every index, fit in result { spares_menus(index, fit, game, map) }
   claim if shortfalls.is_empty() and refused_banks.is_empty() {
     every message in reworded { is_provided_for(message, result, game, map) }
   }
@@ -210,6 +222,7 @@ fn fit_changed_banks(
   }
 
   by_table = group_by_table(by_bank.keys(), map)
+  menu_bytes = bytes_in_menus(game, map)
   for pairs, members in by_table {
     invariant every index, _ in shortages { index < map.banks.size }
     invariant every index, _ in fits {
@@ -217,6 +230,7 @@ fn fit_changed_banks(
     }
 
     invariant if have_own_pointers(reworded) { can_all_be_written(fits, map) }
+    invariant every index, fit in fits { spares_menus(index, fit, game, map) }
     invariant if shortages.is_empty() and refused_banks.is_empty() {
       every message in reworded {
         _rest.has(map.banks[message.bank].pairs) or is_provided_for(message, fits, game, map)
@@ -228,7 +242,17 @@ fn fit_changed_banks(
       if map.banks[message.bank].pairs == pairs { members.has(message.bank) }
     }
 
-    more = fit_table(game, map, by_bank, members, refused_banks, edit shortages)
+    is_in_menu = menu_bytes.get(pairs) else pairing.no_bytes
+    more = fit_table(game, map, by_bank, members, refused_banks, is_in_menu, edit shortages)
+    prove every index in members { not map.banks[index].tables.is_empty() } by {
+      prove starts_in_its_bank(by_bank[index][0], map)
+    }
+
+    prove every bank in map.banks {
+      if bank.tables.is_empty() and bank.pairs == pairs { has_bytes_of(is_in_menu, game, bank) }
+    }
+
+    prove every index, fit in more { spares_menus(index, fit, game, map) }
     prove if shortages.is_empty() and refused_banks.is_empty() {
       every message in reworded {
         if map.banks[message.bank].pairs == pairs { is_provided_for(message, more, game, map) }
@@ -247,6 +271,54 @@ fn fit_changed_banks(
   }
 
   fits
+}
+
+// With no pointers to say where its messages start, any of a bank's bytes may be drawn as a pair.
+fn bytes_in_menus(game: [u8], map: GameMap) -> Map<PairTable?, ByteSet> {
+  proved require map.is_sound(game.size)
+  claim every bank in map.banks {
+    if bank.tables.is_empty() {
+      result.get(bank.pairs) is some(bytes) and has_bytes_of(bytes, game, bank)
+    }
+  }
+
+  claim never panics
+
+  var by_table = Map<PairTable?, ByteSet>()
+  for at, bank in map.banks {
+    invariant every done in map.banks[..at] {
+      if done.tables.is_empty() {
+        by_table.get(done.pairs) is some(bytes) and has_bytes_of(bytes, game, done)
+      }
+    }
+
+    if bank.tables.is_empty() {
+      add_bytes(edit by_table.get_or_insert(bank.pairs, pairing.no_bytes), game, bank)
+    }
+  }
+
+  by_table
+}
+
+fn add_bytes(edit bytes: ByteSet, game: [u8], bank: Bank) {
+  proved require bank.is_sound(game.size)
+  claim pairing.has_all(bytes, old bytes) and has_bytes_of(bytes, game, bank)
+  claim never panics
+
+  for at, region in bank.regions {
+    invariant pairing.has_all(bytes, old bytes)
+    invariant every done in bank.regions[..at] {
+      every offset in done.start..done.end { bytes[game[offset]] }
+    }
+
+    spec before = bytes
+    for offset in region.start..region.end {
+      invariant pairing.has_all(bytes, before)
+      invariant every done in region.start..offset { bytes[game[done]] }
+
+      bytes[game[offset]] = true
+    }
+  }
 }
 
 fn group_by_table(indexes: [Size], map: GameMap) -> Map<PairTable?, List<Size>> {
@@ -280,14 +352,16 @@ fn add_all(edit fits: Map<Size, Fit>, take more: Map<Size, Fit>) {
   }
 }
 
-// The members are all the banks that name one table of pairs, or all that name none. One that
-// already says what it should is left exactly as it is, and so are the entries that it uses.
+// The members are all the banks with messages that name one table of pairs, or all that name none.
+// One that already says what it should is left exactly as it is, and so are the entries that it
+// or a menu uses.
 fn fit_table(
   game: [u8],
   map: GameMap,
   by_bank: Map<Size, List<Message>>,
   members: [Size],
   refused_banks: Set<Size>,
+  is_in_menu: ByteSet,
   edit shortages: Map<Size, Shortage>,
 ) -> Map<Size, Fit> {
   proved require map.is_sound(game.size), are_by_bank(by_bank, map)
@@ -298,6 +372,14 @@ fn fit_table(
   claim shortages.size >= old shortages.size
   claim every index, _ in shortages { (old shortages).has(index) or members.has(index) }
   claim every index, _ in result { members.has(index) }
+  claim every index, fit in result {
+    every bank in map.banks {
+      if bank.pairs == map.banks[index].pairs and has_bytes_of(is_in_menu, game, bank) {
+        keeps_entries(fit.pairs.entries, game, bank)
+      }
+    }
+  }
+
   claim if all_have_own_pointers(by_bank) { can_all_be_written(result, map) }
   claim if shortages.is_empty() and refused_banks.is_empty() {
     every index in members {
@@ -308,8 +390,9 @@ fn fit_table(
   claim never panics except [prelude.Slice.sum]
 
   proof game_map.each_byte_has_one_use(map, game.size)
-  var changed = List<Size>(), is_held = pairing.no_bytes
+  var changed = List<Size>(), is_held = is_in_menu
   for at, index in members {
+    invariant pairing.has_all(is_held, is_in_menu)
     invariant every each in changed { members.has(each) }
     invariant every done in members[..at] {
       changed.has(done)

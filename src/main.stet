@@ -4,7 +4,7 @@ import io
 import printf
 import ./extract { Message, is_dialogue }
 import ./game_map { GameMap }
-import ./insert { has_every_pointer_right, keeps_banks_with_no_table }
+import ./insert { has_every_pointer_right, keeps_menus }
 import ./map_file
 import ./patch { changes_only_declared }
 import ./report
@@ -57,7 +57,7 @@ claim before save_game(out, contents, _) {
       game_path == game_file.path()
         and changes_only_declared(game, contents, map)
         and has_every_pointer_right(game, contents, map, messages, translations)
-        and keeps_banks_with_no_table(game, contents, map)
+        and keeps_menus(game, contents, map)
     }
 }
 

@@ -28,6 +28,21 @@ spec fn shows_as_before(message: Message, pairs: Pairs, game: [u8], map: GameMap
       == as_shown(message.paired, game, bank)
 }
 
+spec fn has_bytes_of(bytes: ByteSet, game: [u8], bank: Bank) -> Bool {
+  every offset in 0..game.size { bytes[game[offset]] or not bank.has_text_at(offset) }
+}
+
+// The fit isn't a menu's, and keeps the entries of each menu that shares its pairs.
+spec fn spares_menus(index: Int, fit: Fit, game: [u8], map: GameMap) -> Bool {
+  map.banks.get(index) is some(fitted)
+    and not fitted.tables.is_empty()
+    and every bank in map.banks {
+      if bank.tables.is_empty() and bank.pairs == fitted.pairs {
+        keeps_entries(fit.pairs.entries, game, bank)
+      }
+    }
+}
+
 // Each bank's messages are listed under its place in the map.
 spec fn are_by_bank(by_bank: Map<Size, List<Message>>, map: GameMap) -> Bool {
   every index, messages in by_bank {
