@@ -1,9 +1,7 @@
 # Notes
 
 ## Open questions
-- Should a bank that doesn't change ever be stored again, to free the entries of a table that it
-  shares? It isn't, since it mustn't be touched. So one untranslated bank can hold most of the table,
-  and leave the translated ones short.
+None.
 
 ## Rules that must always hold
 1. Bytes outside the declared text, pointer, spare and pair regions never change.
@@ -51,8 +49,9 @@
   or the old ones. If entries were chosen twice, the new ones are the last that were tried.
 - New entries fill the table's free places from its start. An entry that isn't kept for a bank may
   move, even if its letters stay the same.
-- A bank whose messages are all unchanged isn't touched, nor is any entry that it uses. In other banks
-  any message may move, and bytes that no message needs keep their old values.
+- A bank whose messages are all unchanged isn't touched, nor is any entry that it uses, even if that
+  leaves another bank short. In other banks any message may move, and bytes that no message needs keep
+  their old values.
 - A shared table's entries are chosen to save the most bytes in all of its changed banks together. A
   tight bank counts for no more than a roomy one.
 - A bank that fits only with the old entries keeps those that it uses, and the rest are chosen again

@@ -110,7 +110,8 @@ change, taken together, but banks share no messages or room, and each has its ow
 
 A bank that doesn't change isn't touched, so the entries that it uses stay as they are, and only the
 rest are refilled. The same goes for a bank that fits only with the old entries. So a bank that's short
-while others are still untranslated may fit once they're done.
+while others are still untranslated may fit once they're done. An unchanged bank stays untouched even
+if others need its entries, but translating any one of its lines frees them.
 
 **Text that the map doesn't list will be garbled if it uses a table that was refilled.** That goes for
 menus, item names and any other text that the game draws with the same pairs. To protect such text,

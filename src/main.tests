@@ -681,6 +681,19 @@ test "a bank that doesn't change keeps its bytes and the entries that it uses" w
   })
 }
 
+test "translating one line of a bank frees the entries that another needs" with scenarios {
+  script_text = "[dock.0]\n> kili kili kili kili kili\n"
+  with_port(() => {
+    write_file("dock", script_text)
+    expect run_command("insert port map dock -o new").exit_code == 1
+
+    write_file("both", script_text + "[inn.1]\n> ez")
+    expect run_command("insert port map both -o new").exit_code == 0
+    expect quotes(run_command("export new map").stdout)
+      == ["the cat", "ez", "kili kili kili kili kili", "the net"]
+  })
+}
+
 test "a repeated pairs line that differs is refused" with scenarios {
   (line, complaint) = each(
     ("pairs 0x30 0 3", "the regions 0x0000..0x0008 and 0x0000..0x0006 overlap"),
