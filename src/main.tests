@@ -774,3 +774,34 @@ test "a menu whose bank has no table keeps the pairs that it uses" with scenario
     expect quotes(run_command("export new check").stdout) == ["mara mara", "the end"]
   })
 }
+
+// The game says "a❤" and "★". The map "bytes" shows the symbols' bytes as capitals.
+fn with_hearts(symbols: Str, scene: fn()) {
+  inn = "bank inn 4..24 0\ntable inn 0 2\ntext 4..24\n"
+  files = [
+    ("game", "\0\0\u{3}\0aA\0B\0..............."),
+    ("map", "{small_letters}letters 0x41 8 {symbols}\n{inn}"),
+    ("bytes", "{small_letters}letters 0x41 8 ABC\n{inn}"),
+    ("script", "[inn.0]\n< a❤\u{fe0f}\n> a❤\u{fe0f} b★\n\n[inn.1]\n< ★\n> ❤ ★\u{fe0e}\n"),
+  ]
+  with_files(files, scene)
+}
+
+test "a heart is one letter, however it's typed" with scenarios {
+  with_hearts(each("❤\u{fe0f}★", "❤★"), () => {
+    expect run_command("insert game map script -o new") == CommandResult {
+      stderr: "bank inn: uses 10 of 20 bytes\nWrote new, with 2 of 2 messages translated.\n",
+    }
+
+    expect quotes(run_command("export new bytes").stdout) == ["aA bB", "A B"]
+  })
+}
+
+test "a flag can't be a letter" with scenarios {
+  with_hearts("🇪🇸★", () => {
+    expect run_command("export game map") == CommandResult {
+      exit_code: 2,
+      stderr: "reinsert: map: line 4: '🇪🇸' is an emoji of several characters, so it can't be a letter\n",
+    }
+  })
+}
