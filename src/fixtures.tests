@@ -1,4 +1,5 @@
 // Helpers that several modules' tests share.
+import random
 import ./encoding { Token }
 import ./extract { Message }
 import ./font { Font }
@@ -76,3 +77,11 @@ pub const inn_map = """
   pairs 0x30 6 2
   text 16..54
   """
+
+// The text with U+FE0E or U+FE0F in some of the places before, between and after its characters.
+pub fn with_selectors(edit rng: random.Rng, text: Str) -> Text {
+  selectors = ["", "", "\u{fe0e}", "\u{fe0f}"]
+  var marked = copy selectors[rng.below(4)]
+  for char in text.chars { marked.add("{char}{selectors[rng.below(4)]}") }
+  marked
+}

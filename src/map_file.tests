@@ -1,5 +1,5 @@
 import random
-import ./fixtures { LineEnd, text_of }
+import ./fixtures { LineEnd, text_of, with_selectors }
 
 const small_map = """
   # A comment
@@ -255,4 +255,54 @@ test "a table that's named twice may overlap nothing else" {
 test "one bank can't name its pairs twice" {
   expect complaint(small_map + "pairs 0x90 0x50 2\npairs 0x90 0x50 2")
     == "line 12: bank town has pairs already"
+}
+
+// What a person sees as one symbol, and its character if it has just one.
+table Symbol  | written: Str             | char: Char? {
+  plain       | "q"                      | 'q'
+  digit       | "7"                      | '7'
+  decomposed  | "u\u{308}"               | 'ü'
+  heart       | "❤"                      | '❤'
+  star        | "★"                      | '★'
+  waving      | "👋"                     | '👋'
+  flag        | "🇪🇸"                     | none
+  keycap      | "1\u{20e3}"              | none
+  hash_keycap | "#\u{20e3}"              | none
+  skin_tone   | "👍🏽"                     | none
+  joined      | "❤\u{200d}🔥"            | none
+  family      | "👩\u{200d}👩\u{200d}👧" | none
+  tagged      | "🏴\u{e0067}\u{e0062}\u{e0077}\u{e006c}\u{e0073}\u{e007f}" | none
+}
+
+test "each symbol that a line shows gets the next byte, or the line is refused" (
+  drawn: List<Symbol>,
+  seed: u32,
+) {
+  var rng = random.new(seed)
+  for symbols in [
+    Set.of(drawn).keys(),
+    Set.of(drawn).keys().filter(each => each.char is not none),
+  ] {
+    shown = symbols.map(symbol => symbol.written).join("")
+    text = small_map + "letters 0x90 1 {with_selectors(edit rng, shown)}!"
+    if symbols.first_where(symbol => symbol.char is none) is some(emoji) {
+      expect complaint(text)
+        == "line 11: '{emoji.written}' is an emoji of several characters, so it can't be a letter"
+    } else {
+      font = parse(text, 0x100).font
+      for index, symbol in symbols { expect font.char(Letter(0x90 + index)) == symbol.char }
+      expect font.letter('!') == Letter(0x90 + symbols.size)
+    }
+  }
+}
+
+test "characters that make no emoji together each take a byte" {
+  chars = each("a🇪", "a🏽", "🏻🏽", "a\u{20e3}", "❤\u{301}", "\u{915}\u{200d}").char_list()
+  font = parse(small_map + "letters 0x90 1 {chars[0]}{chars[1]}", 0x100).font
+  expect font.letter(chars[0]) == 0x90 and font.letter(chars[1]) == 0x91
+}
+
+test "selectors alone are no letters" {
+  expect complaint(small_map + "letters 0x90 1 \u{fe0f}")
+    == "line 11: expected letters FIRST_BYTE WIDTH CHARACTERS"
 }

@@ -1,4 +1,5 @@
-import ./fixtures { LineEnd, Piece, small_font, text_of, tokens_of }
+import random
+import ./fixtures { LineEnd, Piece, small_font, text_of, tokens_of, with_selectors }
 
 fn inn_message(index: Int, pieces: [Piece]) -> Message {
   Message { id: "inn.{index}", bank: 0, slot: 0, start: 0, tokens: tokens_of(pieces), paired: [] }
@@ -109,4 +110,15 @@ test "each translation goes to its own message, or a lost heading is reported" (
   }
 
   expect orphan is none and found == wanted
+}
+
+test "selectors change nothing in a quote or a translation" (drawn: List<Piece>, seed: u32) {
+  var rng = random.new(seed)
+  for pieces in [drawn, []] {
+    messages = [inn_message(0, pieces)]
+    shown = " {notation.show(messages[0].tokens, small_font())} "
+    marked = "[inn.0]\n<{with_selectors(edit rng, shown)}\n>{with_selectors(edit rng, shown)}"
+    expect read_translations(marked, messages, small_font())
+      == read_translations("[inn.0]\n>{shown}", messages, small_font())
+  }
 }
