@@ -23,6 +23,8 @@ None.
     says so. That goes for each bank, whatever the others that share its table need.
 12. A map is refused if any tables or regions overlap, unless they're the very same pair table.
 13. A bank with no table still says the same, whatever happens to the pairs that it names.
+14. A letter is saved as the bytes that my map shows for it, and is refused only if the font can't
+    draw it.
 
 ## Other rules
 - Every pause and player name is required, with the same number and at least as often as in the
@@ -64,6 +66,8 @@ None.
 - An accented letter is drawn whole if the font has it, and otherwise as a letter and its accents. In a
   map, a letter and the accent after it take one byte if Unicode has one character for the two.
   Of a letter with several accents, only the parts that can't be drawn are listed as faults.
+- A `>` line that holds only U+FE0E, U+FE0F and spaces is empty. A `letters` line with nothing else for
+  its characters is refused. Any other invisible character there takes a byte, unless it's part of an emoji.
 - A translation may add pauses, and the names of any players that the map declares.
 - A refused translation isn't counted in its bank's bytes, so mending it can reveal a lack of room.
   Its bank is going to change, so it doesn't keep entries as an unchanged bank does.

@@ -74,6 +74,11 @@ are in pixels. START and END are offsets in the file, and END isn't included.
 
 Text and spare regions may be overwritten, so list every table that points into them.
 
+An emoji picker may type an invisible U+FE0E or U+FE0F after a symbol. Those two are ignored among a
+map's letters, in translations and in `<` lines, so a heart is one letter however it's typed. **No other
+emoji of several characters can be a letter.** A `letters` line with a flag, a keycap, a skin tone as in
+👍🏽, or emoji that are joined is refused. Use a single character to stand for such a picture.
+
 ## Letter pairs
 
 Many games keep a table of pairs, so that one byte draws two letters. A bank may have one:

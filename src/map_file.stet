@@ -83,8 +83,42 @@ fn split_letters(chars: Str) -> List<Char> {
   letters
 }
 
-fn Draft.add_letters(edit self, first_byte: Str, width: Str, chars: Str) {
+// The first and last code of each range.
+const pictographs: List<Int> =
+  unicode.property_ranges("Extended_Pictographic") else panic("Unicode has this property")
+
+fn is_pictograph(char: Char) -> Bool {
+  pictographs.chunks(2).any(range => range[0] <= Int(char) <= range[1])
+}
+
+// An emoji of several characters starts as a keycap, as a flag, or as a pictograph with a skin
+// tone, a joiner or a tag.
+fn starts_emoji(first: Char, second: Char) -> Bool {
+  match second {
+    '\u{20e3}' => first is '0'..='9' | '#' | '*'
+    '\u{1f1e6}'..='\u{1f1ff}' => first is '\u{1f1e6}'..='\u{1f1ff}'
+    '\u{1f3fb}'..='\u{1f3ff}' | '\u{200d}' | '\u{e0020}'..='\u{e007f}' => is_pictograph(first)
+    else => false
+  }
+}
+
+// It would look like one letter and take several bytes.
+fn refuse_long_emoji(letters: Str) {
+  for grapheme in unicode.graphemes(letters) {
+    chars = grapheme.char_list()
+    for at in 1..chars.size {
+      if starts_emoji(chars[at - 1], chars[at]) {
+        refuse("'{grapheme}' is an emoji of several characters, so it can't be a letter")
+      }
+    }
+  }
+}
+
+fn Draft.add_letters(edit self, first_byte: Str, width: Str, written: Str) {
   first = parse_number(first_byte, 0x21, 0xFF)
+  chars = text_file.without_selectors(written)
+  if chars.is_empty() { refuse("expected {usage("letters")}") }
+  refuse_long_emoji(chars)
   for index, char in split_letters(chars) {
     letter = Letter.of(first + index) else refuse("these letters run past byte 0xFF")
     if not @font.add(letter, char, parse_number(width, 0, 0xFFFF)) {

@@ -56,7 +56,8 @@ pub fn read_translations(text: Str, messages: [Message], font: Font) -> List<Tex
     }
 
     place = current else fail BadScript { line, reason: "expected a heading, such as [shop.0]" }
-    if content.strip_prefix("<") is some(quote) {
+    shown = text_file.without_selectors(content)
+    if shown.strip_prefix("<") is some(quote) {
       if not is_after_heading {
         fail BadScript { line, reason: "expected a heading before this < line" }
       }
@@ -64,7 +65,7 @@ pub fn read_translations(text: Str, messages: [Message], font: Font) -> List<Tex
       if not is_quote_of(quote, messages[place], font) {
         fail BadScript { line, reason: "this isn't what {messages[place].id} says in this game" }
       }
-    } else if content.strip_prefix(">")?.trim() is some(words) {
+    } else if shown.strip_prefix(">")?.trim() is some(words) {
       if not words.is_empty() { add_words(edit translations[place], words) }
     } else {
       fail BadScript { line, reason: "expected a [heading], or a line that starts with <, > or #" }
