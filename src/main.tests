@@ -805,3 +805,30 @@ test "a flag can't be a letter" with scenarios {
     }
   })
 }
+
+// In each game, the second pointer lands on the number of the first message's pause.
+test "a bank whose message is only shortened isn't called short" with scenarios {
+  (game, regions, text, listed) = each(
+    (
+      "\0\0\u{2}\0\u{7}\0a\u{3}\u{4}\0 b\0cc\0",
+      "names 1 9\nbank inn 6..16 0\ntable inn 0 3\ntext 6..16",
+      "c",
+      "needs 11 bytes and has 10",
+    ),
+    (
+      "that\0\0\u{1}\0\u{5}\0\u{3}0e c1\0.",
+      "bank inn 10..18 0\ntable inn 4 3\npairs 0x30 0 2\ntext 10..18",
+      "t",
+      "needs 9 bytes and has 8",
+    ),
+  )
+  with_files(
+    [("game", game), ("map", small_letters + regions), ("script", "[inn.2]\n> {text}")],
+    () => {
+      outcome = run_command("insert game map script -o new")
+      expect outcome.exit_code == 1 and read_file_bytes("new") is none
+      expect outcome.stdout.lines()[0]
+        == "bank inn: {listed}, but the search gave up before it found an arrangement"
+    },
+  )
+}
