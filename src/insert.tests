@@ -335,3 +335,89 @@ test "a bank with no table keeps its bytes and its entries, and no others" (seed
     expect (patched[2 * entry..][..2] == game[2 * entry..][..2]) == held.has(u8('0' + entry))
   }
 }
+
+// Codes whose numbers are also an end, a code, a letter or a pair, among letters and pairs.
+const odd_pieces: List<Text> = [
+  "a",
+  "0",
+  "1",
+  "\u{3}\0",
+  "\u{3}\u{4}",
+  "\u{3}a",
+  "\u{3}0",
+  "\u{4}\u{3}",
+]
+
+fn odd_message(edit rng: random.Rng) -> Text {
+  List.filled_by(3, _ => odd_pieces[rng.below(odd_pieces.size)]).join("") + "b\0"
+}
+
+// Two pairs, four pointers, and then two messages with no byte to spare.
+fn odd_game(edit rng: random.Rng, has_pairs: Bool) -> (List<u8>, GameMap) {
+  first = odd_message(edit rng)
+  text = first + odd_message(edit rng)
+  pointers = [0, first.size, rng.below(text.size), rng.below(text.size)]
+  game = concat([drawn_from(edit rng, "ab", 4), pointers.flat_map(at => [u8(at), 0]), text])
+  digits = if has_pairs { "pairs 0x30 0 2" } else { "letters 0x30 1 01" }
+  bank = "bank inn 12..{game.size} 0\ntable inn 4 4\ntext 12..{game.size}\n{digits}"
+  (game, map_file.parse("box 999 1\nspace 1\nnames 256 1\nletters 0x61 1 ab\n{bank}", game.size))
+}
+
+// The edited game shows that the translations fit, with every pointer and entry as it was.
+test "what can be reworded in place isn't called short, wherever the pointers land" (seed: u32) {
+  var rng = random.new(seed)
+  for round in 0..40 {
+    (game, map) = odd_game(edit rng, has_pairs: round % 2 == 0)
+    messages = extract.messages(game, map)
+    at = 12 + rng.below(game.size - 12)
+    if game[at] < '0' { continue }
+
+    var edited = copy game
+    edited[at] = "ab01\0"[rng.below(5)]
+    wanted = extract.messages(edited, map).map(message => message.tokens)
+    translations: List<Text?> = List.filled_by(4, index => {
+      if wanted[index] != messages[index].tokens {
+        notation.show(wanted[index], map.font)
+      } else {
+        none
+      }
+    })
+
+    patched = insert(game, map, messages, translations) catch Shortfalls(found) {
+      // The edit may have lost a code.
+      expect found.list.all(
+        each => each is :refused(_, _) | :no_room(_, Shortage { is_certain: false, .. })
+      )
+      continue
+    }
+
+    expect extract.messages(patched.bytes, map).map(message => message.tokens) == wanted
+  }
+}
+
+test "a search is certain unless a pointer in that bank lands on a code's number" {
+  (pointer, digits) = (each(0..9), each("pairs 0x30 0 1", "letters 0x30 1 0"))
+  game = concat(["ab\0\0", [u8(pointer), 0], "\0\0", "0\u{3}a0\u{4}\u{1}b\0\0", "a\0"])
+  map_text = """
+    box 999 1
+    space 1
+    names 2 1
+    letters 0x61 1 ab
+    bank inn 8..17 0
+    table inn 2 2
+    text 8..17
+    {digits}
+    bank dock 17..19 0
+    table dock 6 1
+    text 17..19
+    """
+  map = map_file.parse(map_text, game.size)
+  long = "\{pause 97}\{name 1}{"ab".repeat(20)}"
+  _ = insert(game, map, extract.messages(game, map), [long, none, "ab"]) catch Shortfalls(found) {
+    expect found.list.map(each => each is :no_room(_, shortage) and shortage.is_certain)
+      == [pointer != 2 and pointer != 5, true]
+    return
+  }
+
+  panic("neither bank has room")
+}
