@@ -1,7 +1,9 @@
 # Notes
 
 ## Open questions
-None.
+- Should rule 15 count overlaps that the original game doesn't have? A new `{name 0} b` could start on
+  the number of an old `a{pause 4}`, and save two bytes. It doesn't count them, since a bank with no
+  pointer on a code's number is to keep its exact shortfall.
 
 ## Rules that must always hold
 1. Bytes outside the declared text, pointer, spare and pair regions never change.
@@ -25,12 +27,16 @@ None.
 13. A bank with no table still says the same, whatever happens to the pairs that it names.
 14. A letter is saved as the bytes that my map shows for it, and is refused only if the font can't
     draw it.
+15. A bank that would fit with its unchanged messages left in place isn't called short, unless the
+    search gives up and says so.
 
 ## Other rules
 - Every pause and player name is required, with the same number and at least as often as in the
   original, in any order. Line and box breaks aren't required.
 - A half-finished script may be inserted, and the summary counts the messages that it translates.
 - The search of a tight bank may give up, within about a second, or a few if it has pairs, and says so.
+- A bank where a pointer lands on a code's number has "gave up" in any shortfall, however much it lacks.
+  A message whose translation is refused is left out of that, as it's left out of the bank's bytes.
 - `{line}{box}` on a box's last line shows an empty box.
 - Each fault of a refused translation has a line: first each character or code that can't be read, as
   they're written, then the one line of lost codes, then each word that's too wide, as they're written.

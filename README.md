@@ -22,6 +22,11 @@ file, and lists the shortfalls, with every fault of each translation that's refu
     bank lighthouse: needs 273 bytes and has 224, so it's 49 short
       keeper.1: no room for its 180 bytes
 
+A pointer may land on the number of another message's pause or name. Such messages can overlap in ways
+that `insert` doesn't search. So if it finds no room in a bank with such a pointer, it doesn't call the
+bank short, but says that `the search gave up before it found an arrangement`. Cutting the text to the
+sizes that it gives still helps.
+
 It exits with 1 for shortfalls, 2 for input that it can't use, and 3 if a file can't be written.
 
 `insert` replaces a file that holds something only if it has exactly the game's size, is none of the
@@ -184,8 +189,10 @@ Only tested:
   shortfall then says so.
 - That a bank which would fit with no pairs, or with the old entries, still fits, even if it shares its
   table. If that turns on where tails lie, and there are more than 64 ways to share them, the search
-  can give up, and says so. One exception is known, where a pointer lands on a pause's number: see
-  [REVIEWS.md](REVIEWS.md).
+  can give up, and says so.
+- That a bank which would fit with its unchanged messages left in place isn't called short, unless the
+  search gives up and says so. A translation is never made to overlap another message, except as a copy
+  or a tail, so room that only such an overlap would save isn't counted.
 - That each new entry saves the most that one more could, in the banks that it's chosen for. The table
   as a whole may not be the best, so a bank can be called short when other entries would have fitted.
 - That in a bank with no pairs, the messages which its shortfall doesn't name would fit.

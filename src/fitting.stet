@@ -287,6 +287,34 @@ fn usual_sharing(messages: [Message]) -> Sharing {
   Sharing { joints: find_joints(messages, hosts), hosts }
 }
 
+fn has_pointer_on_number(messages: [Message]) -> Bool {
+  claim never panics
+
+  starts = Set.of(messages.map(message => Int(message.start)))
+  for message in messages {
+    var offset = Int(message.start)
+    for token in message.paired {
+      if token is :pause(_) | :name(_) {
+        offset += 1
+        if starts.has(offset) { return true }
+      }
+
+      offset += 1
+    }
+  }
+
+  false
+}
+
+// A code's number may be read as something else by a message that starts there. The two can then
+// overlap without one's words ending the other's, and the search doesn't try that.
+fn falls_short(bank: Contents, shortage: Shortage) -> Outcome {
+  :short(Shortage {
+    ..shortage,
+    is_certain: shortage.is_certain and not has_pointer_on_number(bank.messages),
+  })
+}
+
 fn place_plain(bank: Contents) -> Outcome {
   proved require can_be_placed(bank.messages, bank.rooms)
   claim every pairs: Pairs {
@@ -296,7 +324,7 @@ fn place_plain(bank: Contents) -> Outcome {
   claim never panics except [prelude.Slice.sum]
 
   plain = bank.messages.map(message => Message { ..message, paired: message.tokens })
-  :with_old(layout.place(plain, bank.rooms) catch shortage { return :short(shortage) })
+  :with_old(layout.place(plain, bank.rooms) catch shortage { return falls_short(bank, shortage) })
 }
 
 // No message is longer with the fresh entries than with no pairs, so that needn't be tried.
@@ -313,7 +341,7 @@ fn place_paired(bank: Contents, sharing: Sharing, fresh: Pairs, old_pairs: Pairs
   }
 
   placed = place_with_old_pairs(bank.messages, sharing.hosts, old_pairs, bank.rooms, edit closest)
-    else return :short(closest else panic("each attempt leaves a shortage"))
+    else return falls_short(bank, closest else panic("each attempt leaves a shortage"))
   :with_old(placed)
 }
 
