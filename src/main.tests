@@ -832,3 +832,20 @@ test "a bank whose message is only shortened isn't called short" with scenarios 
     },
   )
 }
+
+test "a letter with two accents is accepted however it's saved" with scenarios {
+  accents = "letters 0x41 5 üê\nletters 0x43 0 \u{301}\nletters 0x44 0 \u{323}\n"
+  files = [
+    ("game", "\0\0\0\0\0\0\0\0a\0...."),
+    ("map", small_letters + accents + "bank inn 8..14 0\ntable inn 0 4\ntext 8..14\n"),
+    ("script", "[inn.0]\n> ǘ\n[inn.1]\n> u\u{308}\u{301}\n[inn.2]\n> ü\u{301}\n[inn.3]\n> ệ\n"),
+  ]
+  with_files(files, () => {
+    expect run_command("insert game map script -o new") == CommandResult {
+      stderr: "bank inn: uses 6 of 6 bytes\nWrote new, with 4 of 4 messages translated.\n",
+    }
+
+    expect quotes(run_command("export new map").stdout)
+      == ["ü\u{301}", "ü\u{301}", "ü\u{301}", "ê\u{323}"]
+  })
+}
