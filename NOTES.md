@@ -69,7 +69,8 @@
   last line starts a new box. Words are never hyphenated.
 - A pause between two words goes before the space, or the break that replaces it, even if it was
   written after the space.
-- An accented letter is drawn whole if the font has it, and otherwise as a letter and its accents. In a
+- An accented letter is drawn whole if the font has it, and otherwise as it's written, or as a letter
+  and its accents. Other spellings, such as ü and an acute for ǘ, are tried only if those fail. In a
   map, a letter and the accent after it take one byte if Unicode has one character for the two.
   Of a letter with several accents, only the parts that can't be drawn are listed as faults.
 - A `>` line that holds only U+FE0E, U+FE0F and spaces is empty. A `letters` line with nothing else for

@@ -45,6 +45,9 @@ translation goes on one or more `>` lines. A message with no translation keeps i
 Scripts and maps are UTF-8, and a line that starts with `#` is a comment. LF, CRLF and a bare CR each
 end one line, in any mix, and line numbers in errors count them so.
 
+A letter is accepted whenever the font can draw some spelling that Unicode counts as the same text. So
+with `ü` and a separate acute accent in the font, `ǘ` is accepted however your editor saves it.
+
 A `<` line may be left out, but otherwise comes first in its entry. One that follows a `<` or `>` line,
 even an empty one, stops `insert` with `line N: expected a heading before this < line`. Blank lines and
 comments may stand anywhere. **A lost heading with no `<` line after it can't be noticed,** and its
@@ -179,7 +182,9 @@ from the map and the translations as they were parsed, and stop at the call that
 Only tested:
 - That maps and scripts are parsed as they're written: no line is overlooked, each translation goes
   to its heading's message, and letters, widths and codes in braces mean what they say.
-  That holds whichever line ends they have.
+  That holds whichever line ends they have, and wherever U+FE0E or U+FE0F stands among the letters.
+- That a `<` line which has lost its heading is refused, as is a `letters` line with an emoji of several
+  characters, and that a letter is accepted just when the font has some spelling of it.
 - That every fault is listed, once and in order, that what's called unreadable is, and that the words
   which are measured beside an unreadable one are whole.
 - That an empty file or an earlier patched game is replaced, that a refused output lists no

@@ -1,4 +1,5 @@
 // What the game can draw, and how many pixels wide it is.
+import unicode
 import ./encoding { Letter, Token }
 
 pub type Width = Int where 0 <= it <= 0xFFFF
@@ -13,6 +14,7 @@ pub type Font {
   letter_widths: [Width; 256] = [0; 256],
   chars: Map<Letter, Char> = Map(),
   letters: Map<Char, Letter> = Map(),
+  chars_by_part: Map<Char, List<Char>> = Map(),
 }
   // A letter that's exported as a character is inserted as the same byte, and the other way around.
   claim every letter, char in @chars { @letters.get(char) == letter }
@@ -32,12 +34,16 @@ pub fn Font.add(edit self, letter: Letter, char: Char, width: Width) -> Bool {
   @chars[letter] = char
   @letters[char] = letter
   @letter_widths[letter] = width
+  for part in unicode.nfd("{char}").chars { @chars_by_part.get_or_insert(part, []).push(char) }
   true
 }
 
 pub fn Font.char(self, letter: Letter) -> Char? { @chars.get(letter) }
 
 pub fn Font.letter(self, char: Char) -> Letter? { @letters.get(char) }
+
+// The font's characters that have this part when they're taken apart, as ü has u and a diaeresis.
+pub fn Font.chars_with(self, part: Char) -> List<Char> { @chars_by_part.get(part) else [] }
 
 pub fn Font.can_draw(self, token: Token) -> Bool {
   match token {

@@ -2,6 +2,7 @@
 import unicode
 import ./encoding { Token }
 import ./font { Font }
+import ./spelling
 
 pub type Mistake = unclosed_code | unknown_code(Text) | unknown_player(u8) | not_in_font(Char)
 
@@ -74,24 +75,10 @@ fn scan_code(code: Str, font: Font) -> Item {
   :token(token)
 }
 
-// An editor may save ñ whole or as an n and a combining tilde, and a font may have it either way.
-// The whole letter is best.
-fn spelling(grapheme: Str, font: Font) -> Text? {
-  for chars in [unicode.nfc(grapheme), "{grapheme}", unicode.nfd(grapheme)] {
-    if chars.chars.all(char => font.letter(char) is not none) { return chars }
-  }
-
-  none
-}
-
-// Spells one character as a person sees it. If the font can't, its parts are taken one at a time,
-// so that only those which it lacks are blamed.
 fn spell(grapheme: Str, font: Font) -> List<Item> {
   claim every item in result { is_drawable(item, font) }
 
-  chars = spelling(grapheme, font)
-    else unicode.nfc(grapheme).chars.map(part => spelling("{part}", font) else "{part}").join("")
-  chars.chars.map(char => scan_char(char, font))
+  spelling.spell(grapheme, font).chars.map(char => scan_char(char, font))
 }
 
 fn scan_char(char: Char, font: Font) -> Item {

@@ -151,3 +151,11 @@ test "of several spellings, the composed one is first, then the one written, the
   font = font_of(chars.char_list())
   expect show(parse(written, font), font) == expected
 }
+
+test "the order of many kinds of accent isn't searched" {
+  points = List.filled_by(14, at => Char.of(u32(0x5b0 + at)) else panic("these are Hebrew's"))
+  font = font_of(points + ['e', 'ê', '\u{301}', '\u{323}'])
+  heap = points.map(point => "{point}").join("").repeat(3)
+  expect parse("ệ{heap}", font).size == 44
+  expect mistakes_in(scan("e{heap}\u{301}\u{302}", font)) == [:not_in_font('\u{302}')]
+}
