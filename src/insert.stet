@@ -285,13 +285,7 @@ fn bytes_in_menus(game: [u8], map: GameMap) -> Map<PairTable?, ByteSet> {
   claim never panics
 
   var by_table = Map<PairTable?, ByteSet>()
-  for at, bank in map.banks {
-    invariant every done in map.banks[..at] {
-      if done.tables.is_empty() {
-        by_table.get(done.pairs) is some(bytes) and has_bytes_of(bytes, game, done)
-      }
-    }
-
+  for bank in map.banks {
     if bank.tables.is_empty() {
       add_bytes(edit by_table.get_or_insert(bank.pairs, pairing.no_bytes), game, bank)
     }
@@ -305,19 +299,8 @@ fn add_bytes(edit bytes: ByteSet, game: [u8], bank: Bank) {
   claim pairing.has_all(bytes, old bytes) and has_bytes_of(bytes, game, bank)
   claim never panics
 
-  for at, region in bank.regions {
-    invariant pairing.has_all(bytes, old bytes)
-    invariant every done in bank.regions[..at] {
-      every offset in done.start..done.end { bytes[game[offset]] }
-    }
-
-    spec before = bytes
-    for offset in region.start..region.end {
-      invariant pairing.has_all(bytes, before)
-      invariant every done in region.start..offset { bytes[game[done]] }
-
-      bytes[game[offset]] = true
-    }
+  for region in bank.regions {
+    for offset in region.start..region.end { bytes[game[offset]] = true }
   }
 }
 
