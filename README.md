@@ -24,8 +24,7 @@ file, and lists the shortfalls, with every fault of each translation that's refu
 
 A pointer may land on the number of another message's pause or name. Such messages can overlap in ways
 that `insert` doesn't search. So if it finds no room in a bank with such a pointer, it doesn't call the
-bank short, but says that `the search gave up before it found an arrangement`. Cutting the text to the
-sizes that it gives still helps.
+bank short, but says that `the search gave up before it found an arrangement`.
 
 It exits with 1 for shortfalls, 2 for input that it can't use, and 3 if a file can't be written.
 
@@ -183,8 +182,8 @@ Only tested:
 - That maps and scripts are parsed as they're written: no line is overlooked, each translation goes
   to its heading's message, and letters, widths and codes in braces mean what they say.
   That holds whichever line ends they have, and wherever U+FE0E or U+FE0F stands among the letters.
-- That a `<` line which has lost its heading is refused, as is a `letters` line with an emoji of several
-  characters, and that a letter is accepted just when the font has some spelling of it.
+- That a `<` line which isn't first in its entry is refused, as is a `letters` line with an emoji of
+  several characters, and that a letter is accepted just when the font has some spelling of it.
 - That every fault is listed, once and in order, that what's called unreadable is, and that the words
   which are measured beside an unreadable one are whole.
 - That an empty file or an earlier patched game is replaced, that a refused output lists no
@@ -202,7 +201,7 @@ Only tested:
   as a whole may not be the best, so a bank can be called short when other entries would have fitted.
 - That in a bank with no pairs, the messages which its shortfall doesn't name would fit.
 - That copies and tails share their bytes, and that an unchanged bank isn't touched, nor the entries
-  that it uses. That a bank with no `table` holds no entries but those of its own bytes.
+  that it uses. That a bank with no `table` keeps only the entries whose bytes it has.
 - The text and order of exported scripts, shortfalls and banks' sizes, the exit codes, and that the
   other steps don't panic.
 - That a crash or a power cut leaves no half-written file.
