@@ -47,7 +47,7 @@ fn any_spelling(text: Str, font: Font) -> Text? {
 
   // What has been drawn, by the parts that it leaves.
   var ways: Map<Text, Text> = Map.of_pairs([(parts, "")])
-  while not ways.is_empty() {
+  for _ in 0..=parts.size {  // Each character draws at least one part.
     if ways.get("") is some(drawn) { return drawn }
 
     var longer = Map<Text, Text>()
