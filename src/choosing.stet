@@ -3,8 +3,8 @@
 // A chosen pair that overlaps others makes a chain with them, in which every other one can be used.
 // So a new pair saves a byte just where the chains on both sides of it have even lengths.
 
-// The place between two bytes, if no chosen pair spans it. A shared table's text has millions, and
-// choosing takes about as long as reading them from memory.
+// The place between two bytes, if no chosen pair spans it. The text of many banks has millions,
+// and choosing takes about as long as reading them from memory.
 data Gap {
   candidate: u16,      // the pair that would span it, or `no_pair`
   is_after_odd: Bool,  // whether an odd number of chosen pairs lie between it and the gap before

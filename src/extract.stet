@@ -1,13 +1,13 @@
 // Follows each of a game's pointers to its message.
 import ./encoding { Token, stored }
 import ./font { Font }
-import ./game_map { Bank, GameMap, Region, Table, hex, pointer_size }
+import ./game_map { Bank, GameMap, Region, PointerTable, hex, pointer_size }
 import ./notation
 import ./pairs { Pairs, as_shown }
 
 // What one pointer reaches. Two pointers into the same bytes make two messages.
 pub data Message {
-  id: Text,             // its table and its place there, such as shop.2
+  id: Text,             // its pointer table and its place there, such as shop.2
   bank: Size,           // its bank's place in the map
   slot: Size,           // where its pointer is in the file
   start: Size,          // where its first byte is in the file
@@ -65,7 +65,7 @@ fn read_message(
 
   culprit = paired.first_where(each => pairs.spell_out([each]).any(part => not font.can_draw(part)))
     else panic("each token is spelled out from a stored one")
-  if culprit is :letter(byte) and bank.pairs is some(declared) and declared.has(byte) {
+  if culprit is :letter(byte) and bank.pair_table is some(pair_table) and pair_table.has(byte) {
     fail Unreadable {
       reason: "its message has the pair 0x{byte.hex(2).upper_ascii()}, whose entry isn't two letters or spaces",
     }
@@ -77,13 +77,13 @@ fn read_message(
 }
 
 pub spec fn Message.has_pointer_in(self, bank: Bank) -> Bool {
-  any pointers in bank.tables {
+  any pointers in bank.pointer_tables {
     pointers.region.start <= @slot and @slot + 2 <= pointers.region.end
   }
 }
 
-// The message's pointer is in one of the bank's tables, and all of its bytes are in the bank's text
-// and spare regions.
+// The message's pointer is in one of the bank's pointer tables, and all of its bytes are in the
+// bank's text and spare regions.
 pub spec fn Message.belongs_in(self, bank: Bank) -> Bool {
   @has_pointer_in(bank)
     and every offset in @start..@start + stored(@paired).size { bank.has_text_at(offset) }
@@ -116,39 +116,48 @@ pub spec fn have_own_pointers(found: [Message]) -> Bool {
 
 // There's just one message for each pointer in the map, and it's what the game has there.
 pub spec fn is_dialogue(found: [Message], game: [u8], map: GameMap) -> Bool {
-  (every bank_index, bank in map.banks { has_tables(found, bank_index, bank.tables) })
+  (every bank_index, bank in map.banks { has_all_pointers(found, bank_index, bank.pointer_tables) })
     and (every message in found {
       is_faithful(message, game, map) and map.font.draws_all(message.tokens)
     })
     and have_own_pointers(found)
 }
 
-pub spec fn Message.is_entry(self, pointers: Table, index: Int) -> Bool {
+pub spec fn Message.is_for_pointer(self, pointers: PointerTable, index: Int) -> Bool {
   @slot == pointers.region.start + 2 * index and @id == "{pointers.name}.{index}"
 }
 
-spec fn has_pointers(found: [Message], bank_index: Int, pointers: Table, count: Int) -> Bool {
+spec fn has_pointers(
+  found: [Message],
+  bank_index: Int,
+  pointers: PointerTable,
+  count: Int,
+) -> Bool {
   every index in 0..count {
     any message in found {
-      message.bank == bank_index and message.is_entry(pointers, index)
+      message.bank == bank_index and message.is_for_pointer(pointers, index)
     }
   }
 }
 
-spec fn has_tables(found: [Message], bank_index: Int, tables: [Table]) -> Bool {
-  every pointers in tables {
+spec fn has_all_pointers(
+  found: [Message],
+  bank_index: Int,
+  pointer_tables: [PointerTable],
+) -> Bool {
+  every pointers in pointer_tables {
     has_pointers(found, bank_index, pointers, (pointers.region.end - pointers.region.start) / 2)
   }
 }
 
-fn table_messages(
+fn follow_pointers(
   game: [u8],
   map: GameMap,
   bank_index: Size,
   rooms: [Region],
-  pointers: Table,
+  pointers: PointerTable,
 ) -> List<Message> {
-  proved require bank_index < map.banks.size and map.banks[bank_index].tables.has(pointers)
+  proved require bank_index < map.banks.size and map.banks[bank_index].pointer_tables.has(pointers)
   proved require map.banks[bank_index].is_sound(game.size)
   proved require pointers.region.end <= game.size, every room in rooms { room.end <= game.size }
   proved require every room in rooms {
@@ -157,7 +166,7 @@ fn table_messages(
 
   claim if succeeds {
     result.size == pointers.region.size() / 2 and every index, message in result {
-      message.bank == bank_index and message.is_entry(pointers, index)
+      message.bank == bank_index and message.is_for_pointer(pointers, index)
     }
   }
 
@@ -221,18 +230,21 @@ pub fn messages(game: [u8], map: GameMap) -> List<Message> {
     }
 
     rooms = bank.rooms()
-    for at, pointers in bank.tables {
-      invariant every done in 0..bank_index { has_tables(found, done, map.banks[done].tables) }
-      invariant has_tables(found, bank_index, bank.tables[..at])
+    for at, pointers in bank.pointer_tables {
+      invariant every done in 0..bank_index {
+        has_all_pointers(found, done, map.banks[done].pointer_tables)
+      }
+
+      invariant has_all_pointers(found, bank_index, bank.pointer_tables[..at])
 
       invariant every message in found {
-        every later in at..bank.tables.size {
-          not bank.tables[later].region.has(message.slot)
-            and not bank.tables[later].region.has(message.slot + 1)
+        every later in at..bank.pointer_tables.size {
+          not bank.pointer_tables[later].region.has(message.slot)
+            and not bank.pointer_tables[later].region.has(message.slot + 1)
         }
       }
 
-      found.append(table_messages(game, map, bank_index, rooms, pointers))
+      found.append(follow_pointers(game, map, bank_index, rooms, pointers))
     }
   }
 

@@ -1,4 +1,4 @@
-// Finds a way for the banks that have one table of pairs to fit their messages into their rooms.
+// Finds a way for the banks that have one pair table to fit their messages into their rooms.
 part proofs/fitting
 
 import ./choosing

@@ -32,10 +32,10 @@ pub Region is Shown {
 pub fn hex(number: Int) -> Text { "0x{number.hex(4).upper_ascii()}" }
 
 // A run of 16-bit little-endian pointers. It may be anywhere in the file.
-pub data Table { name: Text, region: Region }
+pub data PointerTable { name: Text, region: Region }
 
 // Entries of two letters each, anywhere in the file. In its bank's messages, the byte `first` draws
-// the first entry, the next byte the second, and so on. Several banks may name the same table.
+// the first entry, the next byte the second, and so on. Several banks may name the same one.
 pub data PairTable { first: Letter, region: Region }
 
 pub fn PairTable.has(self, byte: u8) -> Bool {
@@ -46,25 +46,27 @@ pub data Bank {
   name: Text,
   span: Region,
   base: u16,  // the pointer to the bank's first byte
-  tables: List<Table> = [],
+  pointer_tables: List<PointerTable> = [],
   regions: List<Region> = [],  // its text and spare regions
-  pairs: PairTable? = none,
+  pair_table: PairTable? = none,
 }
 
 // Its text, spare and pointer regions.
-pub spec fn Bank.own_regions(self) -> List<Region> { @regions + @tables.map(each => each.region) }
+pub spec fn Bank.own_regions(self) -> List<Region> {
+  @regions + @pointer_tables.map(each => each.region)
+}
 
-// The banks' text, spare, pointer and pair regions. A table of pairs is listed for the first bank
+// The banks' text, spare, pointer and pair regions. A pair table is listed for the first bank
 // that names it.
 pub spec fn declared(banks: [Bank]) -> List<Region> {
   last = banks.last() else return []
   earlier = banks[..banks.size - 1]
-  is_repeat = any bank in earlier { bank.pairs == last.pairs }
+  is_repeat = any bank in earlier { bank.pair_table == last.pair_table }
   declared(earlier) + last.own_regions() + if is_repeat { [] } else { last.pair_regions() }
 }
 
 pub fn Bank.pair_regions(self) -> List<Region> {
-  if @pairs is some(pairs) { [pairs.region] } else { [] }
+  if @pair_table is some(pair_table) { [pair_table.region] } else { [] }
 }
 
 // The byte is in one of its text or spare regions.
@@ -72,31 +74,33 @@ pub spec fn Bank.has_text_at(self, offset: Int) -> Bool {
   any region in @regions { region.start <= offset < region.end }
 }
 
-pub spec fn Bank.has_table_at(self, offset: Int) -> Bool {
-  any pointers in @tables { pointers.region.start <= offset < pointers.region.end }
+pub spec fn Bank.has_pointer_at(self, offset: Int) -> Bool {
+  any pointers in @pointer_tables { pointers.region.start <= offset < pointers.region.end }
 }
 
-pub spec fn Bank.has_pairs_at(self, offset: Int) -> Bool {
-  @pairs is some(pairs) and pairs.region.start <= offset < pairs.region.end
+pub spec fn Bank.has_entry_at(self, offset: Int) -> Bool {
+  @pair_table is some(pair_table) and pair_table.region.start <= offset < pair_table.region.end
 }
 
 pub spec fn Bank.owns(self, offset: Int) -> Bool {
-  @has_text_at(offset) or @has_table_at(offset) or @has_pairs_at(offset)
+  @has_text_at(offset) or @has_pointer_at(offset) or @has_entry_at(offset)
 }
 
 pub spec fn Bank.has_no_overlaps(self) -> Bool {
   are_apart(@regions)
-    and are_apart(@tables.map(each => each.region))
-    and (every offset: Int { not (@has_text_at(offset) and @has_table_at(offset)) })
+    and are_apart(@pointer_tables.map(each => each.region))
+    and (every offset: Int { not (@has_text_at(offset) and @has_pointer_at(offset)) })
     and every offset: Int {
-      not (@has_pairs_at(offset) and (@has_text_at(offset) or @has_table_at(offset)))
+      not (@has_entry_at(offset) and (@has_text_at(offset) or @has_pointer_at(offset)))
     }
 }
 
-// Any byte that both own is in a table of pairs that both name.
+// Any byte that both own is in a pair table that both name.
 pub spec fn Bank.shares_only_pairs(self, other: Bank) -> Bool {
   every offset: Int {
-    if @owns(offset) and other.owns(offset) { @pairs == other.pairs and @has_pairs_at(offset) }
+    if @owns(offset) and other.owns(offset) {
+      @pair_table == other.pair_table and @has_entry_at(offset)
+    }
   }
 }
 
@@ -106,14 +110,14 @@ pub spec fn share_only_pairs(banks: [Bank]) -> Bool {
   }
 }
 
-// The bank and its tables are inside the file, its regions are inside it, and there's a 16-bit
-// pointer to each of its bytes.
+// The bank, its pointers and its pairs are inside the file, its regions are inside it, and there's
+// a 16-bit pointer to each of its bytes.
 pub spec fn Bank.is_sound(self, game_size: Int) -> Bool {
   @span.end <= game_size
     and @base + (@span.end - 1 - @span.start) <= 0xFFFF
     and (every region in @regions { @span.start <= region.start < region.end <= @span.end })
-    and (every pointers in @tables { pointers.region.end <= game_size })
-    and (if @pairs is some(pairs) { pairs.region.end <= game_size })
+    and (every pointers in @pointer_tables { pointers.region.end <= game_size })
+    and (if @pair_table is some(pair_table) { pair_table.region.end <= game_size })
 }
 
 // Where a pointer leads in the file, which may be outside the bank.
@@ -131,14 +135,18 @@ pub data TextBox { width: Width, lines: LineCount }
 
 pub data GameMap { box: TextBox, font: Font, banks: List<Bank> }
 
-// The banks at these places name the same table of pairs, or neither names any.
-pub spec fn GameMap.have_one_table(self, one: Int, other: Int) -> Bool {
-  @banks.get(one) is some(bank) and @banks.get(other) is some(theirs) and bank.pairs == theirs.pairs
+// The banks at these places name the same pair table, or neither names any.
+pub spec fn GameMap.have_one_pair_table(self, one: Int, other: Int) -> Bool {
+  @banks.get(one) is some(bank)
+    and @banks.get(other) is some(theirs)
+    and bank.pair_table == theirs.pair_table
 }
 
 pub spec fn Bank.is_pair_byte(self, byte: u8) -> Bool {
-  @pairs is some(pairs)
-    and pairs.first <= byte < pairs.first + (pairs.region.end - pairs.region.start) / 2
+  @pair_table is some(pair_table)
+    and pair_table.first
+      <= byte
+      < pair_table.first + (pair_table.region.end - pair_table.region.start) / 2
 }
 
 pub spec fn Bank.suits(self, font: Font) -> Bool {
@@ -148,7 +156,7 @@ pub spec fn Bank.suits(self, font: Font) -> Bool {
 }
 
 // Each bank is sound, no byte is both a pair's and a letter's, no two banks overlap, and nor do any
-// two tables or regions, unless they're the very same table of pairs.
+// two declared regions, unless they're the very same pair table.
 pub spec fn GameMap.is_sound(self, game_size: Int) -> Bool {
   (every bank in @banks { bank.is_sound(game_size) and bank.suits(@font) })
     and are_apart(@banks.map(bank => bank.span))

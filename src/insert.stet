@@ -43,10 +43,10 @@ pub spec fn has_every_pointer_right(
   translations: [Text?],
 ) -> Bool {
   translations.size == messages.size and every bank in map.banks {
-    every pointers in bank.tables {
+    every pointers in bank.pointer_tables {
       every index in 0..(pointers.region.end - pointers.region.start) / 2 {
         any at, message in messages {
-          message.is_entry(pointers, index)
+          message.is_for_pointer(pointers, index)
             and says(game, bank, message.slot, message.tokens)
             and any said: List<Token> {
               says(patched, bank, message.slot, said)
@@ -70,10 +70,10 @@ spec fn keeps_entries(entries: [u8], game: [u8], bank: Bank) -> Bool {
   }
 }
 
-// A menu is a bank with no table of pointers. It says the same wherever the game starts to read it.
+// A menu is a bank with no pointer table. It says the same wherever the game starts to read it.
 pub spec fn keeps_menus(game: [u8], patched: [u8], map: GameMap) -> Bool {
   every bank in map.banks {
-    if bank.tables.is_empty() {
+    if bank.pointer_tables.is_empty() {
       patch.leaves_alone(game, patched, bank)
         and keeps_entries(entries_in(patched, bank), game, bank)
     }
@@ -183,7 +183,7 @@ fn write_and_read_back(
   patched
 }
 
-// Lists the banks that are short in the map's order, though those with one table are fitted
+// Lists the banks that are short in the map's order, though those with one pair table are fitted
 // together.
 fn fit_changed_banks(
   game: [u8],
@@ -221,47 +221,54 @@ fn fit_changed_banks(
     by_bank.has(message.bank) and by_bank[message.bank].has(message)
   }
 
-  by_table = group_by_table(by_bank.keys(), map)
+  by_pair_table = group_by_pair_table(by_bank.keys(), map)
   menu_bytes = bytes_in_menus(game, map)
-  for pairs, members in by_table {
+  for pair_table, members in by_pair_table {
     invariant every index, _ in shortages { index < map.banks.size }
     invariant every index, _ in fits {
-      index < map.banks.size and not _rest.has(map.banks[index].pairs)
+      index < map.banks.size and not _rest.has(map.banks[index].pair_table)
     }
 
     invariant if have_own_pointers(reworded) { can_all_be_written(fits, map) }
     invariant every index, fit in fits { spares_menus(index, fit, game, map) }
     invariant if shortages.is_empty() and refused_banks.is_empty() {
       every message in reworded {
-        _rest.has(map.banks[message.bank].pairs) or is_provided_for(message, fits, game, map)
+        _rest.has(map.banks[message.bank].pair_table) or is_provided_for(message, fits, game, map)
       }
     }
 
-    prove every index in members { by_bank.has(index) and map.banks[index].pairs == pairs }
-    prove every message in reworded {
-      if map.banks[message.bank].pairs == pairs { members.has(message.bank) }
+    prove every index in members {
+      by_bank.has(index) and map.banks[index].pair_table == pair_table
     }
 
-    is_in_menu = menu_bytes.get(pairs) else pairing.no_bytes
-    more = fit_table(game, map, by_bank, members, refused_banks, is_in_menu, edit shortages)
-    prove every index in members { not map.banks[index].tables.is_empty() } by {
+    prove every message in reworded {
+      if map.banks[message.bank].pair_table == pair_table { members.has(message.bank) }
+    }
+
+    is_in_menu = menu_bytes.get(pair_table) else pairing.no_bytes
+    more = fit_pair_table(game, map, by_bank, members, refused_banks, is_in_menu, edit shortages)
+    prove every index in members { not map.banks[index].pointer_tables.is_empty() } by {
       prove starts_in_its_bank(by_bank[index][0], map)
     }
 
     prove every bank in map.banks {
-      if bank.tables.is_empty() and bank.pairs == pairs { has_bytes_of(is_in_menu, game, bank) }
+      if bank.pointer_tables.is_empty() and bank.pair_table == pair_table {
+        has_bytes_of(is_in_menu, game, bank)
+      }
     }
 
     prove every index, fit in more { spares_menus(index, fit, game, map) }
     prove if shortages.is_empty() and refused_banks.is_empty() {
       every message in reworded {
-        if map.banks[message.bank].pairs == pairs { is_provided_for(message, more, game, map) }
+        if map.banks[message.bank].pair_table == pair_table {
+          is_provided_for(message, more, game, map)
+        }
       }
     }
 
     spec (before, added) = (fits, more)
     add_all(edit fits, more)
-    proof tables_combine(before, added, fits, pairs, reworded, game, map)
+    proof pair_tables_combine(before, added, fits, pair_table, reworded, game, map)
   }
 
   for at, index in shortages.keys().sorted() {
@@ -277,21 +284,21 @@ fn fit_changed_banks(
 fn bytes_in_menus(game: [u8], map: GameMap) -> Map<PairTable?, ByteSet> {
   proved require map.is_sound(game.size)
   claim every bank in map.banks {
-    if bank.tables.is_empty() {
-      result.get(bank.pairs) is some(bytes) and has_bytes_of(bytes, game, bank)
+    if bank.pointer_tables.is_empty() {
+      result.get(bank.pair_table) is some(bytes) and has_bytes_of(bytes, game, bank)
     }
   }
 
   claim never panics
 
-  var by_table = Map<PairTable?, ByteSet>()
+  var by_pair_table = Map<PairTable?, ByteSet>()
   for bank in map.banks {
-    if bank.tables.is_empty() {
-      add_bytes(edit by_table.get_or_insert(bank.pairs, pairing.no_bytes), game, bank)
+    if bank.pointer_tables.is_empty() {
+      add_bytes(edit by_pair_table.get_or_insert(bank.pair_table, pairing.no_bytes), game, bank)
     }
   }
 
-  by_table
+  by_pair_table
 }
 
 fn add_bytes(edit bytes: ByteSet, game: [u8], bank: Bank) {
@@ -304,20 +311,25 @@ fn add_bytes(edit bytes: ByteSet, game: [u8], bank: Bank) {
   }
 }
 
-fn group_by_table(indexes: [Size], map: GameMap) -> Map<PairTable?, List<Size>> {
+fn group_by_pair_table(indexes: [Size], map: GameMap) -> Map<PairTable?, List<Size>> {
   proved require every index in indexes { index < map.banks.size }
   claim every index in indexes {
-    result.get(map.banks[index].pairs) is some(members) and members.has(index)
+    result.get(map.banks[index].pair_table) is some(members) and members.has(index)
   }
 
-  claim every pairs, members in result {
-    every index in members { indexes.has(index) and map.banks[index].pairs == pairs }
+  claim every pair_table, members in result {
+    every index in members {
+      indexes.has(index) and map.banks[index].pair_table == pair_table
+    }
   }
 
   claim never panics
 
   var groups = Map<PairTable?, List<Size>>()
-  for index in indexes { groups.get_or_insert(map.banks[index].pairs, []).push(index) }
+  for index in indexes {
+    groups.get_or_insert(map.banks[index].pair_table, []).push(index)
+  }
+
   groups
 }
 
@@ -335,10 +347,10 @@ fn add_all(edit fits: Map<Size, Fit>, take more: Map<Size, Fit>) {
   }
 }
 
-// The members are all the banks with messages that name one table of pairs, or all that name none.
+// The members are all the banks with messages that name one pair table, or all that name none.
 // One that already says what it should is left exactly as it is, and so are the entries that it
 // or a menu uses.
-fn fit_table(
+fn fit_pair_table(
   game: [u8],
   map: GameMap,
   by_bank: Map<Size, List<Message>>,
@@ -349,7 +361,7 @@ fn fit_table(
 ) -> Map<Size, Fit> {
   proved require map.is_sound(game.size), are_by_bank(by_bank, map)
   proved require every index in members {
-    by_bank.has(index) and map.have_one_table(index, members[0])
+    by_bank.has(index) and map.have_one_pair_table(index, members[0])
   }
 
   claim shortages.size >= old shortages.size
@@ -357,7 +369,7 @@ fn fit_table(
   claim every index, _ in result { members.has(index) }
   claim every index, fit in result {
     every bank in map.banks {
-      if bank.pairs == map.banks[index].pairs and has_bytes_of(is_in_menu, game, bank) {
+      if bank.pair_table == map.banks[index].pair_table and has_bytes_of(is_in_menu, game, bank) {
         keeps_entries(fit.pairs.entries, game, bank)
       }
     }

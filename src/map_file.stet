@@ -3,7 +3,7 @@ import unicode
 import ./encoding { Letter }
 import ./font { Font }
 import ./game_map {
-  Bank, GameMap, PairTable, Region, Table, TextBox, are_apart, entry_size, pointer_size,
+  Bank, GameMap, PairTable, Region, PointerTable, TextBox, are_apart, entry_size, pointer_size,
 }
 import ./text_file
 
@@ -135,22 +135,22 @@ fn Draft.add_bank(edit self, name: Str, range: Str, first_pointer: Str) {
   @banks.push(Bank { name, span, base: u16(base) })
 }
 
-fn Draft.add_table(edit self, name: Str, offset: Str, count: Str) {
+fn Draft.add_pointer_table(edit self, name: Str, offset: Str, count: Str) {
   @declare_once("table {name}")
   start = parse_number(offset, 0, @game_size)
   region = @region(start, start + parse_number(count, 1, @game_size) * pointer_size)
   edit bank = @banks.last() else refuse("a table has to come after its bank")
-  bank.tables.push(Table { name, region })
+  bank.pointer_tables.push(PointerTable { name, region })
 }
 
-fn Draft.add_pairs(edit self, first_byte: Str, offset: Str, count: Str) {
+fn Draft.add_pair_table(edit self, first_byte: Str, offset: Str, count: Str) {
   first = parse_number(first_byte, 0x21, 0xFF)
   start = parse_number(offset, 0, @game_size)
   entry_count = parse_number(count, 1, 0x100 - first)
   region = @region(start, start + entry_count * entry_size)
   edit bank = @banks.last() else refuse("pairs have to come after their bank")
-  if bank.pairs is not none { refuse("bank {bank.name} has pairs already") }
-  bank.pairs = PairTable { first: Letter(first), region }
+  if bank.pair_table is not none { refuse("bank {bank.name} has pairs already") }
+  bank.pair_table = PairTable { first: Letter(first), region }
 }
 
 fn Draft.add_region(edit self, range: Str) {
@@ -200,8 +200,8 @@ fn Draft.add_line(edit self, words: [Str]) {
     }
     ["letters", first_byte, width, chars] => @add_letters(first_byte, width, chars)
     ["bank", name, range, first_pointer] => @add_bank(name, range, first_pointer)
-    ["table", name, offset, count] => @add_table(name, offset, count)
-    ["pairs", first_byte, offset, count] => @add_pairs(first_byte, offset, count)
+    ["table", name, offset, count] => @add_pointer_table(name, offset, count)
+    ["pairs", first_byte, offset, count] => @add_pair_table(first_byte, offset, count)
     ["text" | "spare", range] => @add_region(range)
     [keyword, ..] => refuse("expected {usage(keyword)}")
   }
@@ -227,9 +227,9 @@ fn refuse_overlaps(what: Str, regions: [Region]) {
 fn refuse_pairs_in_font(bank: Bank, font: Font) {
   claim succeeds == bank.suits(font)
 
-  pairs = bank.pairs else return
+  pair_table = bank.pair_table else return
   for byte in 0x21..0x100 {
-    if pairs.has(u8(byte)) and font.char(Letter(byte)) is some(char) {
+    if pair_table.has(u8(byte)) and font.char(Letter(byte)) is some(char) {
       refuse("0x{byte.hex(2).upper_ascii()} is both '{char}' and a pair of bank {bank.name}")
     }
   }
@@ -241,12 +241,12 @@ fn declared_regions(banks: [Bank]) -> List<Region> {
   var regions = List<Region>(), named = Set<PairTable?>()
   for at, bank in banks {
     invariant regions == game_map.declared(banks[..at])
-    invariant every pairs: PairTable? {
-      named.has(pairs) == any earlier in banks[..at] { earlier.pairs == pairs }
+    invariant every pair_table: PairTable? {
+      named.has(pair_table) == any earlier in banks[..at] { earlier.pair_table == pair_table }
     }
 
-    regions += bank.regions + bank.tables.map(each => each.region)
-    if named.add(bank.pairs) { regions += bank.pair_regions() }
+    regions += bank.regions + bank.pointer_tables.map(each => each.region)
+    if named.add(bank.pair_table) { regions += bank.pair_regions() }
   }
 
   regions

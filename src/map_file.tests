@@ -21,7 +21,8 @@ test "a map gives the box, the font and the banks" {
   expect map.font.letter('#') == 0x81 and map.font.width(:letter(0x81)) == 3
   expect map.font.width(:space) == 2 and map.font.width(:name(1)) == 9
   expect map.banks.size == 1 and map.banks[0].base == 0x8000
-  expect map.banks[0].tables == [Table { name: "inn", region: Region { start: 4, end: 10 } }]
+  expect map.banks[0].pointer_tables
+    == [PointerTable { name: "inn", region: Region { start: 4, end: 10 } }]
 }
 
 test "a letter with a combining accent takes one byte" {
@@ -102,7 +103,9 @@ fn borderline_bank(edit rng: random.Rng, name: Str, start: Size) -> Bank {
     name,
     span: Region { start: start + slips[1], end: start + 12 + slips[2] },
     base: u16(0x10000 - 12 + slips[3]),
-    tables: [Table { name, region: Region { start: table_start, end: table_start + 4 } }],
+    pointer_tables: [
+      PointerTable { name, region: Region { start: table_start, end: table_start + 4 } },
+    ],
     regions: [
       Region { start: start + 8 + slips[4], end: start + 12 + slips[5] },
       Region { start: start + slips[6], end: start + 4 + slips[7] },
@@ -116,7 +119,7 @@ fn is_sound_by_hand(banks: [Bank], game_size: Size) -> Bool {
     var bank_count = 0, use_count = 0
     for bank in banks {
       in_regions = bank.regions.count(region => region.has(offset))
-      use_count += in_regions + bank.tables.count(each => each.region.has(offset))
+      use_count += in_regions + bank.pointer_tables.count(each => each.region.has(offset))
       if bank.span.has(offset) {
         if offset >= game_size or offset - bank.span.start + bank.base > 0xFFFF { return false }
         bank_count += 1
@@ -136,7 +139,7 @@ test "a sound map is read exactly, and one that's a byte out is refused" (seed: 
   banks = [borderline_bank(edit rng, "high", 13), borderline_bank(edit rng, "low", 1)]
   for bank in banks {
     text.add("bank {bank.name} {bank.span} {bank.base}\n")
-    text.add("table {bank.name} {bank.tables[0].region.start} 2\n")
+    text.add("table {bank.name} {bank.pointer_tables[0].region.start} 2\n")
     text.add("spare {bank.regions[0]}\ntext {bank.regions[1]}\n")
   }
 
@@ -188,7 +191,7 @@ test "a map means the same whichever line ends it has" (ends: [LineEnd; 12]) {
 
 test "a bank's pairs may be anywhere in the file, and other banks may use the same bytes" {
   map = parse(small_map + "pairs 0x82 0x50 3\nbank cave 0x50..0x60 0\npairs 0x82 0x28 4", 0x100)
-  expect map.banks.map(bank => bank.pairs) == [
+  expect map.banks.map(bank => bank.pair_table) == [
     PairTable { first: 0x82, region: Region { start: 0x50, end: 0x56 } },
     PairTable { first: 0x82, region: Region { start: 0x28, end: 0x30 } },
   ]
@@ -234,7 +237,7 @@ fn with_more_banks(cave: Str, dock: Str) -> Text {
 test "banks may name the same pairs, wherever they are and however it's written" {
   cave = each("", "pairs 0x90 0x50 2", "pairs 0x90 0x54 2")
   map = parse(with_more_banks(cave, "pairs 144 80 0x02"), 0x100)
-  expect map.banks[0].pairs is not none and map.banks[2].pairs == map.banks[0].pairs
+  expect map.banks[0].pair_table is not none and map.banks[2].pair_table == map.banks[0].pair_table
 }
 
 test "a table that's named twice may overlap nothing else" {

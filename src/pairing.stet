@@ -1,4 +1,4 @@
-// Stores messages with a table's pairs, so that copies and tails can still share their bytes.
+// Stores messages with pairs, so that copies and tails can still share their bytes.
 import ./encoding { Letter, Token }
 import ./extract { Message }
 import ./game_map { entry_size }
@@ -150,7 +150,7 @@ pub spec fn has_all(bytes: ByteSet, others: ByteSet) -> Bool {
   every byte in 0..256 { bytes[byte] or not others[byte] }
 }
 
-// The two are fillings of one table, and these bytes have the same entries in both.
+// The two are fillings of one pair table, and these bytes have the same entries in both.
 pub spec fn agree_on(one: Pairs, other: Pairs, bytes: ByteSet) -> Bool {
   one.first == other.first
     and one.entries.size == other.entries.size
@@ -185,7 +185,7 @@ pub proof fn only_used_entries_matter(
   }
 }
 
-// Returns the table with these bytes' entries taken from the other.
+// Returns the pairs with these bytes' entries taken from the other.
 pub fn with_entries_of(pairs: Pairs, other: Pairs, bytes: ByteSet) -> Pairs {
   proved require other.first == pairs.first, other.entries.size == pairs.entries.size
   claim result.first == pairs.first and result.entries.size == pairs.entries.size

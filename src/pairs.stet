@@ -1,18 +1,23 @@
-// A bank's table of letter pairs, with which one byte draws two letters. A pair is stored like a
-// letter, so the number after a pause or a name is never taken for one.
+// Letter pairs, with which one byte draws two letters. A pair is stored like a letter, so
+// the number after a pause or a name is never taken for one.
 import ./encoding { Letter, Token, space_code }
 import ./game_map { Bank, entry_size }
 
-// What a table holds. A bank that has none has no entries.
+// What a pair table holds, where a PairTable only says where it is. A bank with no pair table has
+// no entries.
 pub data Pairs { first: Letter = 0x21, entries: List<u8> = [] }
 
 pub spec fn first_pair(bank: Bank) -> Int {
-  if bank.pairs is some(pairs) { pairs.first } else { 0x21 }
+  if bank.pair_table is some(pair_table) { pair_table.first } else { 0x21 }
 }
 
 pub spec fn entries_in(game: [u8], bank: Bank) -> [u8] {
-  pairs = bank.pairs else return []
-  if pairs.region.end <= game.size { game[pairs.region.start..pairs.region.end] } else { [] }
+  pair_table = bank.pair_table else return []
+  if pair_table.region.end <= game.size {
+    game[pair_table.region.start..pair_table.region.end]
+  } else {
+    []
+  }
 }
 
 // A pair stands for its entry's two letters or spaces. One whose entry holds a code stays as it is,
@@ -46,19 +51,23 @@ pub spec fn Pairs.is_plain(self, tokens: [Token]) -> Bool {
   }
 }
 
-// They'd exactly fill the bank's table.
+// They'd exactly fill the bank's pair table.
 pub spec fn Pairs.is_for(self, bank: Bank) -> Bool {
   @first == first_pair(bank)
     and @entries.size
-      == if bank.pairs is some(pairs) { pairs.region.end - pairs.region.start } else { 0 }
+      == if bank.pair_table is some(pair_table) {
+        pair_table.region.end - pair_table.region.start
+      } else {
+        0
+      }
 }
 
 pub fn Pairs.read(game: [u8], bank: Bank) -> Pairs {
   proved require bank.is_sound(game.size)
   claim result.first == first_pair(bank) and result.entries == entries_in(game, bank)
 
-  pairs = bank.pairs else return Pairs {}
-  Pairs { first: pairs.first, entries: game[pairs.region.start..pairs.region.end] }
+  pair_table = bank.pair_table else return Pairs {}
+  Pairs { first: pair_table.first, entries: game[pair_table.region.start..pair_table.region.end] }
 }
 
 fn letter_or_space(byte: u8) -> Token? {

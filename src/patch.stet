@@ -12,8 +12,11 @@ import ./pairs { Pairs, as_shown, entries_in, spelled_out }
 spec fn is_declared(map: GameMap, offset: Int) -> Bool {
   any bank in map.banks {
     (any region in bank.regions { region.start <= offset < region.end })
-      or (any pointers in bank.tables { pointers.region.start <= offset < pointers.region.end })
-      or (bank.pairs is some(pairs) and pairs.region.start <= offset < pairs.region.end)
+      or (any pointers in bank.pointer_tables {
+        pointers.region.start <= offset < pointers.region.end
+      })
+      or (bank.pair_table is some(pair_table)
+        and pair_table.region.start <= offset < pair_table.region.end)
   }
 }
 
@@ -90,14 +93,14 @@ pub spec fn can_be_written(fit: Fit, bank: Bank) -> Bool {
     }
 }
 
-// Banks that name one table would all fill it alike.
+// Banks that name one pair table would all fill it alike.
 pub spec fn can_all_be_written(fits: Map<Size, Fit>, map: GameMap) -> Bool {
   (every bank_index, fit in fits {
     map.banks.get(bank_index) is some(bank) and can_be_written(fit, bank)
   })
     and every i, one in fits {
       every j, other in fits {
-        if map.have_one_table(i, j) { one.pairs.entries == other.pairs.entries }
+        if map.have_one_pair_table(i, j) { one.pairs.entries == other.pairs.entries }
       }
     }
 }
@@ -105,11 +108,11 @@ pub spec fn can_all_be_written(fits: Map<Size, Fit>, map: GameMap) -> Bool {
 // The bank's text and pointers are as they were.
 pub spec fn leaves_alone(game: [u8], patched: [u8], bank: Bank) -> Bool {
   patched.size == game.size and every offset in 0..game.size {
-    patched[offset] == game[offset] or not (bank.has_text_at(offset) or bank.has_table_at(offset))
+    patched[offset] == game[offset] or not (bank.has_text_at(offset) or bank.has_pointer_at(offset))
   }
 }
 
-// Each table holds what it did, or what was chosen for a bank that names it.
+// Each pair table holds what it did, or what was chosen for a bank that names it.
 pub spec fn has_chosen_entries(
   game: [u8],
   patched: [u8],
@@ -118,7 +121,7 @@ pub spec fn has_chosen_entries(
 ) -> Bool {
   every bank_index, bank in map.banks {
     entries_in(patched, bank) == entries_in(game, bank) or any index, fit in fits {
-      map.have_one_table(index, bank_index) and entries_in(patched, bank) == fit.pairs.entries
+      map.have_one_pair_table(index, bank_index) and entries_in(patched, bank) == fit.pairs.entries
     }
   }
 }
@@ -133,12 +136,12 @@ fn write_messages(edit game: List<u8>, bank: Bank, messages: [Message]) {
   claim never panics
   claim game.size == old game.size
   claim every offset in 0..game.size {
-    game[offset] == (old game)[offset] or bank.has_text_at(offset) or bank.has_table_at(offset)
+    game[offset] == (old game)[offset] or bank.has_text_at(offset) or bank.has_pointer_at(offset)
   }
 
   claim every message in messages { message.is_stored(game, bank) }
 
-  (rooms, tables) = (bank.rooms(), bank.tables.map(pointers => pointers.region))
+  (rooms, pointer_regions) = (bank.rooms(), bank.pointer_tables.map(pointers => pointers.region))
   for at, message in messages {
     // No write undoes an earlier one.
     invariant every done in messages[..at] { done.is_stored(game, bank) }
@@ -146,10 +149,15 @@ fn write_messages(edit game: List<u8>, bank: Bank, messages: [Message]) {
     spec before = game
     proof lies_in_one_room(message, bank, rooms)
     prove bank.has_text_at(message.start)
-      and bank.has_table_at(message.slot)
-      and bank.has_table_at(message.slot + 1)
+      and bank.has_pointer_at(message.slot)
+      and bank.has_pointer_at(message.slot + 1)
     write_within(edit game, rooms, message.start, encoding.encode(message.paired))
-    write_within(edit game, tables, message.slot, bank.pointer_to(message.start).le_bytes())
+    write_within(
+      edit game,
+      pointer_regions,
+      message.slot,
+      bank.pointer_to(message.start).le_bytes(),
+    )
     prove message.is_stored(game, bank)
     prove every done in messages[..at] { done.is_stored(game, bank) } by {
       survives_writing(done, message, before, game, bank)
@@ -164,11 +172,11 @@ fn write_bank(edit game: List<u8>, bank: Bank, fit: Fit) {
   claim every offset in 0..game.size { game[offset] == (old game)[offset] or bank.owns(offset) }
   claim every message in fit.layout.messages { message.is_stored(game, bank) }
 
-  // Messages and pointers are never written in the table of pairs.
+  // Messages and pointers are never written in the pair table.
   claim entries_in(game, bank) == fit.pairs.entries
 
-  if bank.pairs is some(pairs) {
-    write_within(edit game, [pairs.region], pairs.region.start, fit.pairs.entries)
+  if bank.pair_table is some(pair_table) {
+    write_within(edit game, [pair_table.region], pair_table.region.start, fit.pairs.entries)
   }
 
   write_messages(edit game, bank, fit.layout.messages)
@@ -208,7 +216,7 @@ pub fn apply(game: [u8], map: GameMap, fits: Map<Size, Fit>) -> List<u8> {
 
     prove every index, bank in map.banks {
       entries_in(patched, bank)
-        == if map.have_one_table(bank_index, index) {
+        == if map.have_one_pair_table(bank_index, index) {
           fit.pairs.entries
         } else {
           entries_in(before, bank)

@@ -45,7 +45,7 @@ fn build_game() -> List<u8> {
       for offset in region.start..region.end { bytes[offset] = unused_byte }
     }
 
-    var slot = bank.tables[0].region.start, offset = bank.regions[0].start
+    var slot = bank.pointer_tables[0].region.start, offset = bank.regions[0].start
     for message in dialogue[index] {
       for part in message.trim_prefix("^").split('^') {
         bytes[slot..slot + pointer_size].copy_from(bank.pointer_to(offset).le_bytes())

@@ -93,12 +93,13 @@ spec fn single_spaced(tokens: [Token]) -> List<Token> {
 // starts a new box if, and only if, it's on a box's last line.
 spec fn only_adds_breaks(written: [Token], wrapped: [Token], box: TextBox) -> Bool {
   wrapped.size == written.size and every at, token in written {
-    wrapped[at] == as_shown(token, wrapped[..at], box)
-      or (token is :space and wrapped[at] == as_shown(:line, wrapped[..at], box))
+    wrapped[at] == kept_in_box(token, wrapped[..at], box)
+      or (token is :space and wrapped[at] == kept_in_box(:line, wrapped[..at], box))
   }
 }
 
-spec fn as_shown(token: Token, earlier: [Token], box: TextBox) -> Token {
+// A line break on a box's last line becomes a new box.
+spec fn kept_in_box(token: Token, earlier: [Token], box: TextBox) -> Token {
   if token is :line and lines_used(earlier) == box.lines { :box } else { token }
 }
 
@@ -126,9 +127,9 @@ fn Page.add(edit self, token: Token, font: Font, box: TextBox) {
   claim @is_sound(font, box)
   claim words(@tokens) == with_token(words(old @tokens), position_after(old @tokens), token)
   claim content(@tokens) == content(old @tokens) + content([token])
-  claim @tokens == old @tokens + [as_shown(token, old @tokens, box)]
+  claim @tokens == old @tokens + [kept_in_box(token, old @tokens, box)]
 
-  proof words_after(@tokens, as_shown(token, @tokens, box))
+  proof words_after(@tokens, kept_in_box(token, @tokens, box))
   if token is :box or (token is :line and @line == box.lines) {
     @tokens.push(:box)
     (@pixels, @line) = (0, 1)

@@ -28,7 +28,7 @@ proof fn banks_are_apart(banks: [Bank]) {
 
   if banks.last() is some(last) {
     earlier = banks[..banks.size - 1]
-    is_repeat = any bank in earlier { bank.pairs == last.pairs }
+    is_repeat = any bank in earlier { bank.pair_table == last.pair_table }
     added = last.own_regions() + if is_repeat { [] } else { last.pair_regions() }
     prove declared(banks) == declared(earlier) + added
     halves_are_apart(declared(earlier), added)
@@ -37,8 +37,8 @@ proof fn banks_are_apart(banks: [Bank]) {
     owned_is_declared(earlier)
     prove every offset: Int {
       if last.has_text_at(offset)
-          or last.has_table_at(offset)
-          or (last.has_pairs_at(offset) and not is_repeat) {
+          or last.has_pointer_at(offset)
+          or (last.has_entry_at(offset) and not is_repeat) {
         any region in added { region.has(offset) }
       }
     }
@@ -46,7 +46,7 @@ proof fn banks_are_apart(banks: [Bank]) {
     prove every bank in earlier {
       every offset: Int {
         if bank.owns(offset) and last.owns(offset) {
-          is_repeat and not last.has_text_at(offset) and not last.has_table_at(offset)
+          is_repeat and not last.has_text_at(offset) and not last.has_pointer_at(offset)
         }
       }
     }

@@ -12,7 +12,7 @@ spec fn starts_in_its_bank(message: Message, map: GameMap) -> Bool {
 spec fn is_provided_for(message: Message, fits: Map<Size, Fit>, game: [u8], map: GameMap) -> Bool {
   fit = fits.get(message.bank)
     else return is_reached(message, game, map) and every index, other in fits {
-      if map.have_one_table(index, message.bank) {
+      if map.have_one_pair_table(index, message.bank) {
         shows_as_before(message, other.pairs, game, map)
       }
     }
@@ -35,9 +35,9 @@ spec fn has_bytes_of(bytes: ByteSet, game: [u8], bank: Bank) -> Bool {
 // The fit isn't a menu's, and keeps the entries of each menu that shares its pairs.
 spec fn spares_menus(index: Int, fit: Fit, game: [u8], map: GameMap) -> Bool {
   map.banks.get(index) is some(fitted)
-    and not fitted.tables.is_empty()
+    and not fitted.pointer_tables.is_empty()
     and every bank in map.banks {
-      if bank.tables.is_empty() and bank.pairs == fitted.pairs {
+      if bank.pointer_tables.is_empty() and bank.pair_table == fitted.pair_table {
         keeps_entries(fit.pairs.entries, game, bank)
       }
     }
@@ -164,19 +164,25 @@ spec fn is_union(all: Map<Size, Fit>, earlier: Map<Size, Fit>, more: Map<Size, F
   }
 }
 
-// What's chosen for one table's banks has no bearing on another's.
-proof fn tables_combine(
+// What's chosen for one pair table's banks has no bearing on another's.
+proof fn pair_tables_combine(
   earlier: Map<Size, Fit>,
   more: Map<Size, Fit>,
   all: Map<Size, Fit>,
-  pairs: PairTable?,
+  pair_table: PairTable?,
   messages: [Message],
   game: [u8],
   map: GameMap,
 ) {
   require is_union(all, earlier, more), every message in messages { message.bank < map.banks.size }
-  require every index, _ in earlier { index < map.banks.size and map.banks[index].pairs != pairs }
-  require every index, _ in more { index < map.banks.size and map.banks[index].pairs == pairs }
+  require every index, _ in earlier {
+    index < map.banks.size and map.banks[index].pair_table != pair_table
+  }
+
+  require every index, _ in more {
+    index < map.banks.size and map.banks[index].pair_table == pair_table
+  }
+
   claim every index, _ in all { earlier.has(index) or more.has(index) }
   claim if can_all_be_written(earlier, map) and can_all_be_written(more, map) {
     can_all_be_written(all, map)
@@ -185,7 +191,7 @@ proof fn tables_combine(
   claim every message in messages {
     if is_provided_for(
       message,
-      if map.banks[message.bank].pairs == pairs { more } else { earlier },
+      if map.banks[message.bank].pair_table == pair_table { more } else { earlier },
       game,
       map,
     ) {

@@ -34,8 +34,8 @@ proof fn survives_writing(
 
   claim earlier.is_stored(patched, bank)
 
-  prove bank.has_table_at(written.slot) and bank.has_table_at(written.slot + 1)
-  prove bank.has_table_at(earlier.slot) and bank.has_table_at(earlier.slot + 1)
+  prove bank.has_pointer_at(written.slot) and bank.has_pointer_at(written.slot + 1)
+  prove bank.has_pointer_at(earlier.slot) and bank.has_pointer_at(earlier.slot + 1)
 }
 
 pub proof fn stays_stored(message: Message, game: [u8], patched: [u8], bank: Bank) {
