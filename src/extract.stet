@@ -105,12 +105,14 @@ pub spec fn is_faithful(message: Message, game: [u8], map: GameMap) -> Bool {
   message.belongs_in(bank) and message.is_shown(game, bank)
 }
 
+pub spec fn Message.has_pointer_apart_from(self, other: Message) -> Bool {
+  @slot + 2 <= other.slot or other.slot + 2 <= @slot
+}
+
 // No two of them share a byte of a pointer.
 pub spec fn have_own_pointers(found: [Message]) -> Bool {
   every i, one in found {
-    every j, other in found {
-      i == j or one.slot + 2 <= other.slot or other.slot + 2 <= one.slot
-    }
+    every j, other in found { i == j or one.has_pointer_apart_from(other) }
   }
 }
 

@@ -12,6 +12,7 @@ import ./pairing {
   are_plain, find_joints, is_pairing, pair_all,
 }
 import ./pairs { Pairs, spelled_out }
+import ./rewording { Reworded }
 
 // How many ways of sharing tails may be tried, and how hard each is searched.
 const max_sharings = 64
@@ -20,9 +21,8 @@ const brief_effort = packing.search_effort / max_sharings
 // All that's to be written for one bank.
 pub data Fit { layout: Layout, pairs: Pairs }
 
-// A bank that changes. Its messages say what they should, but still have the place and the bytes
-// that they had.
-pub data Contents { messages: [Message], rooms: List<Region> }
+// A bank that changes.
+pub data Contents { messages: [Reworded], rooms: List<Region> }
 
 // Where a bank's messages go, and which entries they were paired with.
 pub type Outcome = with_new(Layout) | with_old(Layout) | short(Shortage)
@@ -35,10 +35,15 @@ data Sharing { hosts: List<Size>, joints: List<Joints> }
 
 // Each message has a place in one room, where it damages no other. What's stored there shows just
 // what the message says, with these pairs.
-pub spec fn is_fit(placed: [Message], messages: [Message], pairs: Pairs, rooms: [Region]) -> Bool {
+pub spec fn is_fit(placed: [Message], messages: [Reworded], pairs: Pairs, rooms: [Region]) -> Bool {
   placed.size == messages.size
     and (every at, moved in placed {
-      moved == Message { ..messages[at], start: moved.start, paired: moved.paired }
+      moved == Message {
+        ..messages[at].original,
+        tokens: messages[at].tokens,
+        start: moved.start,
+        paired: moved.paired,
+      }
     })
     and (every moved in placed {
       lies_in(moved, rooms)
@@ -70,7 +75,7 @@ spec fn are_outcomes(
 }
 
 // The bytes that take up room, with a zero wherever no pair may go.
-fn pairable_text(messages: [Message], hosts: [Size], joints: [Joints]) -> List<u8> {
+fn pairable_text(messages: [Reworded], hosts: [Size], joints: [Joints]) -> List<u8> {
   proved require hosts.size == messages.size, are_joints_of(joints, messages)
   claim never panics
 
@@ -168,7 +173,7 @@ fn all_sharings(encoded: [List<u8>]) -> List<List<Size>>? {
 }
 
 // Each message is paired with no regard for the others.
-fn paired_apart(messages: [Message], pairs: Pairs) -> List<Message> {
+fn paired_apart(messages: [Reworded], pairs: Pairs) -> List<Message> {
   proved require are_plain(messages, pairs)
   claim is_pairing(result, messages, pairs)
   claim never panics
@@ -177,7 +182,7 @@ fn paired_apart(messages: [Message], pairs: Pairs) -> List<Message> {
 }
 
 // Returns false only if the messages wouldn't fit even if their tails cost nothing at all.
-fn might_fit(messages: [Message], hosts: [Size], pairs: Pairs, rooms: [Region]) -> Bool {
+fn might_fit(messages: [Reworded], hosts: [Size], pairs: Pairs, rooms: [Region]) -> Bool {
   proved require can_be_fitted(messages, pairs, rooms), are_hosts(hosts, messages.size)
   claim never panics except [prelude.Slice.sum]
 
@@ -189,14 +194,15 @@ fn might_fit(messages: [Message], hosts: [Size], pairs: Pairs, rooms: [Region]) 
 }
 
 // Messages that haven't changed keep the bytes that they had, which fitted.
-fn paired_as_before(messages: [Message], pairs: Pairs) -> List<Message> {
+fn paired_as_before(messages: [Reworded], pairs: Pairs) -> List<Message> {
   proved require are_plain(messages, pairs)
   claim is_pairing(result, messages, pairs)
   claim never panics
 
   var paired = paired_apart(messages, pairs)
   for index, message in messages {
-    if pairs.spell_out(message.paired) == message.tokens { paired[index].paired = message.paired }
+    before = message.original.paired
+    if pairs.spell_out(before) == message.tokens { paired[index].paired = before }
   }
 
   paired
@@ -240,7 +246,7 @@ fn try_placing(
 // The start of a tail may split a pair in one host and not in another, or make its host too long
 // for a room. So if the usual hosts won't do, there's more to try before a bank is called short.
 fn place_with_old_pairs(
-  messages: [Message],
+  messages: [Reworded],
   hosts: [Size],
   pairs: Pairs,
   rooms: [Region],
@@ -275,11 +281,11 @@ fn place_with_old_pairs(
   try_placing(paired_as_before(messages, pairs), rooms, brief_effort, edit closest)
 }
 
-fn plain_bytes(messages: [Message]) -> List<List<u8>> {
+fn plain_bytes(messages: [Reworded]) -> List<List<u8>> {
   messages.map(message => encoding.encode(message.tokens))
 }
 
-fn usual_sharing(messages: [Message]) -> Sharing {
+fn usual_sharing(messages: [Reworded]) -> Sharing {
   claim result.is_for(messages)
   claim never panics
 
@@ -287,13 +293,13 @@ fn usual_sharing(messages: [Message]) -> Sharing {
   Sharing { joints: find_joints(messages, hosts), hosts }
 }
 
-fn has_pointer_on_number(messages: [Message]) -> Bool {
+fn has_pointer_on_number(messages: [Reworded]) -> Bool {
   claim never panics
 
-  starts = Set.of(messages.map(message => Int(message.start)))
+  starts = Set.of(messages.map(message => Int(message.original.start)))
   for message in messages {
-    var offset = Int(message.start)
-    for token in message.paired {
+    var offset = Int(message.original.start)
+    for token in message.original.paired {
       if token is :pause(_) | :name(_) {
         offset += 1
         if starts.has(offset) { return true }
@@ -316,14 +322,14 @@ fn falls_short(bank: Contents, shortage: Shortage) -> Outcome {
 }
 
 fn place_plain(bank: Contents) -> Outcome {
-  proved require can_be_placed(bank.messages, bank.rooms)
+  proved require came_from(bank.messages, bank.rooms)
   claim every pairs: Pairs {
     if pairs.entries.is_empty() { is_outcome(result, bank, pairs, pairs) }
   }
 
   claim never panics except [prelude.Slice.sum]
 
-  plain = bank.messages.map(message => Message { ..message, paired: message.tokens })
+  plain = bank.messages.map(message => message.stored_as(message.tokens))
   :with_old(layout.place(plain, bank.rooms) catch shortage { return falls_short(bank, shortage) })
 }
 

@@ -1,6 +1,6 @@
 import random
 import ./encoding { Token }
-import ./fixtures { small_font, unplaced }
+import ./fixtures { small_font, unchanged, unplaced }
 import ./notation
 
 // Rooms of these sizes, which don't touch.
@@ -19,7 +19,7 @@ fn messages_of(texts: [Str]) -> List<Message> {
 }
 
 fn fit_alone(messages: [Message], pairs: Pairs, is_held: ByteSet, rooms: [Region]) -> Fit {
-  refill = fit([Contents { messages, rooms }], pairs, is_held)
+  refill = fit([Contents { messages: unchanged(messages), rooms }], pairs, is_held)
   match refill.outcomes[0] {
     :with_new(placed) | :with_old(placed) => Fit { layout: placed, pairs: refill.pairs }
     :short(shortage) => fail shortage
@@ -187,9 +187,10 @@ test "what would fit with no pairs or the old ones fits, and says the same" (see
 
 // Each bank has one message and one room. Returns the table, and what each bank needs.
 fn fitted_together(banks: [(Str, Int)], entries: Str) -> Text {
-  messages = banks.map(((text, _)) => messages_of([text]))
+  originals = messages_of(banks.map(((text, _)) => text))
+  messages = unchanged(originals)
   contents = indexes(banks.size)
-    .map(at => Contents { messages: messages[at], rooms: rooms_of([Size(banks[at].1)]) })
+    .map(at => Contents { messages: messages[at..at + 1], rooms: rooms_of([Size(banks[at].1)]) })
   refill = fit(contents, Pairs { first: '0', entries: entries.bytes }, no_bytes)
   needs = refill.outcomes.map(outcome => match outcome {
     :with_new(placed) => "new {placed.needed}"

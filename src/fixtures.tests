@@ -3,6 +3,7 @@ import random
 import ./encoding { Token }
 import ./extract { Message }
 import ./font { Font }
+import ./rewording { Reworded }
 
 pub fn small_font() -> Font {
   var font = Font.new()
@@ -43,6 +44,15 @@ pub fn unplaced(texts: [List<Token>]) -> List<Message> {
     tokens: texts[index],
     paired: texts[index],
   })
+}
+
+pub fn unchanged(messages: [Message]) -> List<Reworded> {
+  var reworded = List<Reworded>()
+  for message in messages {
+    reworded.push(Reworded { original: message, tokens: message.tokens })
+  }
+
+  reworded
 }
 
 pub table LineEnd | chars: Str {

@@ -2,17 +2,16 @@
 part proofs/insert
 
 import ./encoding { Token, stored }
-import ./extract { Message, have_own_pointers, is_dialogue }
+import ./extract { Message, is_dialogue }
 import ./fitting { Contents, Fit, Refill }
 import ./font { Font }
 import ./game_map { Bank, GameMap, PairTable, Region }
 import ./layout { Shortage }
-import ./notation
 import ./pairing { ByteSet }
 import ./pairs { Pairs, as_shown, entries_in, first_pair, spelled_out }
 import ./patch { can_all_be_written, can_be_written, changes_only_declared, says }
-import ./translate { Refusal, keeps_codes }
-import ./wrap { is_wrapping }
+import ./rewording { Reworded, have_own_pointers, is_wording, wording }
+import ./translate { Refusal }
 
 pub type Shortfall = refused(id: Text, Refusal) | no_room(bank: Text, Shortage)
 
@@ -22,16 +21,6 @@ pub data Shortfalls { list: List<Shortfall> }
 pub data Usage { bank: Text, needed: Int, available: Int }
 
 pub data Patched { bytes: List<u8>, usages: List<Usage> }
-
-// What's said is the translation, wrapped and with the original's codes. If there's no translation,
-// it's the original.
-spec fn is_wording(said: [Token], original: [Token], translation: Text?, map: GameMap) -> Bool {
-  text = translation else return said == original
-  items = notation.scan(text, map.font)
-  (every item in items { item is :token(_) })
-    and is_wrapping(notation.tokens_in(items), said, map.font, map.box)
-    and keeps_codes(original, said)
-}
 
 // Each pointer in the map leads, within its bank, to the whole wording of the message that it led
 // to before. That message has the pointer's name, and the translation at its place in the list.
@@ -80,15 +69,6 @@ pub spec fn keeps_menus(game: [u8], patched: [u8], map: GameMap) -> Bool {
   }
 }
 
-// What the patched game should say.
-fn wording(message: Message, translation: Text?, map: GameMap) -> List<Token> {
-  claim if succeeds { is_wording(result, message.tokens, translation, map) }
-  claim if succeeds and map.font.draws_all(message.tokens) { map.font.draws_all(result) }
-
-  text = translation else return message.tokens
-  translate.translate(message.tokens, text, map.font, map.box)
-}
-
 // Returns the patched game. There's one translation, or none, for each message.
 pub fn insert(game: [u8], map: GameMap, messages: [Message], translations: [Text?]) -> Patched {
   require translations.size == messages.size
@@ -105,11 +85,11 @@ pub fn insert(game: [u8], map: GameMap, messages: [Message], translations: [Text
   claim if succeeds { keeps_menus(game, result.bytes, map) }
   claim if fails Shortfalls { list } { not list.is_empty() }
 
-  var shortfalls = List<Shortfall>(), reworded = List<Message>(), refused_banks = Set<Size>()
+  var shortfalls = List<Shortfall>(), reworded = List<Reworded>(), refused_banks = Set<Size>()
   for at, message in messages {
     invariant if shortfalls.is_empty() {
       reworded.size == at and every i, each in reworded {
-        each == Message { ..messages[i], tokens: each.tokens }
+        each.original == messages[i]
           and is_wording(each.tokens, messages[i].tokens, translations[i], map)
       }
     }
@@ -123,19 +103,11 @@ pub fn insert(game: [u8], map: GameMap, messages: [Message], translations: [Text
       continue
     }
 
-    reworded.push(Message { ..message, tokens })
+    reworded.push(Reworded { original: message, tokens })
   }
 
   fits = fit_changed_banks(game, map, reworded, refused_banks, edit shortfalls)
   if not shortfalls.is_empty() { fail Shortfalls { list: shortfalls } }
-
-  prove every at, message in reworded { is_faithful_if_reached(message, game, map) } by {
-    unchanged_if_reached(messages[at], message, game, map)
-  }
-
-  prove every message in messages { is_reached(message, game, map) } by {
-    faithful_is_reached(message, game, map, game.size)
-  }
 
   usages = fits.keys().sorted().map(bank_index => Usage {
     bank: map.banks[bank_index].name,
@@ -146,19 +118,20 @@ pub fn insert(game: [u8], map: GameMap, messages: [Message], translations: [Text
   Patched { bytes: write_and_read_back(game, map, reworded, fits), usages }
 }
 
-spec fn is_reached(message: Message, game: [u8], map: GameMap) -> Bool {
-  map.banks.get(message.bank) is some(bank) and says(game, bank, message.slot, message.tokens)
+spec fn is_reached(message: Reworded, game: [u8], map: GameMap) -> Bool {
+  map.banks.get(message.original.bank) is some(bank)
+    and says(game, bank, message.original.slot, message.tokens)
 }
 
 fn write_and_read_back(
   game: [u8],
   map: GameMap,
-  reworded: [Message],
+  reworded: [Reworded],
   fits: Map<Size, Fit>,
 ) -> List<u8> {
   proved require map.is_sound(game.size), can_all_be_written(fits, map)
   proved require every message in reworded {
-    is_provided_for(message, fits, game, map) and is_faithful_if_reached(message, game, map)
+    is_provided_for(message, fits, game, map) and extract.is_faithful(message.original, game, map)
   }
 
   claim changes_only_declared(game, result, map)
@@ -176,7 +149,9 @@ fn write_and_read_back(
     reached_after_writing(message, fits, game, patched, map)
   }
 
-  if not reworded.all(message => patch.is_in_game(message, patched, map.banks[message.bank])) {
+  if not reworded.all(
+    message => patch.is_in_game(message, patched, map.banks[message.original.bank])
+  ) {
     panic("a pointer in the patched game doesn't reach its message")
   }
 
@@ -188,7 +163,7 @@ fn write_and_read_back(
 fn fit_changed_banks(
   game: [u8],
   map: GameMap,
-  reworded: [Message],
+  reworded: [Reworded],
   refused_banks: Set<Size>,
   edit shortfalls: List<Shortfall>,
 ) -> Map<Size, Fit> {
@@ -208,8 +183,11 @@ fn fit_changed_banks(
   claim never panics except [prelude.Slice.sum]
 
   var fits = Map<Size, Fit>(), shortages = Map<Size, Shortage>()
-  by_bank = reworded.group_by(message => message.bank)
-  prove every index, messages in by_bank { reworded.has(messages[0]) and messages[0].bank == index }
+  by_bank = reworded.group_by(message => message.original.bank)
+  prove every index, messages in by_bank {
+    reworded.has(messages[0]) and messages[0].original.bank == index
+  }
+
   prove are_by_bank(by_bank, map)
   prove every index, messages in by_bank {
     if have_own_pointers(reworded) { have_own_pointers(messages) }
@@ -218,7 +196,7 @@ fn fit_changed_banks(
   }
 
   prove every message in reworded {
-    by_bank.has(message.bank) and by_bank[message.bank].has(message)
+    by_bank.has(message.original.bank) and by_bank[message.original.bank].has(message)
   }
 
   by_pair_table = group_by_pair_table(by_bank.keys(), map)
@@ -233,7 +211,8 @@ fn fit_changed_banks(
     invariant every index, fit in fits { spares_menus(index, fit, game, map) }
     invariant if shortages.is_empty() and refused_banks.is_empty() {
       every message in reworded {
-        _rest.has(map.banks[message.bank].pair_table) or is_provided_for(message, fits, game, map)
+        _rest.has(map.banks[message.original.bank].pair_table)
+          or is_provided_for(message, fits, game, map)
       }
     }
 
@@ -242,7 +221,9 @@ fn fit_changed_banks(
     }
 
     prove every message in reworded {
-      if map.banks[message.bank].pair_table == pair_table { members.has(message.bank) }
+      if map.banks[message.original.bank].pair_table == pair_table {
+        members.has(message.original.bank)
+      }
     }
 
     is_in_menu = menu_bytes.get(pair_table) else pairing.no_bytes
@@ -260,7 +241,7 @@ fn fit_changed_banks(
     prove every index, fit in more { spares_menus(index, fit, game, map) }
     prove if shortages.is_empty() and refused_banks.is_empty() {
       every message in reworded {
-        if map.banks[message.bank].pair_table == pair_table {
+        if map.banks[message.original.bank].pair_table == pair_table {
           is_provided_for(message, more, game, map)
         }
       }
@@ -353,7 +334,7 @@ fn add_all(edit fits: Map<Size, Fit>, take more: Map<Size, Fit>) {
 fn fit_pair_table(
   game: [u8],
   map: GameMap,
-  by_bank: Map<Size, List<Message>>,
+  by_bank: Map<Size, List<Reworded>>,
   members: [Size],
   refused_banks: Set<Size>,
   is_in_menu: ByteSet,
@@ -392,15 +373,15 @@ fn fit_pair_table(
     invariant every done in members[..at] {
       changed.has(done)
         or refused_banks.has(done)
-        or (pairing.has_stored(is_held, by_bank[done])
+        or (pairing.has_stored(is_held, by_bank[done].map(each => each.original))
           and every message in by_bank[done] { is_reached(message, game, map) })
     }
 
-    if not by_bank[index].all(message => patch.is_in_game(message, game, map.banks[index])) {
+    if by_bank[index].any(message => message.is_changed()) {
       changed.push(index)
     } else if not refused_banks.has(index) {
       // A bank with a refused translation will change once that's mended, and free its entries.
-      pairing.add_stored(edit is_held, by_bank[index])
+      for message in by_bank[index] { pairing.add_letters(edit is_held, message.original.paired) }
     }
   }
 
@@ -409,12 +390,17 @@ fn fit_pair_table(
   fits = fit_together(map, by_bank, changed, old_pairs, is_held, edit shortages)
   prove every index in members {
     every _, fit in fits {
-      if pairing.has_stored(is_held, by_bank[index]) {
-        pairing.show_alike(by_bank[index], fit.pairs, old_pairs)
+      if pairing.has_stored(is_held, by_bank[index].map(each => each.original)) {
+        pairing.show_alike(by_bank[index].map(each => each.original), fit.pairs, old_pairs)
       }
     }
   } by {
-    pairing.only_used_entries_matter(by_bank[index], fit.pairs, old_pairs, is_held)
+    pairing.only_used_entries_matter(
+      by_bank[index].map(each => each.original),
+      fit.pairs,
+      old_pairs,
+      is_held,
+    )
   }
 
   fits
@@ -423,7 +409,7 @@ fn fit_pair_table(
 // Returns a fit for each of the changed banks that isn't short. They all have the same entries.
 fn fit_together(
   map: GameMap,
-  by_bank: Map<Size, List<Message>>,
+  by_bank: Map<Size, List<Reworded>>,
   changed: [Size],
   old_pairs: Pairs,
   is_held: ByteSet,

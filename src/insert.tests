@@ -2,6 +2,7 @@ import random
 import ./map_file
 import ./sample
 import ./script
+import ./notation
 
 fn sample_with(script_text: Str) -> List<u8> {
   game = sample.game()

@@ -3,24 +3,26 @@ import ./encoding { Letter, Token }
 import ./extract { Message }
 import ./game_map { entry_size }
 import ./pairs { Pairs, drawn, spelled_out }
+import ./rewording { Reworded }
 
 // For each of a message's tokens, whether it may make a pair with the next.
 pub type Joints = List<Bool>
 
-pub spec fn are_joints_of(joints: [Joints], messages: [Message]) -> Bool {
+pub spec fn are_joints_of(joints: [Joints], messages: [Reworded]) -> Bool {
   joints.size == messages.size
     and every at, message in messages { joints[at].size == message.tokens.size }
 }
 
 // Only how each message is stored has changed, and with these pairs that shows just what it says.
-pub spec fn is_pairing(paired: [Message], messages: [Message], pairs: Pairs) -> Bool {
+pub spec fn is_pairing(paired: [Message], messages: [Reworded], pairs: Pairs) -> Bool {
   paired.size == messages.size and every at, message in paired {
-    message == Message { ..messages[at], paired: message.paired }
+    message
+        == Message { ..messages[at].original, tokens: messages[at].tokens, paired: message.paired }
       and spelled_out(message.paired, pairs.first, pairs.entries) == message.tokens
   }
 }
 
-pub spec fn are_plain(messages: [Message], pairs: Pairs) -> Bool {
+pub spec fn are_plain(messages: [Reworded], pairs: Pairs) -> Bool {
   every message in messages { pairs.is_plain(message.tokens) }
 }
 
@@ -41,7 +43,7 @@ fn bytes_after(tokens: [Token]) -> (List<Int>, Int) {
 // Each message is to be the end of its host's bytes, so all that have one host are paired alike. No
 // pair spans the start of any of them. Nor does one take in a code's number, which may be a letter
 // to one of the others.
-pub fn find_joints(messages: [Message], hosts: [Size]) -> List<Joints> {
+pub fn find_joints(messages: [Reworded], hosts: [Size]) -> List<Joints> {
   proved require hosts.size == messages.size, every host in hosts { host < messages.size }
   claim are_joints_of(result, messages)
   claim never panics
@@ -96,15 +98,14 @@ fn pair_up(
   paired
 }
 
-pub fn pair_all(messages: [Message], joints: [Joints], pairs: Pairs) -> List<Message> {
+pub fn pair_all(messages: [Reworded], joints: [Joints], pairs: Pairs) -> List<Message> {
   proved require are_joints_of(joints, messages), are_plain(messages, pairs)
   claim is_pairing(result, messages, pairs)
   claim never panics
 
   bytes = pairs.bytes_by_halves()
-  List.filled_by(messages.size, index => Message {
-    ..messages[index],
-    paired: pair_up(messages[index].tokens, joints[index], pairs, bytes),
+  List.filled_by(messages.size, index => {
+    messages[index].stored_as(pair_up(messages[index].tokens, joints[index], pairs, bytes))
   })
 }
 
@@ -114,13 +115,31 @@ pub type ByteSet = [Bool; 256]
 pub const no_bytes: ByteSet = [false; 256]
 pub const all_bytes: ByteSet = [true; 256]
 
+pub spec fn is_letter_in(byte: Int, paired: [Token]) -> Bool {
+  any token in paired { token is :letter(stored) and stored == byte }
+}
+
 pub spec fn is_stored_in(byte: Int, messages: [Message]) -> Bool {
-  any message in messages {
-    any token in message.paired { token is :letter(stored) and stored == byte }
+  any message in messages { is_letter_in(byte, message.paired) }
+}
+
+// Adds the bytes of the letters and pairs that one message stores.
+pub fn add_letters(edit is_used: ByteSet, paired: [Token]) {
+  claim every byte in 0..256 {
+    is_used[byte] == ((old is_used)[byte] or is_letter_in(byte, paired))
+  }
+
+  claim never panics
+
+  for at, token in paired {
+    invariant every byte in 0..256 {
+      is_used[byte] == ((old is_used)[byte] or is_letter_in(byte, paired[..at]))
+    }
+
+    if token is :letter(byte) { is_used[byte] = true }
   }
 }
 
-// Adds the bytes of the letters and pairs that are stored.
 pub fn add_stored(edit is_used: ByteSet, messages: [Message]) {
   claim every byte in 0..256 {
     is_used[byte] == ((old is_used)[byte] or is_stored_in(byte, messages))
@@ -128,18 +147,7 @@ pub fn add_stored(edit is_used: ByteSet, messages: [Message]) {
 
   claim never panics
 
-  for message in messages {
-    spec before = is_used
-    for at, token in message.paired {
-      invariant every byte in 0..256 {
-        is_used[byte]
-          == (before[byte]
-            or any each in message.paired[..at] { each is :letter(stored) and stored == byte })
-      }
-
-      if token is :letter(byte) { is_used[byte] = true }
-    }
-  }
+  for message in messages { add_letters(edit is_used, message.paired) }
 }
 
 pub spec fn has_stored(bytes: ByteSet, messages: [Message]) -> Bool {

@@ -1,10 +1,11 @@
 import ./encoding
-import ./fixtures { Piece, small_font, tokens_of, unplaced }
+import ./fixtures { Piece, small_font, tokens_of, unchanged, unplaced }
 import ./layout
 import ./notation
 
 // Pairs have the bytes of the digits.
-fn paired(messages: [Message], entries: Str) -> List<Message> {
+fn paired(originals: [Message], entries: Str) -> List<Message> {
+  messages = unchanged(originals)
   hosts = layout.find_hosts(messages.map(message => encoding.encode(message.tokens)))
   pair_all(messages, find_joints(messages, hosts), Pairs { first: '0', entries: entries.bytes })
 }

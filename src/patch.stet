@@ -7,6 +7,7 @@ import ./fitting { Fit }
 import ./game_map { Bank, GameMap, Region }
 import ./layout { can_coexist }
 import ./pairs { Pairs, as_shown, entries_in, spelled_out }
+import ./rewording { Reworded }
 
 // The byte is in one of the map's text, spare, pointer or pair regions.
 spec fn is_declared(map: GameMap, offset: Int) -> Bool {
@@ -43,11 +44,11 @@ pub spec fn says(game: [u8], bank: Bank, slot: Int, tokens: [Token]) -> Bool {
 }
 
 // Follows the message's pointer, to see whether the game would show its tokens.
-pub fn is_in_game(message: Message, game: [u8], bank: Bank) -> Bool {
+pub fn is_in_game(message: Reworded, game: [u8], bank: Bank) -> Bool {
   proved require bank.is_sound(game.size)
-  claim result == says(game, bank, message.slot, message.tokens)
+  claim result == says(game, bank, message.original.slot, message.tokens)
 
-  pointer = game.le16(message.slot) else return false
+  pointer = game.le16(message.original.slot) else return false
   start = bank.offset_of(pointer)
   if not bank.span.has(start) { return false }
   paired = encoding.decode(game[start..bank.span.end]) catch _ { return false }

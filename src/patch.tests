@@ -23,10 +23,14 @@ fn hi_at(start: Size) -> Message {
   Message { id: "t.0", bank: 0, slot: 1, start, tokens, paired: tokens }
 }
 
+fn reads_back(message: Message, game: [u8], bank: Bank) -> Bool {
+  is_in_game(Reworded { original: message, tokens: message.tokens }, game, bank)
+}
+
 test "a message and its pointer are written, and nothing else" {
   patched = written(hi_at(6))
   expect patched == [9, 0xFA, 0xFF, 9, 9, 9, 'h', 'i', 0, 9, 9, 9]
-  expect is_in_game(hi_at(6), patched, tiny_map().banks[0])
+  expect reads_back(hi_at(6), patched, tiny_map().banks[0])
 }
 
 test "the last pointer reaches a bank's last byte" {
@@ -37,11 +41,11 @@ test "the last pointer reaches a bank's last byte" {
 test "a wrong pointer, letter or end code is noticed" {
   var patched = written(hi_at(6))
   patched[each(1, 2, 6, 7, 8)] ^= 1
-  expect not is_in_game(hi_at(6), patched, tiny_map().banks[0])
+  expect not reads_back(hi_at(6), patched, tiny_map().banks[0])
 }
 
 test "a message that starts or ends outside its bank doesn't count" {
   bank = tiny_map().banks[0]
-  expect not is_in_game(hi_at(3), [9, 0xF7, 0xFF, 'h', 'i', 0, 9, 9, 9, 9, 9, 9], bank)
-  expect not is_in_game(hi_at(10), [9, 0xFE, 0xFF, 9, 9, 9, 9, 9, 9, 9, 'h', 'i', 0], bank)
+  expect not reads_back(hi_at(3), [9, 0xF7, 0xFF, 'h', 'i', 0, 9, 9, 9, 9, 9, 9], bank)
+  expect not reads_back(hi_at(10), [9, 0xFE, 0xFF, 9, 9, 9, 9, 9, 9, 9, 'h', 'i', 0], bank)
 }

@@ -7,8 +7,14 @@ spec fn can_be_placed(messages: [Message], rooms: [Region]) -> Bool {
   }
 }
 
-spec fn can_be_fitted(messages: [Message], pairs: Pairs, rooms: [Region]) -> Bool {
-  can_be_placed(messages, rooms) and are_plain(messages, pairs)
+spec fn came_from(messages: [Reworded], rooms: [Region]) -> Bool {
+  are_apart(rooms) and every message in messages {
+    any room in rooms { room.has(message.original.start) }
+  }
+}
+
+spec fn can_be_fitted(messages: [Reworded], pairs: Pairs, rooms: [Region]) -> Bool {
+  came_from(messages, rooms) and are_plain(messages, pairs)
 }
 
 spec fn are_hosts(hosts: [Size], message_count: Int) -> Bool {
@@ -23,7 +29,7 @@ spec fn can_all_be_fitted(banks: [Contents], pairs: Pairs) -> Bool {
   every bank in banks { can_be_fitted(bank.messages, pairs, bank.rooms) }
 }
 
-spec fn Sharing.is_for(self, messages: [Message]) -> Bool {
+spec fn Sharing.is_for(self, messages: [Reworded]) -> Bool {
   are_hosts(@hosts, messages.size) and are_joints_of(@joints, messages)
 }
 
