@@ -18,9 +18,6 @@ import ./rewording { Reworded }
 const max_sharings = 64
 const brief_effort = packing.search_effort / max_sharings
 
-// All that's to be written for one bank.
-pub data Fit { layout: Layout, pairs: Pairs }
-
 // A bank that changes.
 pub data Contents { messages: [Reworded], rooms: List<Region> }
 

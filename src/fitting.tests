@@ -2,6 +2,7 @@ import random
 import ./encoding { Token }
 import ./fixtures { small_font, unchanged, unplaced }
 import ./notation
+import ./patch { Fit }
 
 // Rooms of these sizes, which don't touch.
 fn rooms_of(sizes: [Size]) -> List<Region> {

@@ -3,11 +3,13 @@ part proofs/patch
 
 import ./encoding { Token, stored }
 import ./extract { Message }
-import ./fitting { Fit }
 import ./game_map { Bank, GameMap, Region }
-import ./layout { can_coexist }
+import ./layout { Layout, can_coexist }
 import ./pairs { Pairs, as_shown, entries_in, spelled_out }
 import ./rewording { Reworded }
+
+// All that's to be written for one bank.
+pub data Fit { layout: Layout, pairs: Pairs }
 
 // The byte is in one of the map's text, spare, pointer or pair regions.
 spec fn is_declared(map: GameMap, offset: Int) -> Bool {
@@ -95,15 +97,18 @@ pub spec fn can_be_written(fit: Fit, bank: Bank) -> Bool {
 }
 
 // Banks that name one pair table would all fill it alike.
-pub spec fn can_all_be_written(fits: Map<Size, Fit>, map: GameMap) -> Bool {
-  (every bank_index, fit in fits {
-    map.banks.get(bank_index) is some(bank) and can_be_written(fit, bank)
-  })
-    and every i, one in fits {
-      every j, other in fits {
-        if map.have_one_pair_table(i, j) { one.pairs.entries == other.pairs.entries }
-      }
+pub spec fn fill_alike(fits: Map<Size, Fit>, map: GameMap) -> Bool {
+  every i, one in fits {
+    every j, other in fits {
+      if map.have_one_pair_table(i, j) { one.pairs.entries == other.pairs.entries }
     }
+  }
+}
+
+pub spec fn can_all_be_written(fits: Map<Size, Fit>, map: GameMap) -> Bool {
+  fill_alike(fits, map) and every bank_index, fit in fits {
+    map.banks.get(bank_index) is some(bank) and can_be_written(fit, bank)
+  }
 }
 
 // The bank's text and pointers are as they were.

@@ -1,12 +1,6 @@
 // What's known of a reworded message at each stage of its way into the game.
 part of insert
 
-spec fn starts_in_its_bank(message: Reworded, map: GameMap) -> Bool {
-  map.banks.get(message.original.bank) is some(bank)
-    and bank.has_text_at(message.original.start)
-    and message.original.has_pointer_in(bank)
-}
-
 // The message has a new place, or else it's in the game already, nothing in its bank moves, and no
 // other bank's new entries change what it shows.
 spec fn is_provided_for(message: Reworded, fits: Map<Size, Fit>, game: [u8], map: GameMap) -> Bool {
@@ -28,10 +22,6 @@ spec fn shows_as_before(message: Reworded, pairs: Pairs, game: [u8], map: GameMa
       == as_shown(message.original.paired, game, bank)
 }
 
-spec fn has_bytes_of(bytes: ByteSet, game: [u8], bank: Bank) -> Bool {
-  every offset in 0..game.size { bytes[game[offset]] or not bank.has_text_at(offset) }
-}
-
 // The fit isn't a menu's, and keeps the entries of each menu that shares its pairs.
 spec fn spares_menus(index: Int, fit: Fit, game: [u8], map: GameMap) -> Bool {
   map.banks.get(index) is some(fitted)
@@ -43,28 +33,34 @@ spec fn spares_menus(index: Int, fit: Fit, game: [u8], map: GameMap) -> Bool {
     }
 }
 
-// Each bank's messages are listed under its place in the map.
-spec fn are_by_bank(by_bank: Map<Size, List<Reworded>>, map: GameMap) -> Bool {
-  every index, messages in by_bank {
-    index < map.banks.size and every message in messages {
-      message.original.bank == index
-        and starts_in_its_bank(message, map)
-        and map.font.draws_all(message.tokens)
+proof fn held_entries_spare_menus(fits: Map<Size, Fit>, held: Held, game: [u8], map: GameMap) {
+  require map.is_sound(game.size), held.covers_menus(game, map.banks)
+  require every index, fit in fits { spares_held(index, fit, held, game, map) }
+  claim every index, fit in fits { spares_menus(index, fit, game, map) }
+}
+
+proof fn held_entries_provide(
+  message: Reworded,
+  fits: Map<Size, Fit>,
+  held: Held,
+  game: [u8],
+  map: GameMap,
+) {
+  require map.is_sound(game.size), is_planned(message, fits)
+  require fits.has(message.original.bank) or held.covers(message.original, map)
+  require every index, fit in fits { spares_held(index, fit, held, game, map) }
+  claim is_provided_for(message, fits, game, map)
+
+  if not fits.has(message.original.bank) {
+    bank = map.banks[message.original.bank]
+    (old_pairs, is_held) = (Pairs.read(game, bank), held.bytes(bank.pair_table))
+    prove every index, fit in fits {
+      if map.have_one_pair_table(index, message.original.bank) {
+        shows_as_before(message, fit.pairs, game, map)
+      }
+    } by {
+      pairing.only_used_entries_matter([message.original], fit.pairs, old_pairs, is_held)
     }
-  }
-}
-
-spec fn all_have_own_pointers(by_bank: Map<Size, List<Reworded>>) -> Bool {
-  every _, messages in by_bank { have_own_pointers(messages) }
-}
-
-proof fn bank_has_own_pointers(messages: [Reworded], bank_index: Size) {
-  require have_own_pointers(messages)
-  claim have_own_pointers(messages.filter(message => message.original.bank == bank_index))
-
-  if messages.last() is some(last) {
-    earlier = messages[..messages.size - 1]
-    bank_has_own_pointers(earlier, bank_index)
   }
 }
 
@@ -114,71 +110,31 @@ proof fn faithful_is_reached(message: Message, game: [u8], map: GameMap, game_si
     and bank.has_text_at(message.start + stored(message.paired).size - 1)
 }
 
-// No letter of the font has a pair's byte.
-proof fn bank_is_plain(messages: [Reworded], pairs: Pairs, bank: Bank, font: Font) {
-  require bank.suits(font), pairs.is_for(bank)
-  require every message in messages { font.draws_all(message.tokens) }
-  claim pairing.are_plain(messages, pairs)
-}
-
-spec fn places_all(fit: Fit, messages: [Reworded]) -> Bool {
-  every message in messages {
-    any moved in fit.layout.messages {
-      moved.slot == message.original.slot and moved.tokens == message.tokens
-    }
-  }
-}
-
-proof fn fit_can_be_written(fit: Fit, messages: [Reworded], bank: Bank, rooms: [Region]) {
-  require fitting.is_fit(fit.layout.messages, messages, fit.pairs, rooms), fit.pairs.is_for(bank)
-  require every message in messages { message.original.has_pointer_in(bank) }
-  require every room in rooms {
-    every offset in room.start..room.end { bank.has_text_at(offset) }
-  }
-
-  claim if have_own_pointers(messages) { can_be_written(fit, bank) }
-  claim places_all(fit, messages)
-}
-
-spec fn is_union(all: Map<Size, Fit>, earlier: Map<Size, Fit>, more: Map<Size, Fit>) -> Bool {
-  every index: Size {
-    all.get(index) == if more.has(index) { more.get(index) } else { earlier.get(index) }
-  }
-}
-
-// What's chosen for one pair table's banks has no bearing on another's.
-proof fn pair_tables_combine(
-  earlier: Map<Size, Fit>,
-  more: Map<Size, Fit>,
-  all: Map<Size, Fit>,
-  pair_table: PairTable?,
-  messages: [Reworded],
+proof fn pointers_are_right(
   game: [u8],
+  patched: [u8],
   map: GameMap,
+  messages: [Message],
+  translations: [Text?],
+  reworded: [Reworded],
 ) {
-  require is_union(all, earlier, more),
-    every message in messages { message.original.bank < map.banks.size }
-  require every index, _ in earlier {
-    index < map.banks.size and map.banks[index].pair_table != pair_table
+  require map.is_sound(game.size), is_dialogue(messages, game, map)
+  require translations.size == messages.size, are_wordings(reworded, messages, translations, map)
+  require every message in reworded {
+    is_reached(message, patched, map) and map.font.draws_all(message.tokens)
   }
 
-  require every index, _ in more {
-    index < map.banks.size and map.banks[index].pair_table == pair_table
+  claim has_every_pointer_right(game, patched, map, messages, translations)
+
+  prove every message in messages {
+    says(game, map.banks[message.bank], message.slot, message.tokens)
+  } by {
+    faithful_is_reached(message, game, map, game.size)
   }
 
-  claim every index, _ in all { earlier.has(index) or more.has(index) }
-  claim if can_all_be_written(earlier, map) and can_all_be_written(more, map) {
-    can_all_be_written(all, map)
-  }
-
-  claim every message in messages {
-    if is_provided_for(
-      message,
-      if map.banks[message.original.bank].pair_table == pair_table { more } else { earlier },
-      game,
-      map,
-    ) {
-      is_provided_for(message, all, game, map)
-    }
+  prove every at, message in messages {
+    says(patched, map.banks[message.bank], message.slot, reworded[at].tokens)
+      and is_wording(reworded[at].tokens, message.tokens, translations[at], map)
+      and map.font.draws_all(reworded[at].tokens)
   }
 }
