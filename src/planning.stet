@@ -1,7 +1,7 @@
 // Decides what to write for each bank that changes. Those that name one pair table go together.
 part proofs/planning
 
-import ./fitting { Contents, Refill }
+import ./fitting { Contents }
 import ./font { Font }
 import ./game_map { Bank, GameMap, PairTable, Region }
 import ./holding { Held }
@@ -9,6 +9,7 @@ import ./layout { Shortage }
 import ./pairing
 import ./pairs { Pairs, entries_in, first_pair }
 import ./patch { Fit, can_all_be_written, can_be_written, fill_alike }
+import ./refilling { Refill }
 import ./rewording { Reworded, have_own_pointers }
 
 // Each bank that changes has a fit or a shortage, under its place in the map.
@@ -90,7 +91,7 @@ pub fn plan_changes(game: [u8], map: GameMap, reworded: [Reworded], held: Held) 
       bank_is_plain(by_bank[index], old_pairs, map.banks[index], map.font)
     }
 
-    refill = fitting.fit(banks, old_pairs, held.bytes(pair_table))
+    refill = refilling.refill_for(banks, old_pairs, held.bytes(pair_table))
     prove every at, index in members {
       if fit_in(refill, at) is some(fit) { suits_bank(index, fit, by_bank, map) }
     } by {
@@ -182,7 +183,10 @@ fn Plan.record(edit self, members: [Size], take refill: Refill) {
     }
 
     match take outcome {
-      :with_new(placed) | :with_old(placed) => @fits[members[at]] = Fit { layout: placed, pairs }
+      :unpaired(placed) | :with_new(placed) | :with_old(placed) => @fits[members[at]] = Fit {
+        layout: placed,
+        pairs,
+      }
       :short(shortage) => @shortages[members[at]] = shortage
     }
   }

@@ -19,7 +19,10 @@ spec fn Plan.has(self, index: Size) -> Bool { @fits.has(index) or @shortages.has
 // The fit of the refill's bank at this position, unless it's short.
 spec fn fit_in(refill: Refill, at: Int) -> Fit? {
   match try refill.outcomes.get(at) {
-    :with_new(placed) | :with_old(placed) => Fit { layout: placed, pairs: refill.pairs }
+    :unpaired(placed) | :with_new(placed) | :with_old(placed) => Fit {
+      layout: placed,
+      pairs: refill.pairs,
+    }
     :short(_) => none
   }
 }
