@@ -41,7 +41,7 @@ fn next_chars(parts: Str, font: Font) -> List<Char> {
 }
 
 // Searches all that Unicode counts as the same text, for a spelling with the fewest characters.
-fn any_spelling(text: Str, font: Font) -> Text? {
+fn shortest_spelling(text: Str, font: Font) -> Text? {
   parts = unicode.nfd(text)
   if parts.chars.any(part => font.chars_with(part).is_empty()) { return none }
 
@@ -63,16 +63,30 @@ fn any_spelling(text: Str, font: Font) -> Text? {
   none
 }
 
-// Spells one character as a person sees it. If the font can't, its parts are taken one at a time,
-// so that only those which it lacks are left to blame.
+// Unicode has no one character for some letters, such as ệ with an acute. This spells each piece of
+// such a letter by itself, and leaves a piece as it is if the font can't draw it. It doesn't call
+// `spell` for that, since the proofs would have to assume that the recursion returns.
+fn spell_pieces(grapheme: Str, font: Font) -> Text {
+  pieces = unicode.nfc(grapheme)
+  if pieces.char_count() == 1 { return pieces }  // `spell` tries the whole letter itself.
+
+  var spelled = ""
+  for char in pieces.chars {
+    piece = "{char}"
+    spelled.add(usual_spelling(piece, font) else shortest_spelling(piece, font) else piece)
+  }
+
+  spelled
+}
+
+// Spells one character as a person sees it. A font may have several spellings of it, so the order
+// of these three steps decides which bytes are saved. If it has none, the result is the second
+// step's, in which only the pieces that can't be drawn are left to blame.
 pub fn spell(grapheme: Str, font: Font) -> Text {
   if usual_spelling(grapheme, font) is some(chars) { return chars }
 
-  by_parts = unicode.nfc(grapheme).chars
-    .map(char => {
-      part = "{char}"
-      usual_spelling(part, font) else any_spelling(part, font) else part
-    })
-    .join("")
-  if is_in_font(by_parts, font) { by_parts } else { any_spelling(grapheme, font) else by_parts }
+  by_pieces = spell_pieces(grapheme, font)
+  if is_in_font(by_pieces, font) { return by_pieces }
+
+  shortest_spelling(grapheme, font) else by_pieces
 }
