@@ -38,6 +38,7 @@ test "a translation may take several lines, from any editor" {
 test "a script that could misplace a translation is refused" {
   (text, expected) = each(
     ("> a", "line 1: expected a heading, such as [shop.0]"),
+    ("a", "line 1: expected a heading, such as [shop.0]"),
     ("[inn.2]", "line 1: the map has no message inn.2"),
     ("[inn.0]\n[inn.0]", "line 2: inn.0 is here twice"),
     ("[inn.0]\n< m", "line 2: this isn't what inn.0 says in this game"),
@@ -47,13 +48,13 @@ test "a script that could misplace a translation is refused" {
   expect ({ "read {read_inn(text).size}" } catch BadScript(bad) { "{bad}" }) == expected
 }
 
-table Line | written: Str {
-  empty    | ""
-  comment  | "# A note"
-  heading  | "[inn.1]"
-  quote    | "< a"
-  words    | "> a m"
-  no_words | ">"
+table DrawnLine | written: Str {
+  empty         | ""
+  comment       | "# A note"
+  heading       | "[inn.1]"
+  quote         | "< a"
+  words         | "> a m"
+  no_words      | ">"
 }
 
 fn meaning(text: Str) -> Text {
@@ -64,14 +65,14 @@ fn meaning(text: Str) -> Text {
 
 test "a script means the same whichever line ends it has" (
   first_end: LineEnd,
-  drawn: List<(Line, LineEnd)>,
+  drawn: List<(DrawnLine, LineEnd)>,
 ) {
   var lines: List<(Text, LineEnd)> = [("[inn.0]", first_end)]
   for (line, end) in drawn { lines.push((line.written, end)) }
   expect meaning(text_of(lines)) == meaning(lines.map(line => line.0).join("\n"))
 }
 
-// The lines of an entry that follow its heading and its quote.
+// The lines of a section that follow its heading and its quote.
 table Filling | lines: List<Text>  | translation: Text? {
   nothing     | []                 | none
   waiting     | [">"]              | none
@@ -79,29 +80,35 @@ table Filling | lines: List<Text>  | translation: Text? {
   continued   | ["> a", "", "> m"] | "a m"
 }
 
-// The entry's message says "a" or "ñ". A blank line and a comment may stand before its quote.
-data Entry { has_heading: Bool, says_a: Bool, has_note: Bool, has_quote: Bool, filling: Filling }
+// The section's message says "a" or "ñ". A blank line and a comment may stand before its quote.
+data DrawnSection {
+  has_heading: Bool,
+  says_a: Bool,
+  has_note: Bool,
+  has_quote: Bool,
+  filling: Filling,
+}
 
 test "each translation goes to its own message, or a lost heading is reported" (
-  drawn: List<Entry>,
+  drawn: List<DrawnSection>,
 ) {
   var messages = List<Message>(), lines = List<Text>(), wanted = List<Text?>()
   var is_begun = false, orphan: Int? = none
-  for index, entry in drawn {
-    messages.push(inn_message(index, [if entry.says_a { :medium } else { :tilde }]))
-    wanted.push(entry.filling.translation)
+  for index, section in drawn {
+    messages.push(inn_message(index, [if section.says_a { :medium } else { :tilde }]))
+    wanted.push(section.filling.translation)
 
-    // A heading's loss can show only between a line of one entry and the quote of the next.
-    is_lost = not entry.has_heading and is_begun and entry.has_quote
+    // A heading's loss can show only between a line of one section and the quote of the next.
+    is_lost = not section.has_heading and is_begun and section.has_quote
     if not is_lost { lines.push("[inn.{index}]") }
-    if entry.has_note { lines.extend(["", "# A note"]) }
-    if entry.has_quote {
-      lines.push(if entry.says_a { "< a" } else { "< ñ" })
+    if section.has_note { lines.extend(["", "# A note"]) }
+    if section.has_quote {
+      lines.push(if section.says_a { "< a" } else { "< ñ" })
     }
 
     if is_lost and orphan is none { orphan = lines.size }
-    lines.extend(entry.filling.lines)
-    is_begun = entry.has_quote or entry.filling is not :nothing
+    lines.extend(section.filling.lines)
+    is_begun = section.has_quote or section.filling is not :nothing
   }
 
   found = read_translations(lines.join("\n"), messages, small_font()) catch bad {
