@@ -11,29 +11,33 @@ data Gap {
 }
 
 const no_pair = 0
-const given_pair = 1  // One candidate stands for all the pairs that were given.
+const given_pair = 1       // One candidate stands for all the pairs that were given.
+const first_candidate = 2  // The pairs in the text are numbered from here.
 
 // Returns each candidate's two bytes, and the gap after each byte of the text.
 fn find_gaps(text: [u8], given: [[u8; 2]]) -> (List<[u8; 2]>, List<Gap>) {
   claim result.0.size > 0 and every gap in result.1 { gap.candidate < result.0.size }
 
-  var candidates: List<[u8; 2]> = [[0, 0], [0, 0]]
+  // `no_pair` and `given_pair` have places in the list, but are never chosen.
+  placeholder: [u8; 2] = [0, 0]
+  var candidates = List.filled(first_candidate, placeholder)
   var numbers = Map<[u8; 2], u16>()
   var gaps = List<Gap>()
   for pair in given { numbers[pair] = given_pair }
   for at, byte in text {
-    invariant candidates.size >= 2 and every number in 2..candidates.size {
-      numbers.get(candidates[number]) is some(found)
-        and found == number
-        and candidates[number][0] >= ' '
-        and candidates[number][1] >= ' '
-    }
+    invariant candidates.size >= first_candidate
+      and every number in first_candidate..candidates.size {
+        numbers.get(candidates[number]) is some(found)
+          and found == number
+          and candidates[number][0] >= ' '
+          and candidates[number][1] >= ' '
+      }
 
     invariant every _, number in numbers { number < candidates.size }
 
     // There are only 224 bytes from the space's on, so each pair of them has a 16-bit number.
     proof pigeonhole_in_range(
-      candidates[2..],
+      candidates[first_candidate..],
       pair => 224 * (pair[0] - 32) + pair[1] - 32,
       0,
       224 * 224,

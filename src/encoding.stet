@@ -10,6 +10,10 @@ pub const space_code: u8 = 0x20
 // The byte of a letter, a digit or a punctuation mark. The font says which one it draws.
 pub type Letter = u8 where it > space_code
 
+// The bytes below these are the space and the control codes.
+pub const first_letter = 0x21
+pub const last_letter = 0xFF
+
 pub type Token =
   | letter(Letter)
   | space

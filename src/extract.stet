@@ -1,7 +1,8 @@
 // Follows each of a game's pointers to its message.
 import ./encoding { Token, stored }
 import ./font { Font }
-import ./game_map { Bank, GameMap, Region, PointerTable, hex, pointer_size }
+import ./game_map { Bank, GameMap, Region, PointerTable, pointer_size }
+import ./hex
 import ./notation
 import ./pairs { Pairs, as_shown }
 
@@ -19,7 +20,7 @@ pub data Message {
 pub data BadPointer { id: Text, pointer: u16, reason: Text }
 
 pub BadPointer is Shown {
-  fn text(self) -> Text { "{@id} (pointer {hex(@pointer)}): {@reason}" }
+  fn text(self) -> Text { "{@id} (pointer {hex.address(@pointer)}): {@reason}" }
 }
 
 data Unreadable { reason: Text }
@@ -39,7 +40,7 @@ fn read_stored(game: [u8], rooms: [Region], start: Int) -> List<Token> {
   encoding.decode(game[start..room.end]) catch damage {
     fail Unreadable {
       reason: match damage {
-        :no_end => "its message has no end before {hex(room.end)}"
+        :no_end => "its message has no end before {hex.address(room.end)}"
         :unknown_code(code) => "its message has the unknown control code {code}"
       },
     }
@@ -67,7 +68,7 @@ fn read_message(
     else panic("each token is spelled out from a stored one")
   if culprit is :letter(byte) and bank.pair_table is some(pair_table) and pair_table.has(byte) {
     fail Unreadable {
-      reason: "its message has the pair 0x{byte.hex(2).upper_ascii()}, whose entry isn't two letters or spaces",
+      reason: "its message has the pair {hex.byte(byte)}, whose entry isn't two letters or spaces",
     }
   }
 

@@ -3,6 +3,7 @@ part proofs/game_map
 
 import ./encoding { Letter }
 import ./font { Font, Width }
+import ./hex
 
 pub const pointer_size = 2
 pub const entry_size = 2
@@ -26,10 +27,8 @@ pub spec fn are_apart(regions: [Region]) -> Bool {
 }
 
 pub Region is Shown {
-  fn text(self) -> Text { "{hex(@start)}..{hex(@end)}" }
+  fn text(self) -> Text { "{hex.address(@start)}..{hex.address(@end)}" }
 }
-
-pub fn hex(number: Int) -> Text { "0x{number.hex(4).upper_ascii()}" }
 
 // A run of 16-bit little-endian pointers. It may be anywhere in the file.
 pub data PointerTable { name: Text, region: Region }

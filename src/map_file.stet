@@ -1,10 +1,11 @@
 // Reads a map file, whose format is in README.md, and refuses one that contradicts itself.
 import unicode
-import ./encoding { Letter }
+import ./encoding { Letter, first_letter, last_letter }
 import ./font { Font }
 import ./game_map {
   Bank, GameMap, PairTable, Region, PointerTable, TextBox, are_apart, entry_size, pointer_size,
 }
+import ./hex
 import ./text_file
 
 // A mistake that isn't on one line has no line number.
@@ -52,7 +53,7 @@ fn Draft.region(self, start: Int, end: Int) -> Region {
 
   if end <= start { refuse("a region has to end after it starts") }
   if end > @game_size {
-    refuse("this runs past the end of the game, at {game_map.hex(@game_size)}")
+    refuse("this runs past the end of the game, at {hex.address(@game_size)}")
   }
 
   Region { start, end }
@@ -115,7 +116,7 @@ fn refuse_long_emoji(letters: Str) {
 }
 
 fn Draft.add_letters(edit self, first_byte: Str, width: Str, written: Str) {
-  first = parse_number(first_byte, 0x21, 0xFF)
+  first = parse_number(first_byte, first_letter, last_letter)
   chars = text_file.without_selectors(written)
   if chars.is_empty() { refuse("expected {usage("letters")}") }
   refuse_long_emoji(chars)
@@ -144,9 +145,9 @@ fn Draft.add_pointer_table(edit self, name: Str, offset: Str, count: Str) {
 }
 
 fn Draft.add_pair_table(edit self, first_byte: Str, offset: Str, count: Str) {
-  first = parse_number(first_byte, 0x21, 0xFF)
+  first = parse_number(first_byte, first_letter, last_letter)
   start = parse_number(offset, 0, @game_size)
-  entry_count = parse_number(count, 1, 0x100 - first)
+  entry_count = parse_number(count, 1, last_letter - first + 1)
   region = @region(start, start + entry_count * entry_size)
   edit bank = @banks.last() else refuse("pairs have to come after their bank")
   if bank.pair_table is not none { refuse("bank {bank.name} has pairs already") }
@@ -228,9 +229,9 @@ fn refuse_pairs_in_font(bank: Bank, font: Font) {
   claim succeeds == bank.suits(font)
 
   pair_table = bank.pair_table else return
-  for byte in 0x21..0x100 {
+  for byte in first_letter..last_letter + 1 {
     if pair_table.has(u8(byte)) and font.char(Letter(byte)) is some(char) {
-      refuse("0x{byte.hex(2).upper_ascii()} is both '{char}' and a pair of bank {bank.name}")
+      refuse("{hex.byte(u8(byte))} is both '{char}' and a pair of bank {bank.name}")
     }
   }
 }

@@ -2,6 +2,7 @@
 import unicode
 import ./encoding { Token }
 import ./font { Font }
+import ./hex
 import ./spelling
 
 pub type Mistake = unclosed_code | unknown_code(Text) | unknown_player(u8) | not_in_font(Char)
@@ -37,7 +38,7 @@ pub fn show_token(token: Token, font: Font) -> Text {
     :letter(letter) => match font.char(letter) {
       some('{') => `{{`
       some(char) => "{char}"
-      none => "\{letter 0x{letter.hex(2).upper_ascii()}}"  // This only appears in an error.
+      none => "\{letter {hex.byte(letter)}}"  // This only appears in an error.
     }
     :space => " "
     :line => `{line}`

@@ -188,11 +188,12 @@ fn search(items: [Item], largest_first: [Size], capacities: [Size], effort: Size
   slack = capacities.sum(bytes => Int(bytes)) - items.sum(item => Int(item.size))
   smallest = items.min_by(item => item.size) else return :found([])
   var free = copy capacities, rooms: List<Size> = List.filled(items.size, 0)
-  var placed = 0, last_tried = 0, spent = 0
+  var placed = 0, spent = 0
+  var last_tried: Size = 0  // the space that was left in the last room that the next item tried
   spec var chosen: List<Int> = items.map(_ => nowhere)
   proof load_of_nothing(items, chosen)
   while spent < effort {
-    invariant 0 <= placed <= largest_first.size and 0 <= last_tried <= 1 << 56
+    invariant 0 <= placed <= largest_first.size
     invariant every rank, item in largest_first {
       chosen[item] == if rank < placed { Int(rooms[item]) } else { nowhere }
     }

@@ -1,12 +1,13 @@
 // Letter pairs, with which one byte draws two letters. A pair is stored like a letter, so
 // the number after a pause or a name is never taken for one.
-import ./encoding { Letter, Token, space_code }
+import ./encoding { Letter, Token, first_letter, space_code }
 import ./game_map { Bank, entry_size }
 
 // What a pair table holds, where a PairTable only says where it is. A bank with no pair table has
-// no entries.
-pub data Pairs { first: Letter = 0x21, entries: List<u8> = [] }
+// no entries, so any letter will do for its first byte.
+pub data Pairs { first: Letter = first_letter, entries: List<u8> = [] }
 
+// With no pair table, this is the first letter's byte, as it is in `Pairs {}`.
 pub spec fn first_pair(bank: Bank) -> Int {
   if bank.pair_table is some(pair_table) { pair_table.first } else { 0x21 }
 }
