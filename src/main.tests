@@ -6,14 +6,35 @@ import server/scenarios {
 }
 import ./fixtures { inn_game, inn_map }
 
-// Runs a test's commands on a machine that has the sample's files.
-fn with_sample(scene: fn()) {
+// Runs a test's commands on a machine that has the files "game" and "map".
+fn with_game(game: [u8], map: Str, scene: fn()) {
   scenarios.run(main, autostart: false, () => {
-    write_file("game", sample.game())
-    write_file("map", sample.map_text)
+    write_file("game", game)
+    write_file("map", map)
+    scene()
+  })
+}
+
+// The machine has the sample's translation too, as "basque".
+fn with_sample(scene: fn()) {
+  with_game(sample.game(), sample.map_text, () => {
     write_file("basque", sample.basque_script)
     scene()
   })
+}
+
+// Inserts the script, and expects just this list, with the output left as it was.
+fn expect_shortfalls(script_text: Str, listed: Str, count: Int = 1) {
+  before = read_file_bytes("new")
+  counted = if count == 1 { "1 shortfall" } else { "{count} shortfalls" }
+  write_file("script", script_text)
+  expect run_command("insert game map script -o new") == CommandResult {
+    exit_code: 1,
+    stdout: listed,
+    stderr: "reinsert: {counted}, so nothing was written\n",
+  }
+
+  expect read_file_bytes("new") == before
 }
 
 const basque_summary = """
@@ -265,30 +286,13 @@ test "every shortfall is listed, and the last patched game is kept" with scenari
 
     """
   with_sample(() => {
-    write_file("faulty", faulty)
     write_file("new", earlier_game())
-    expect run_command("insert game map faulty -o new") == CommandResult {
-      exit_code: 1,
-      stdout: listed,
-      stderr: "reinsert: 4 shortfalls, so nothing was written\n",
-    }
-
+    expect_shortfalls(faulty, listed, count: 4)
     expect read_file_bytes("new") == earlier_game()
   })
 }
 
 const long_word = "Itsasargizainarenarengandikoarekin"
-
-fn expect_two_refused(faulty: Str, listed: Str) {
-  with_sample(() => {
-    write_file("faulty", faulty)
-    expect run_command("insert game map faulty -o new") == CommandResult {
-      exit_code: 1,
-      stdout: listed,
-      stderr: "reinsert: 2 shortfalls, so nothing was written\n",
-    }
-  })
-}
 
 test "every fault is listed in order, and a message is one shortfall" with scenarios {
   faulty = """
@@ -308,7 +312,7 @@ test "every fault is listed in order, and a message is one shortfall" with scena
     shop.1: the font has no '¿' (U+00BF)
 
     """
-  expect_two_refused(faulty, listed)
+  with_sample(() => expect_shortfalls(faulty, listed, count: 2))
 }
 
 test "a word isn't measured if it's unreadable, or follows an unclosed brace" with scenarios {
@@ -328,7 +332,7 @@ test "a word isn't measured if it's unreadable, or follows an unclosed brace" wi
     shop.0: "{long_word}" is 148 pixels wide, but the box is 132
 
     """
-  expect_two_refused(faulty, listed)
+  with_sample(() => expect_shortfalls(faulty, listed, count: 2))
 }
 
 test "a message can't be split, or moved to another bank's room" with scenarios {
@@ -337,16 +341,7 @@ test "a message can't be split, or moved to another bank's room" with scenarios 
       keeper.1: no room for its 150 bytes
 
     """
-  with_sample(() => {
-    write_file("long", "\u{feff}[keeper.1]\n> {"su ".repeat(50)}")
-    expect run_command("insert game map long -o new") == CommandResult {
-      exit_code: 1,
-      stdout: listed,
-      stderr: "reinsert: 1 shortfall, so nothing was written\n",
-    }
-
-    expect read_file_bytes("new") is none
-  })
+  with_sample(() => expect_shortfalls("\u{feff}[keeper.1]\n> {"su ".repeat(50)}", listed))
 }
 
 test "two messages with the same overlong translation are both listed" with scenarios {
@@ -355,14 +350,12 @@ test "two messages with the same overlong translation are both listed" with scen
       shop.3: no room for its 270 bytes, shared with shop.2
 
     """
-  with_sample(() => {
-    write_file("long", "[shop.2]\n> {"su ".repeat(90)}\n[shop.3]\n> {"su ".repeat(90)}")
-    expect run_command("insert game map long -o new") == CommandResult {
-      exit_code: 1,
-      stdout: listed,
-      stderr: "reinsert: 1 shortfall, so nothing was written\n",
-    }
-  })
+  with_sample(
+    () => expect_shortfalls(
+      "[shop.2]\n> {"su ".repeat(90)}\n[shop.3]\n> {"su ".repeat(90)}",
+      listed,
+    )
+  )
 }
 
 test "insert doesn't overwrite what it reads" with scenarios {
@@ -450,31 +443,23 @@ test "a reader that goes away ends an export quietly" with scenarios {
   })
 }
 
-fn with_inn(scene: fn()) {
-  scenarios.run(main, autostart: false, () => {
-    write_file("inn", inn_game)
-    write_file("map", inn_map)
-    scene()
-  })
-}
-
 fn quotes(script_text: Str) -> List<Text> {
   script_text.lines().filter_map(line => line.strip_prefix("< ")).map(quote => "{quote}")
 }
 
 test "a game with pairs is exported in plain letters, and goes back untouched" with scenarios {
-  with_inn(() => {
-    exported = run_command("export inn map").stdout
+  with_game(inn_game, inn_map, () => {
+    exported = run_command("export game map").stdout
     expect quotes(exported) == [`the cat{pause 48} is on the mat`, "the mat", "then rest"]
     write_file("same", exported.replace("< the mat\n>", "< the mat\n> the mat"))
-    expect run_command("insert inn map same -o new")
+    expect run_command("insert game map same -o new")
       == CommandResult { stderr: "Wrote new, with 1 of 3 messages translated.\n" }
     expect read_file("new") == inn_game
   })
 }
 
 test "a game whose message uses a bad entry is refused" with scenarios {
-  with_inn(() => {
+  with_game(inn_game, inn_map, () => {
     write_file("bad", inn_game.replace("the HEADER", "the\u{1}HEADER"))
     expect run_command("export bad map") == CommandResult {
       exit_code: 2,
@@ -484,18 +469,18 @@ test "a game whose message uses a bad entry is refused" with scenarios {
 }
 
 test "a translation that only fits with pairs goes in" with scenarios {
-  with_inn(() => {
+  with_game(inn_game, inn_map, () => {
     write_file("script", "[inn.0]\n> the the the the\{pause 48} the the the the mat")
-    expect run_command("insert inn map script -o new").exit_code == 0
+    expect run_command("insert game map script -o new").exit_code == 0
     expect quotes(run_command("export new map").stdout)
       == [`the the the the{pause 48} the the the the mat`, "the mat", "then rest"]
   })
 }
 
 test "new entries make room for a translation, and the rest is stored with them" with scenarios {
-  with_inn(() => {
+  with_game(inn_game, inn_map, () => {
     write_file("fits", "[inn.0]\n> ez du ez da\{pause 48} ez dago eta ez daki\n[inn.1]\n> daki\n")
-    expect run_command("insert inn map fits -o new") == CommandResult {
+    expect run_command("insert game map fits -o new") == CommandResult {
       stderr: "bank inn: uses 37 of 38 bytes\nWrote new, with 2 of 3 messages translated.\n",
     }
 
@@ -519,16 +504,7 @@ test "a shortfall counts bytes after pairing" with scenarios {
       inn.0: no room for its 41 bytes, shared with inn.1
 
     """
-  with_inn(() => {
-    write_file("long", long)
-    expect run_command("insert inn map long -o new") == CommandResult {
-      exit_code: 1,
-      stdout: listed,
-      stderr: "reinsert: 1 shortfall, so nothing was written\n",
-    }
-
-    expect read_file_bytes("new") is none
-  })
+  with_game(inn_game, inn_map, () => expect_shortfalls(long, listed))
 }
 
 const village_bank = """
@@ -611,25 +587,17 @@ const port_map = """
   text 35..57
   """
 
-fn with_port(scene: fn()) {
-  scenarios.run(main, autostart: false, () => {
-    write_file("port", port_game)
-    write_file("map", port_map)
-    scene()
-  })
-}
-
 test "banks that name one table are each read through it" with scenarios {
-  with_port(() => {
-    expect quotes(run_command("export port map").stdout)
+  with_game(port_game, port_map, () => {
+    expect quotes(run_command("export game map").stdout)
       == ["the cat", "then", "the mat", "the net"]
   })
 }
 
 test "one table is refilled for both banks" with scenarios {
-  with_port(() => {
+  with_game(port_game, port_map, () => {
     write_file("both", "[inn.0]\n> mara mara mara mara\n[dock.0]\n> kili kili kili kili\n")
-    expect run_command("insert port map both -o new") == CommandResult {
+    expect run_command("insert game map both -o new") == CommandResult {
       stderr: "bank inn: uses 17 of 19 bytes\nbank dock: uses 20 of 22 bytes\nWrote new, with 2 of 4 messages translated.\n",
     }
 
@@ -653,22 +621,13 @@ test "a bank that shares a table has its own shortfall" with scenarios {
       dock.0: no room for its 25 bytes, shared with dock.1
 
     """
-  with_port(() => {
-    write_file("long", long)
-    expect run_command("insert port map long -o new") == CommandResult {
-      exit_code: 1,
-      stdout: listed,
-      stderr: "reinsert: 1 shortfall, so nothing was written\n",
-    }
-
-    expect read_file_bytes("new") is none
-  })
+  with_game(port_game, port_map, () => expect_shortfalls(long, listed))
 }
 
 test "a bank that doesn't change keeps its bytes and the entries that it uses" with scenarios {
-  with_port(() => {
+  with_game(port_game, port_map, () => {
     write_file("inn", "[inn.0]\n> mamamama\n")
-    expect run_command("insert port map inn -o new") == CommandResult {
+    expect run_command("insert game map inn -o new") == CommandResult {
       stderr: "bank inn: uses 9 of 19 bytes\nWrote new, with 1 of 4 messages translated.\n",
     }
 
@@ -683,12 +642,12 @@ test "a bank that doesn't change keeps its bytes and the entries that it uses" w
 
 test "translating one line of a bank frees the entries that another needs" with scenarios {
   script_text = "[dock.0]\n> kili kili kili kili kili\n"
-  with_port(() => {
+  with_game(port_game, port_map, () => {
     write_file("dock", script_text)
-    expect run_command("insert port map dock -o new").exit_code == 1
+    expect run_command("insert game map dock -o new").exit_code == 1
 
     write_file("both", script_text + "[inn.1]\n> ez")
-    expect run_command("insert port map both -o new").exit_code == 0
+    expect run_command("insert game map both -o new").exit_code == 0
     expect quotes(run_command("export new map").stdout)
       == ["the cat", "ez", "kili kili kili kili kili", "the net"]
   })
@@ -703,43 +662,32 @@ test "a repeated pairs line that differs is refused" with scenarios {
       "line 10: expected box, space, names, letters, bank, table, pairs, text or spare",
     ),
   )
-  with_port(() => {
+  with_game(port_game, port_map, () => {
     write_file("map", port_map.replace("pairs 48 0x0 4", line))
-    expect run_command("export port map")
+    expect run_command("export game map")
       == CommandResult { exit_code: 2, stderr: "reinsert: map: {complaint}\n" }
   })
 }
 
 test "a bank with a refused translation doesn't leave another short of entries" with scenarios {
   script_text = "[dock.0]\n> kili kili kili kili kili\n"
-  with_port(() => {
+  with_game(port_game, port_map, () => {
     write_file("dock", script_text)
-    expect run_command("insert port map dock -o new").stdout
+    expect run_command("insert game map dock -o new").stdout
       .starts_with("bank dock: needs 31 bytes")
 
     write_file("faulty", script_text + "[inn.0]\n> Kili")
-    expect run_command("insert port map faulty -o new").stdout
+    expect run_command("insert game map faulty -o new").stdout
       == "inn.0: the font has no 'K' (U+004B)\n"
-  })
-}
-
-// Runs a test's commands on a machine that has these files.
-fn with_files(files: [(Str, Text)], scene: fn()) {
-  scenarios.run(main, autostart: false, () => {
-    for (name, contents) in files { write_file(name, contents) }
-    scene()
   })
 }
 
 const small_letters = "box 200 2\nspace 3\nletters 0x61 5 abcdefghijklmnopqrstuvwxyz\n"
 
 test "a lost heading is noticed, even between two messages that say the same" with scenarios {
-  files = [
-    ("game", "\0\0\0\0no\0............."),
-    ("map", small_letters + "bank shop 4..20 0\ntable shop 0 2\ntext 4..20\n"),
-    ("joined", "[shop.0]\n\n# Too poor to buy.\n< no\n>\n\n< no\n> ez\n"),
-  ]
-  with_files(files, () => {
+  map = small_letters + "bank shop 4..20 0\ntable shop 0 2\ntext 4..20\n"
+  with_game("\0\0\0\0no\0.............", map, () => {
+    write_file("joined", "[shop.0]\n\n# Too poor to buy.\n< no\n>\n\n< no\n> ez\n")
     expect run_command("insert game map joined -o new") == CommandResult {
       exit_code: 2,
       stderr: "reinsert: joined: line 7: expected a heading before this < line\n",
@@ -760,13 +708,9 @@ test "a menu whose bank has no table keeps the pairs that it uses" with scenario
     text 20..25
 
     """
-  files = [
-    ("game", "the aten\0\0\0\001c2\0...013d\0"),
-    ("check", map + "table menu 10 1"),
-    ("map", map),
-    ("script", "[inn.0]\n> mara mara\n"),
-  ]
-  with_files(files, () => {
+  with_game("the aten\0\0\0\001c2\0...013d\0", map, () => {
+    write_file("check", map + "table menu 10 1")
+    write_file("script", "[inn.0]\n> mara mara\n")
     expect run_command("insert game map script -o new") == CommandResult {
       stderr: "bank inn: uses 8 of 8 bytes\nWrote new, with 1 of 1 messages translated.\n",
     }
@@ -778,13 +722,12 @@ test "a menu whose bank has no table keeps the pairs that it uses" with scenario
 // The game says "a❤" and "★". The map "bytes" shows the symbols' bytes as capitals.
 fn with_hearts(symbols: Str, scene: fn()) {
   inn = "bank inn 4..24 0\ntable inn 0 2\ntext 4..24\n"
-  files = [
-    ("game", "\0\0\u{3}\0aA\0B\0..............."),
-    ("map", "{small_letters}letters 0x41 8 {symbols}\n{inn}"),
-    ("bytes", "{small_letters}letters 0x41 8 ABC\n{inn}"),
-    ("script", "[inn.0]\n< a❤\u{fe0f}\n> a❤\u{fe0f} b★\n\n[inn.1]\n< ★\n> ❤ ★\u{fe0e}\n"),
-  ]
-  with_files(files, scene)
+  map = "{small_letters}letters 0x41 8 {symbols}\n{inn}"
+  with_game("\0\0\u{3}\0aA\0B\0...............", map, () => {
+    write_file("bytes", "{small_letters}letters 0x41 8 ABC\n{inn}")
+    write_file("script", "[inn.0]\n< a❤\u{fe0f}\n> a❤\u{fe0f} b★\n\n[inn.1]\n< ★\n> ❤ ★\u{fe0e}\n")
+    scene()
+  })
 }
 
 test "a heart is one letter, however it's typed" with scenarios {
@@ -808,7 +751,7 @@ test "a flag can't be a letter" with scenarios {
 
 // In each game, the second pointer lands on the number of the first message's pause.
 test "a bank whose message is only shortened isn't called short" with scenarios {
-  (game, regions, text, listed) = each(
+  (game, regions, text, sizes) = each(
     (
       "\0\0\u{2}\0\u{7}\0a\u{3}\u{4}\0 b\0cc\0",
       "names 1 9\nbank inn 6..16 0\ntable inn 0 3\ntext 6..16",
@@ -822,25 +765,22 @@ test "a bank whose message is only shortened isn't called short" with scenarios 
       "needs 9 bytes and has 8",
     ),
   )
-  with_files(
-    [("game", game), ("map", small_letters + regions), ("script", "[inn.2]\n> {text}")],
-    () => {
-      outcome = run_command("insert game map script -o new")
-      expect outcome.exit_code == 1 and read_file_bytes("new") is none
-      expect outcome.stdout.lines()[0]
-        == "bank inn: {listed}, but the search gave up before it found an arrangement"
-    },
-  )
+  listed = """
+    bank inn: {sizes}, but the search gave up before it found an arrangement
+      inn.2: no room for its 2 bytes
+
+    """
+  with_game(game, small_letters + regions, () => expect_shortfalls("[inn.2]\n> {text}", listed))
 }
 
 test "a letter with two accents is accepted however it's saved" with scenarios {
   accents = "letters 0x41 5 üê\nletters 0x43 0 \u{301}\nletters 0x44 0 \u{323}\n"
-  files = [
-    ("game", "\0\0\0\0\0\0\0\0a\0...."),
-    ("map", small_letters + accents + "bank inn 8..14 0\ntable inn 0 4\ntext 8..14\n"),
-    ("script", "[inn.0]\n> ǘ\n[inn.1]\n> u\u{308}\u{301}\n[inn.2]\n> ü\u{301}\n[inn.3]\n> ệ\n"),
-  ]
-  with_files(files, () => {
+  map = small_letters + accents + "bank inn 8..14 0\ntable inn 0 4\ntext 8..14\n"
+  with_game("\0\0\0\0\0\0\0\0a\0....", map, () => {
+    write_file(
+      "script",
+      "[inn.0]\n> ǘ\n[inn.1]\n> u\u{308}\u{301}\n[inn.2]\n> ü\u{301}\n[inn.3]\n> ệ\n",
+    )
     expect run_command("insert game map script -o new") == CommandResult {
       stderr: "bank inn: uses 6 of 6 bytes\nWrote new, with 4 of 4 messages translated.\n",
     }
