@@ -3,6 +3,7 @@ import random
 import ./encoding { Token }
 import ./extract { Message }
 import ./font { Font }
+import ./notation
 import ./rewording { Reworded }
 
 pub fn small_font() -> Font {
@@ -34,16 +35,21 @@ pub table Piece | token: Token {
 
 pub fn tokens_of(pieces: [Piece]) -> List<Token> { pieces.map(piece => piece.token) }
 
-// Messages that were at the start of the file, and haven't been paired.
-pub fn unplaced(texts: [List<Token>]) -> List<Message> {
+// Messages that were all at one place, and haven't been paired.
+pub fn unplaced(texts: [List<Token>], start: Size = 0) -> List<Message> {
   List.filled_by(texts.size, index => Message {
     id: "inn.{index}",
     bank: 0,
     slot: 2 * index,
-    start: 0,
+    start,
     tokens: texts[index],
     paired: texts[index],
   })
+}
+
+// The same, from texts in `small_font`.
+pub fn messages_of(texts: [Str], start: Size = 0) -> List<Message> {
+  unplaced(texts.map(text => notation.parse(text, small_font())), start)
 }
 
 pub fn unchanged(messages: [Message]) -> List<Reworded> {

@@ -74,6 +74,30 @@ test "a table between another bank's rooms is left alone" {
   expect insert(game, map, messages, ["abab", none]) fails Shortfalls { .. }
 }
 
+// All that it takes to follow a pointer by hand, without the map or the code that's being tested.
+data Pointer {
+  slot: Int,
+  bank_start: Int,
+  bank_end: Int,
+  base: Int,
+  pair_table: Int,  // where the entries of the digits 0 to 2 are
+}
+
+fn Pointer.stored(self, game: [u8]) -> List<u8> {
+  value = Int(game[@slot]) + 256 * Int(game[@slot + 1])
+  (text, rest) = game[@bank_start..@bank_end][value - @base..].cut(0)
+  expect rest is not none
+  text
+}
+
+fn Pointer.said(self, game: [u8]) -> List<u8> {
+  @stored(game).flat_map(byte => if byte is '0'..='2' {
+    copy game[@pair_table + 2 * (byte - '0')..][..2]
+  } else {
+    [byte]
+  })
+}
+
 // Each bank has four pointers, 16 bytes of text, and two spare regions.
 const two_banks = """
   box 999 1
@@ -91,12 +115,14 @@ const two_banks = """
   spare 100..112
   """
 
-// Follows a pointer by hand.
-fn follow(game: [u8], index: Int) -> List<u8> {
-  bank = if index < 4 { game[16..64] } else { game[64..112] }
-  (text, rest) = bank[Int(game[2 * index]) + 256 * Int(game[2 * index + 1]) - 0x100..].cut(0)
-  expect rest is not none
-  text
+// As `two_banks`, but each bank's three pairs lie between the other's rooms.
+const with_pairs =
+  two_banks.replace("text 20..36", "text 20..36\npairs 0x30 90 3") + "\npairs 0x30 42 3"
+
+// One of the eight pointers of `two_banks` or `with_pairs`.
+fn nth_pointer(index: Int) -> Pointer {
+  (bank_start, bank_end, pair_table) = if index < 4 { (16, 64, 90) } else { (64, 112, 42) }
+  Pointer { slot: 2 * index, bank_start, bank_end, base: 0x100, pair_table }
 }
 
 fn random_word(edit rng: random.Rng, size: Size) -> Text {
@@ -122,7 +148,7 @@ test "pointers that land anywhere in a message each get their own translation" (
   expected = List.filled_by(8, index => if translations[index] is some(text) {
     copy text.bytes
   } else {
-    follow(game, index)
+    nth_pointer(index).stored(game)
   })
 
   map = map_file.parse(two_banks, game.size)
@@ -131,7 +157,10 @@ test "pointers that land anywhere in a message each get their own translation" (
     return
   }
 
-  for index in 0..8 { expect follow(patched.bytes, index) == expected[index] }
+  for index in 0..8 {
+    expect nth_pointer(index).stored(patched.bytes) == expected[index]
+  }
+
   for (start, end) in [(16, 20), (40, 52), (64, 68), (88, 100), (112, 120)] {
     expect patched.bytes[start..end] == game[start..end]
   }
@@ -151,20 +180,6 @@ fn fits_by_hand(texts: [List<u8>]) -> Bool {
   false
 }
 
-// As `two_banks`, but each bank's three pairs lie between the other's rooms.
-const with_pairs =
-  two_banks.replace("text 20..36", "text 20..36\npairs 0x30 90 3") + "\npairs 0x30 42 3"
-
-// Follows a pointer by hand, and spells out its pairs.
-fn follow_with_pairs(game: [u8], index: Int) -> List<u8> {
-  entries = if index < 4 { game[90..96] } else { game[42..48] }
-  follow(game, index).flat_map(byte => if byte is '0'..='2' {
-    copy entries[2 * (byte - '0')..][..2]
-  } else {
-    [byte]
-  })
-}
-
 test "whatever happens to the pairs, each message says what it should" (seed: u32) {
   var rng = random.new(seed), game = rng.bytes(120)
   for start in [20, 28, 68, 76] {
@@ -180,7 +195,7 @@ test "whatever happens to the pairs, each message says what it should" (seed: u3
 
   translations: List<Text?> = List.filled_by(8, index => match rng.below(6) {
     0 => random_word(edit rng, 1 + rng.below(12))
-    1 => follow_with_pairs(game, index).utf8_lossy()
+    1 => nth_pointer(index).said(game).utf8_lossy()
     else => none
   })
 
@@ -190,23 +205,23 @@ test "whatever happens to the pairs, each message says what it should" (seed: u3
   }
 
   var allowed = List<(Int, Int)>()
-  for (first, table_start, rooms) in [
+  for (first, pair_table_start, rooms) in [
     (0, 90, [(20, 40), (52, 64)]),
     (4, 42, [(68, 88), (100, 112)]),
   ] {
     var is_changed = false
     for index in first..first + 4 {
-      original = follow_with_pairs(game, index)
+      original = nth_pointer(index).said(game)
       wanted = if translations[index] is some(text) { copy text.bytes } else { copy original }
-      expect follow_with_pairs(patched, index) == wanted
+      expect nth_pointer(index).said(patched) == wanted
       if wanted != original { is_changed = true }
     }
 
     if not is_changed { continue }
     allowed.extend([(2 * first, 2 * first + 8), rooms[0], rooms[1]])
     for index in first..first + 4 {
-      for byte in follow(patched, index).filter(byte => byte is '0'..='2') {
-        at = table_start + 2 * Int(byte - '0')
+      for byte in nth_pointer(index).stored(patched).filter(byte => byte is '0'..='2') {
+        at = pair_table_start + 2 * Int(byte - '0')
         allowed.push((at, at + 2))
       }
     }
@@ -218,24 +233,22 @@ test "whatever happens to the pairs, each message says what it should" (seed: u3
   }
 }
 
-// Where each bank finds its three pairs. Two tables are shared, by banks that aren't
+// Where each bank finds its three pairs. Two pair tables are shared, by banks that aren't
 // neighbors, and the last bank has its own.
-const table_starts = [0, 6, 0, 6, 0, 12]
+const pair_table_starts = [0, 6, 0, 6, 0, 12]
 const bank_count = 6
 
 // A bank takes 32 bytes: two pointers, and then its text.
-fn bank_start(bank: Int) -> Int { 32 * (bank + 1) }
+fn start_of(bank: Int) -> Int { 32 * (bank + 1) }
 
-fn stored_at(game: [u8], bank: Int, index: Int) -> [u8] {
-  game[bank_start(bank) + game[bank_start(bank) + 2 * index]..].cut(0).0
-}
-
-fn said_at(game: [u8], bank: Int, index: Int) -> List<u8> {
-  stored_at(game, bank, index).flat_map(byte => if byte is '0'..='2' {
-    copy game[table_starts[bank] + 2 * (byte - '0')..][..2]
-  } else {
-    [byte]
-  })
+fn pointer_in(bank: Int, index: Int) -> Pointer {
+  Pointer {
+    slot: start_of(bank) + 2 * index,
+    bank_start: start_of(bank),
+    bank_end: start_of(bank + 1),
+    base: 0,
+    pair_table: pair_table_starts[bank],
+  }
 }
 
 fn drawn_from(edit rng: random.Rng, bytes: [u8], size: Size) -> List<u8> {
@@ -244,7 +257,7 @@ fn drawn_from(edit rng: random.Rng, bytes: [u8], size: Size) -> List<u8> {
 
 // The bytes that a text needs with its bank's old pairs, and no tail shared.
 fn size_with_old_pairs(game: [u8], bank: Int, text: [u8]) -> Int {
-  entries = game[table_starts[bank]..][..6].chunks(2).list()
+  entries = game[pair_table_starts[bank]..][..6].chunks(2).list()
   var size = 1, at = 0
   while at < text.size {
     at += if entries.any(entry => text[at..].starts_with(entry)) { 2 } else { 1 }
@@ -255,18 +268,18 @@ fn size_with_old_pairs(game: [u8], bank: Int, text: [u8]) -> Int {
 }
 
 test "banks that share tables each say what they should, or are short" (seed: u32) {
-  var rng = random.new(seed), game = rng.bytes(bank_start(bank_count))
+  var rng = random.new(seed), game = rng.bytes(start_of(bank_count))
   game[..18].copy_from(drawn_from(edit rng, "abc", 18))
   var map_text = "box 999 1\nspace 1\nletters 0x61 1 abc\n"
   var translations = List<Text?>(), wanted = List<List<u8>>(), rooms = List<Int>()
   var changed = List<Int>(), fit_before = List<Int>()
   for bank in 0..bank_count {
-    (start, is_translated) = (bank_start(bank), rng.chance(0.7))
+    (start, is_translated) = (start_of(bank), rng.chance(0.7))
     game[start..start + 4].copy_from([4, 0, u8(4 + rng.below(5)), 0])
     game[start + 4..start + 9].copy_from(concat([drawn_from(edit rng, "abc012", 4), "\0"]))
     var old_size = 0
     for index in 0..2 {
-      original = said_at(game, bank, index)
+      original = pointer_in(bank, index).said(game)
       is_new = is_translated and rng.chance(0.7)
       text = if is_new { drawn_from(edit rng, "abc", 1 + rng.below(10)) } else { copy original }
       if text != original { changed.push_unique(bank) }
@@ -280,7 +293,7 @@ test "banks that share tables each say what they should, or are short" (seed: u3
     rooms.push(room)
     if room >= old_size { fit_before.push(bank) }
     map_text.add("bank {bank} {start}..{start + 32} 0\ntable {bank} {start} 2\n")
-    map_text.add("pairs 0x30 {table_starts[bank]} 3\ntext {start + 4}..{start + 4 + room}\n")
+    map_text.add("pairs 0x30 {pair_table_starts[bank]} 3\ntext {start + 4}..{start + 4 + room}\n")
   }
 
   map = map_file.parse(map_text, game.size)
@@ -295,13 +308,13 @@ test "banks that share tables each say what they should, or are short" (seed: u3
   var may_change = Set<Int>(), held = Set<Int>()
   for bank in 0..bank_count {
     if changed.has(bank) {
-      for at in 0..4 + rooms[bank] { may_change.add(bank_start(bank) + at) }
+      for at in 0..4 + rooms[bank] { may_change.add(start_of(bank) + at) }
     }
 
     for index in 0..2 {
-      expect said_at(patched.bytes, bank, index) == wanted[2 * bank + index]
-      for byte in stored_at(patched.bytes, bank, index).filter(byte => byte is '0'..='2') {
-        at = table_starts[bank] + 2 * Int(byte - '0')
+      expect pointer_in(bank, index).said(patched.bytes) == wanted[2 * bank + index]
+      for byte in pointer_in(bank, index).stored(patched.bytes).filter(byte => byte is '0'..='2') {
+        at = pair_table_starts[bank] + 2 * Int(byte - '0')
         if changed.has(bank) { may_change.extend([at, at + 1]) } else { held.extend([at, at + 1]) }
       }
     }
@@ -313,7 +326,7 @@ test "banks that share tables each say what they should, or are short" (seed: u3
 }
 
 test "a bank with no table keeps its bytes and its entries, and no others" (seed: u32) {
-  // Two tables of four pairs, then the inn, and then three menus of noise.
+  // Two pair tables of four pairs, then the inn, and then three menus of noise.
   var rng = random.new(seed), game = drawn_from(edit rng, "ab0\0\u{3}\u{7}z", 100)
   game[16..20].copy_from([2, 0, 'a', 0])
   var held = Set<u8>()

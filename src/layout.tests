@@ -1,19 +1,9 @@
-import ./fixtures { small_font }
-import ./notation
+import ./fixtures { messages_of }
 
 // Places the texts in a room of 6 bytes at 10, and one of 4 bytes at 20.
 fn starts(texts: [Str]) -> List<Size> {
-  messages = texts.map(text => Message {
-    id: text,
-    bank: 0,
-    slot: 0,
-    start: 10,
-    tokens: [],
-    paired: notation.parse(text, small_font()),
-  })
-
   rooms = [Region { start: 10, end: 16 }, Region { start: 20, end: 24 }]
-  place(messages, rooms).messages.map(message => message.start)
+  place(messages_of(texts, start: 10), rooms).messages.map(message => message.start)
 }
 
 test "messages follow one another, and overflow into another room" {
@@ -38,7 +28,7 @@ test "a shortage names what's left out" {
   expect starts(["aaaaa", "mmm", "i"]) fails Shortage {
     needed: 12,
     available: 10,
-    left_out: [LeftOut { id: "i", size: 2, shared_with: [] }],
+    left_out: [LeftOut { id: "inn.2", size: 2, shared_with: [] }],
     is_certain: true,
   }
 }

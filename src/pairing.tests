@@ -1,7 +1,6 @@
 import ./encoding
-import ./fixtures { Piece, small_font, tokens_of, unchanged, unplaced }
+import ./fixtures { Piece, messages_of, tokens_of, unchanged, unplaced }
 import ./layout
-import ./notation
 
 // Pairs have the bytes of the digits.
 fn paired(originals: [Message], entries: Str) -> List<Message> {
@@ -11,7 +10,7 @@ fn paired(originals: [Message], entries: Str) -> List<Message> {
 }
 
 fn stored_as(texts: [Str], entries: Str) -> List<Text> {
-  paired(unplaced(texts.map(text => notation.parse(text, small_font()))), entries)
+  paired(messages_of(texts), entries)
     .map(message => encoding.encode(message.paired).utf8_lossy().trim_suffix("\0"))
 }
 

@@ -1,3 +1,4 @@
+import ./fixtures { unplaced }
 import ./map_file
 
 const blank_game: List<u8> = List.filled(12, u8(9))
@@ -19,8 +20,7 @@ fn written(message: Message) -> List<u8> {
 }
 
 fn hi_at(start: Size) -> Message {
-  tokens: List<Token> = [:letter('h'), :letter('i')]
-  Message { id: "t.0", bank: 0, slot: 1, start, tokens, paired: tokens }
+  Message { ..unplaced([[:letter('h'), :letter('i')]], start)[0], slot: 1 }
 }
 
 fn reads_back(message: Message, game: [u8], bank: Bank) -> Bool {

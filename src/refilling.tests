@@ -1,7 +1,6 @@
 import ./extract { Message }
-import ./fixtures { small_font, unchanged, unplaced }
+import ./fixtures { messages_of, unchanged }
 import ./game_map { Region }
-import ./notation
 import ./packing { indexes }
 import ./patch { Fit }
 
@@ -14,10 +13,6 @@ fn set_of(bytes: [u8]) -> ByteSet {
   var found = no_bytes
   for byte in bytes { found[byte] = true }
   found
-}
-
-fn messages_of(texts: [Str]) -> List<Message> {
-  unplaced(texts.map(text => notation.parse(text, small_font())))
 }
 
 pub fn fit_alone(messages: [Message], pairs: Pairs, is_held: ByteSet, rooms: [Region]) -> Fit {

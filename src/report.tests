@@ -1,6 +1,6 @@
 import random
-import ./extract { Message }
-import ./fixtures { small_font }
+import ./encoding { Token }
+import ./fixtures { small_font, unplaced }
 import ./game_map { TextBox }
 import ./map_file
 
@@ -19,15 +19,11 @@ test "a search that gave up isn't reported as a lack of room" {
 test "the messages that a shortage doesn't name fit without the others" (seed: u32) {
   var rng = random.new(seed)
   map = map_file.parse("box 9 1\nspace 1\nbank inn 0..20 0\ntext 0..6\nspare 10..14", 20)
-  messages = List.filled_by(7, index => Message {
-    id: "inn.{index}",
-    bank: 0,
-    slot: 0,
-    start: 0,
-    tokens: [],
-    paired: List.filled_by(rng.below(5), _ => :letter(if rng.chance(0.7) { 'a' } else { 'b' })),
+  texts = List.filled_by(7, _ => {
+    List.filled_by(rng.below(5), _ => Token.letter(if rng.chance(0.7) { 'a' } else { 'b' }))
   })
 
+  messages = unplaced(texts)
   rooms = map.banks[0].rooms()
   _ = layout.place(messages, rooms) catch shortage {
     listed = lines([:no_room("inn", shortage)], map).join("\n")

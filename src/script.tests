@@ -1,28 +1,26 @@
 import random
-import ./fixtures { LineEnd, Piece, small_font, text_of, tokens_of, with_selectors }
-
-fn inn_message(index: Int, pieces: [Piece]) -> Message {
-  Message { id: "inn.{index}", bank: 0, slot: 0, start: 0, tokens: tokens_of(pieces), paired: [] }
+import ./fixtures {
+  LineEnd, Piece, messages_of, small_font, text_of, tokens_of, unplaced, with_selectors,
 }
 
 fn read_inn(text: Str) -> List<Text?> {
-  read_translations(text, [inn_message(0, [:medium]), inn_message(1, [:tilde])], small_font())
+  read_translations(text, messages_of(["a", "ñ"]), small_font())
 }
 
 test "a fresh export reads back with nothing translated" (first: List<Piece>, second: List<Piece>) {
-  messages = [inn_message(0, first), inn_message(1, second)]
+  messages = unplaced([tokens_of(first), tokens_of(second)])
   expect read_translations(write(messages, small_font()), messages, small_font()) == [none, none]
 }
 
 test "an original with spaces at its ends is still recognized" {
-  messages = [inn_message(0, [:space, :medium, :space])]
+  messages = messages_of([" a "])
   expect read_translations(write(messages, small_font()), messages, small_font()) == [none]
 }
 
 test "an original whose accent is a letter of its own is still recognized" {
   var font = small_font()
   expect font.add(0x81, '\u{303}', 0)
-  messages = [Message { ..inn_message(0, []), tokens: [:letter('a'), :letter(0x81)] }]
+  messages = unplaced([[:letter('a'), :letter(0x81)]])
   expect read_translations(write(messages, font), messages, font) == [none]
 }
 
@@ -92,10 +90,10 @@ data DrawnSection {
 test "each translation goes to its own message, or a lost heading is reported" (
   drawn: List<DrawnSection>,
 ) {
-  var messages = List<Message>(), lines = List<Text>(), wanted = List<Text?>()
+  messages = messages_of(drawn.map(section => if section.says_a { "a"[..] } else { "ñ"[..] }))
+  var lines = List<Text>(), wanted = List<Text?>()
   var is_begun = false, orphan: Int? = none
   for index, section in drawn {
-    messages.push(inn_message(index, [if section.says_a { :medium } else { :tilde }]))
     wanted.push(section.filling.translation)
 
     // A heading's loss can show only between a line of one section and the quote of the next.
@@ -122,7 +120,7 @@ test "each translation goes to its own message, or a lost heading is reported" (
 test "selectors change nothing in a quote or a translation" (drawn: List<Piece>, seed: u32) {
   var rng = random.new(seed)
   for pieces in [drawn, []] {
-    messages = [inn_message(0, pieces)]
+    messages = unplaced([tokens_of(pieces)])
     shown = " {notation.show(messages[0].tokens, small_font())} "
     marked = "[inn.0]\n<{with_selectors(edit rng, shown)}\n>{with_selectors(edit rng, shown)}"
     expect read_translations(marked, messages, small_font())
