@@ -53,7 +53,10 @@ test "each pair saves the most that any could, until none saves anything" (symbo
   expect_best_choices(symbols, [])
 }
 
-test "so it does beside given pairs" (symbols: List<Symbol>, drawn: [(Symbol, Symbol); 3]) {
+test "beside given pairs, each new pair saves the most that any could" (
+  symbols: List<Symbol>,
+  drawn: [(Symbol, Symbol); 3],
+) {
   given = drawn.map(((left, right)) => [left.byte, right.byte])
   expect_best_choices(symbols, given.filter(pair => not pair.has(Symbol.code.byte)))
 }

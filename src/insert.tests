@@ -53,7 +53,7 @@ test "a refused translation isn't counted in its bank's bytes" {
   }
 }
 
-test "a table between another bank's rooms is left alone" {
+test "a pointer table between another bank's rooms is left alone" {
   map_text = """
     box 99 1
     space 1
@@ -267,7 +267,7 @@ fn size_with_old_pairs(game: [u8], bank: Int, text: [u8]) -> Int {
   size
 }
 
-test "banks that share tables each say what they should, or are short" (seed: u32) {
+test "banks that share pair tables each say what they should, or are short" (seed: u32) {
   var rng = random.new(seed), game = rng.bytes(start_of(bank_count))
   game[..18].copy_from(drawn_from(edit rng, "abc", 18))
   var map_text = "box 999 1\nspace 1\nletters 0x61 1 abc\n"
@@ -325,7 +325,7 @@ test "banks that share tables each say what they should, or are short" (seed: u3
   }
 }
 
-test "a bank with no table keeps its bytes and its entries, and no others" (seed: u32) {
+test "a bank with no pointer table keeps its bytes and its entries, and no others" (seed: u32) {
   // Two pair tables of four pairs, then the inn, and then three menus of noise.
   var rng = random.new(seed), game = drawn_from(edit rng, "ab0\0\u{3}\u{7}z", 100)
   game[16..20].copy_from([2, 0, 'a', 0])

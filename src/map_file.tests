@@ -45,7 +45,7 @@ fn complaint(text: Str) -> Text? {
   none
 }
 
-test "a line that's wrong is refused" {
+test "a map's line that's wrong is refused" {
   (line, expected) = each(
     ("box 20 2", "line 11: box is declared twice"),
     ("space 2", "line 11: space is declared twice"),
@@ -197,12 +197,12 @@ test "a bank's pairs may be anywhere in the file, and other banks may use the sa
   ]
 }
 
-test "pairs may reach each limit" {
+test "a pair table may reach each limit" {
   line = each("pairs 0x21 0x40 95", "pairs 0xFF 0xFE 1", "pairs 0xF0 0x40 16", "pairs 0x90 0 2")
   expect complaint(small_map + line) is none
 }
 
-test "pairs that are wrong are refused" {
+test "a pairs line that's wrong is refused" {
   (lines, expected) = each(
     ("pairs 0x90 0x50", "line 11: expected pairs FIRST_BYTE START COUNT"),
     ("pairs 0x90 0x50 1\npairs 0xA0 0x60 1", "line 12: bank town has pairs already"),
@@ -240,7 +240,7 @@ test "banks may name the same pairs, wherever they are and however it's written"
   expect map.banks[0].pair_table is not none and map.banks[2].pair_table == map.banks[0].pair_table
 }
 
-test "a table that's named twice may overlap nothing else" {
+test "a pair table that's named twice may overlap nothing else" {
   (line, other) = each(
     ("pairs 0x91 0x50 2", "0x0050..0x0054"),
     ("pairs 0x90 0x50 1", "0x0050..0x0052"),
@@ -305,7 +305,7 @@ test "characters that make no emoji together each take a byte" {
   expect font.letter(chars[0]) == 0x90 and font.letter(chars[1]) == 0x91
 }
 
-test "selectors alone are no letters" {
+test "a letters line with only U+FE0F is refused" {
   expect complaint(small_map + "letters 0x90 1 \u{fe0f}")
     == "line 11: expected letters FIRST_BYTE WIDTH CHARACTERS"
 }

@@ -45,7 +45,7 @@ test "an entry that no message uses keeps its old bytes" {
   expect fitted(["amam"], "ii\0\u{1}mm", [99]).pairs.entries == "am\0\u{1}mm"
 }
 
-test "so does one that was chosen, and then lost its places to later ones" {
+test "an entry keeps its old bytes if its new pair loses every use to later ones" {
   expect fitted(["iama", "mammmm"], "??", [99]).pairs.entries == "am"
   expect fitted(["iama", "mammmm"], "????????", [99]).pairs.entries == "??mmmaia"
 }

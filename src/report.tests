@@ -44,7 +44,7 @@ fn listed_for(original: Str, text: Str) -> List<Text>? {
   none
 }
 
-test "a line that would repeat is given once" {
+test "a fault that would be listed twice is given once" {
   expect listed_for("a", "z\{\u{1}}x z\{\u{2}}") == [
     "inn.0: the font has no 'z' (U+007A)",
     "inn.0: \{\u{fffd}} isn't a control code",

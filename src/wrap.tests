@@ -67,7 +67,7 @@ table Word | text: Str     | width: Int {
 type SmallWidth = Int where 1 <= it <= 40
 type FewLines = Int where 1 <= it <= 3
 
-test "matches a model that works a word at a time" (
+test "wrapping matches a model that works a word at a time" (
   words: List<Word>,
   width: SmallWidth,
   height: FewLines,

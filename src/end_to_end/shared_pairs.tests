@@ -20,7 +20,7 @@ const port_map = """
   text 35..57
   """
 
-test "banks that name one table are each read through it" with scenarios {
+test "banks that name one pair table are each read through it" with scenarios {
   with_game(port_game, port_map, () => {
     expect quotes(run_command("export game map").stdout)
       == ["the cat", "then", "the mat", "the net"]
@@ -43,7 +43,7 @@ test "a repeated pairs line that differs is refused" with scenarios {
   })
 }
 
-test "one table is refilled for both banks" with scenarios {
+test "one pair table is refilled for both banks" with scenarios {
   with_game(port_game, port_map, () => {
     write_file("both", "[inn.0]\n> mara mara mara mara\n[dock.0]\n> kili kili kili kili\n")
     expect run_command("insert game map both -o new") == CommandResult {
@@ -56,7 +56,7 @@ test "one table is refilled for both banks" with scenarios {
   })
 }
 
-test "a bank that shares a table has its own shortfall" with scenarios {
+test "a bank that shares a pair table has its own shortfall" with scenarios {
   long = """
     [inn.0]
     > amama
@@ -115,7 +115,7 @@ test "a bank with a refused translation doesn't leave another short of entries" 
   })
 }
 
-test "a menu whose bank has no table keeps the pairs that it uses" with scenarios {
+test "a menu whose bank has no pointer table keeps the pairs that it uses" with scenarios {
   map = small_letters + """
     bank inn 12..20 0
     table inn 8 1
