@@ -90,6 +90,45 @@ test "the sample's Basque goes in, and comes out wrapped" with scenarios {
   })
 }
 
+test "translations are tidied and wrapped for a narrow box, and may fill their bank"
+    with scenarios {
+  game = "\0\0\0\0\0\0\u{2}\0a\0abcdefghij  k\0{".".repeat(29)}"
+  map = """
+    box 40 2
+    space 3
+    names 1 20
+    letters 0x61 5 abcdefghijklmnopqrstuvwxyz\{
+    bank inn 8..53 0
+    table inn 0 4
+    text 8..24
+    spare 24..53
+    """
+  script_text = """
+    [inn.0]
+    > abc   de \{pause 5} fg
+    > h\{\{
+    [inn.1]
+    > a \{line} b\{line}\{box}c
+    [inn.2]
+    > \{name 0}abcd e
+    [inn.3]
+    >
+    """
+  with_game(game, map, () => {
+    write_file("script", script_text)
+    expect run_command("insert game map script -o new") == CommandResult {
+      stderr: "bank inn: uses 45 of 45 bytes\nWrote new, with 3 of 4 messages translated.\n",
+    }
+
+    expect quotes(run_command("export new map").stdout) == [
+      `abc de{pause 5}{line}fg h{{`,
+      `a{line}b{box}{box}c`,
+      `{name 0}abcd{line}e`,
+      "abcdefghij  k",
+    ]
+  })
+}
+
 test "a half-translated script is counted, and replaces the last patched game" with scenarios {
   with_sample(() => {
     write_file("half", "[shop.3]\n> Ez.\n[shop.2]\n>")

@@ -89,13 +89,20 @@ test "a bank that doesn't change keeps its bytes and the entries that it uses" w
   })
 }
 
-test "translating one line of a bank frees the entries that another needs" with scenarios {
-  script_text = "[dock.0]\n> kili kili kili kili kili\n"
-  with_game(port_game, port_map, () => {
-    write_file("dock", script_text)
-    expect run_command("insert game map dock -o new").exit_code == 1
+// The dock has no room for this while the inn holds all four entries.
+const long_dock = "[dock.0]\n> kili kili kili kili kili\n"
 
-    write_file("both", script_text + "[inn.1]\n> ez")
+const long_dock_listed = """
+  bank dock: needs 31 bytes and has 22, so it's 9 short
+    dock.0: no room for its 25 bytes
+
+  """
+
+test "translating one line of a bank frees the entries that another needs" with scenarios {
+  with_game(port_game, port_map, () => {
+    expect_shortfalls(long_dock, long_dock_listed)
+
+    write_file("both", long_dock + "[inn.1]\n> ez")
     expect run_command("insert game map both -o new").exit_code == 0
     expect quotes(run_command("export new map").stdout)
       == ["the cat", "ez", "kili kili kili kili kili", "the net"]
@@ -103,15 +110,24 @@ test "translating one line of a bank frees the entries that another needs" with 
 }
 
 test "a bank with a refused translation doesn't leave another short of entries" with scenarios {
-  script_text = "[dock.0]\n> kili kili kili kili kili\n"
   with_game(port_game, port_map, () => {
-    write_file("dock", script_text)
-    expect run_command("insert game map dock -o new").stdout
-      .starts_with("bank dock: needs 31 bytes")
+    expect_shortfalls(long_dock, long_dock_listed)
+    expect_shortfalls(long_dock + "[inn.0]\n> Kili", "inn.0: the font has no 'K' (U+004B)\n")
+  })
+}
 
-    write_file("faulty", script_text + "[inn.0]\n> Kili")
-    expect run_command("insert game map faulty -o new").stdout
-      == "inn.0: the font has no 'K' (U+004B)\n"
+test "a quote of a paired message matches the original game, but not the patched one"
+    with scenarios {
+  with_game(port_game, port_map, () => {
+    write_file("both", long_dock + "[inn.1]\n< then\n> ez\n")
+    outcome = run_command("insert game map both -o new")
+    expect outcome.exit_code == 0 and outcome.stderr.contains("2 of 4 messages translated")
+    expect run_command("insert new map both -o newer") == CommandResult {
+      exit_code: 2,
+      stderr: "reinsert: both: line 4: this isn't what inn.1 says in this game\n",
+    }
+
+    expect read_file_bytes("newer") is none
   })
 }
 

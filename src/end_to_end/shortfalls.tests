@@ -92,6 +92,29 @@ test "a message can't be split, or moved to another bank's room" with scenarios 
   with_sample(() => expect_shortfalls("\u{feff}[keeper.1]\n> {"su ".repeat(50)}", listed))
 }
 
+test "a message may run into a region that touches its own, but not across a gap" with scenarios {
+  map = small_letters + """
+    bank inn 8..20 0
+    table inn 0 2
+    text 8..12
+    spare 12..14
+    spare 16..20
+    bank dock 20..32 0
+    table dock 4 2
+    text 20..24
+    spare 24..26
+    spare 28..32
+    """
+  listed = """
+    bank dock: needs 9 bytes and has 10, but a message can't be split between regions
+      dock.0: no room for its 7 bytes
+
+    """
+  with_game("\0\0\0\0\0\0\0\0a\0..........a\0..........", map, () => {
+    expect_shortfalls("[inn.0]\n> kaixo\n[dock.0]\n> itsaso\n", listed)
+  })
+}
+
 test "two messages with the same overlong translation are both listed" with scenarios {
   listed = """
     bank village: needs 364 bytes and has 384, but a message can't be split between regions
