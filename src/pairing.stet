@@ -131,11 +131,7 @@ pub fn add_letters(edit is_used: ByteSet, paired: [Token]) {
 
   claim never panics
 
-  for at, token in paired {
-    invariant every byte in 0..256 {
-      is_used[byte] == ((old is_used)[byte] or is_letter_in(byte, paired[..at]))
-    }
-
+  for token in paired {
     if token is :letter(byte) { is_used[byte] = true }
   }
 }

@@ -177,11 +177,6 @@ fn Plan.record(edit self, members: [Size], take refill: Refill) {
       @has(index) == ((old self).has(index) or members[..at].has(index))
     }
 
-    invariant every index, fit in @fits {
-      (old @fits).get(index) == fit
-        or any done, member in members { member == index and fit_in(old refill, done) == fit }
-    }
-
     match take outcome {
       :unpaired(placed) | :with_new(placed) | :with_old(placed) => @fits[members[at]] = Fit {
         layout: placed,

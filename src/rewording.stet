@@ -83,6 +83,7 @@ pub fn reword_all(messages: [Message], translations: [Text?], map: GameMap) -> R
 
   var found = Rewording {}
   for at, original in messages {
+    // Until one is refused, the accepted messages keep in step with the originals.
     invariant if found.refused.is_empty() {
       are_wordings(found.accepted, messages[..at], translations, map)
     }

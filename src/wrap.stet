@@ -152,7 +152,6 @@ fn skip_pauses(tokens: [Token]) -> [Token] {
   claim without_pauses(result) == without_pauses(tokens)
 
   start = tokens.find_where(token => token is not :pause(_)) else tokens.size
-  prove without_pauses(tokens[..start]).is_empty()
   tokens[start..]
 }
 

@@ -32,16 +32,8 @@ proof fn banks_are_apart(banks: [Bank]) {
     added = last.own_regions() + if is_repeat { [] } else { last.pair_regions() }
     prove declared(banks) == declared(earlier) + added
     halves_are_apart(declared(earlier), added)
-    halves_are_apart(last.own_regions(), if is_repeat { [] } else { last.pair_regions() })
     banks_are_apart(earlier)
     owned_is_declared(earlier)
-    prove every offset: Int {
-      if last.has_text_at(offset)
-          or last.has_pointer_at(offset)
-          or (last.has_entry_at(offset) and not is_repeat) {
-        any region in added { region.has(offset) }
-      }
-    }
 
     prove every bank in earlier {
       every offset: Int {

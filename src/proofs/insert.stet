@@ -132,6 +132,7 @@ proof fn pointers_are_right(
     faithful_is_reached(message, game, map, game.size)
   }
 
+  // What each pointer now says is the reworded message at the same place.
   prove every at, message in messages {
     says(patched, map.banks[message.bank], message.slot, reworded[at].tokens)
       and is_wording(reworded[at].tokens, message.tokens, translations[at], map)
