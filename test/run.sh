@@ -32,6 +32,15 @@ expect_exit 0 "$PROGRAM" insert demo/game.bin demo/game.map demo/basque.txt -o b
 expect_exit 0 "$PROGRAM" export basque.bin demo/game.map
 expect_text out 'Begoñaren dendara!{pause 15}{line}Olio'
 
+# This is the example in README.md.
+printf '%s\n' '[keeper.2]' '< Thank you, {name 0}.' \
+  '> Mila esker zure laguntzagatik, {name 0}.' > demo/mine.txt
+expect_exit 0 "$PROGRAM" insert demo/game.bin demo/game.map demo/mine.txt -o demo/patched.bin
+expect_text err 'bank lighthouse: uses 128 of 224 bytes'
+expect_text err 'Wrote demo/patched.bin, with 1 of 10 messages translated.'
+expect_exit 0 "$PROGRAM" export demo/patched.bin demo/game.map
+expect_text out '< Mila esker zure laguntzagatik,{line}{name 0}.'
+
 printf '[keeper.2]\n> Mila esker.\n' > faulty.txt
 expect_exit 1 "$PROGRAM" insert demo/game.bin demo/game.map faulty.txt -o faulty.bin
 expect_text out 'keeper.2: the translation loses {name 0}'
