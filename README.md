@@ -125,7 +125,7 @@ are in pixels. START and END are offsets in the file, and END isn't included.
 | `text START..END` | dialogue in the bank above |
 | `spare START..END` | unused room in the bank above |
 
-Text and spare regions may be overwritten, so list every table that points into them.
+Text and spare regions may be overwritten, so list every pointer table that points into them.
 
 ## Letter pairs
 
